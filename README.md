@@ -1,0 +1,3 @@
+# triage
+
+Steps through a build's errors, and saves rules for the ones to ignore.

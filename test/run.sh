@@ -1,0 +1,6 @@
+#!/bin/sh
+# Runs the built program, $PROGRAM, in an empty folder.
+set -eu
+
+printf 'gcc -c a.c\na.c:1:5: error: no\n' > log
+test "$("$PROGRAM" log)" = 'a.c:1:5: error: no'
