@@ -11,11 +11,23 @@ pub data Message { file: Text, code: Text, text: Text, severity: Severity, line:
 // since it only explains the message above it.
 data Label { severity: Severity?, code: Str }
 
+const unlabeled = Label { severity: :error, code: "" }
 const line_breaks = ascii_set("\r\n")
+const code_starts = ascii_set(" [")
+const color_ends = ascii_set_where(c => c is '@'..='~')
 const digits = ascii_set("0123456789")
 
 pub fn messages(log: Str) -> List<Message> {
-  log.split_in(line_breaks).filter_map(line => parse_line(plain_text(line)))
+  lines = log.split_in(line_breaks).filter_map(line => {
+    if line.is_empty() { none } else { plain_text(line) }
+  })
+
+  var found = List<Message>()
+  for index, line in lines {
+    if parse_line(line, following: lines.get(index + 1)) is some(each) { found.push(each) }
+  }
+
+  found
 }
 
 // Removes the colors and links that a compiler writes for a terminal, and any other controls.
@@ -30,7 +42,6 @@ fn plain_text(line: Str) -> Text {
 
 // `piece` follows an ESC. Returns what's left of it after the escape sequence.
 fn after_escape(piece: Str) -> Str {
-  color_ends = ascii_set_where(c => c is '@'..='~')
   if piece.strip_prefix("[") is some(color) { return color.cut_in(color_ends).1 else "" }
 
   // A link ends with BEL, or else with ESC and a backslash, which then begins the next piece.
@@ -38,23 +49,49 @@ fn after_escape(piece: Str) -> Str {
   piece.trim_prefix("\\")
 }
 
-fn parse_line(line: Str) -> Message? {
+fn parse_line(line: Str, following: Str?) -> Message? {
   (head, rest) = line.trim().cut_text(": ")
   body = try rest
-  (file, has_position) = split_position(head)
 
   // An excerpt of source code can look like a message, but it's indented or has a gutter.
-  if file.has('|') or file.has('"') { return none }
+  (file, has_position) = split_position(head)
   is_indented = line.starts_with(" ")
-  if split_label(body) is some((label, text)) {
-    if is_indented and not has_position { return none }
-    return message(line, file, label, text)
-  }
+  if file.has('|') or file.has('"') or (is_indented and not has_position) { return none }
+
+  if parse_label(head) is some(label) { return unplaced_message(line, label, body, following) }
+  if is_linker(file) { return linker_message(line, file, body) }
+  if split_label(body) is some((label, text)) { return message(line, file, label, text) }
 
   // Go gives no label. GCC's "required from here" has none either, but more spaces come before it.
   names_source = has_position and file.has('.') and not file.has(' ')
   if is_indented or not names_source or body.starts_with(" ") { return none }
-  message(line, file, Label { severity: :error, code: "" }, body)
+  message(line, file, unlabeled, body)
+}
+
+// The line begins with its label. If it's from rustc, the next line has its place.
+fn unplaced_message(line: Str, label: Label, text: Str, following: Str?) -> Message? {
+  place = following?.trim().strip_prefix("--> ") else return message(line, "", label, text)
+  message("{place}: {line}", split_position(place).0, label, text)
+}
+
+fn is_linker(program: Str) -> Bool {
+  (whole, after_slash) = program.cut_last('/')
+  name = after_slash else whole
+  name is "ld" | "ld.bfd" | "ld.gold" | "ld.lld" or name.ends_with("-ld")
+}
+
+// GNU ld puts its own name before some of its lines, and labels few of them.
+fn linker_message(line: Str, linker: Str, body: Str) -> Message? {
+  if body.ends_with(":") and body.contains(": in function ") { return none }
+  (head, rest) = body.cut_text(": ")
+  (file, said) = if rest is some(after) and split_position(head) is (source, true) {
+    (source, after)
+  } else {
+    (linker, body)
+  }
+
+  (label, text) = split_label(said) else (unlabeled, said)
+  message(line, file, label, text)
 }
 
 fn message(line: Str, file: Str, label: Label, text: Str) -> Message? {
@@ -69,18 +106,27 @@ fn split_label(body: Str) -> (Label, Str)? {
   (try parse_label(head), try text)
 }
 
-fn parse_label(words: Str) -> Label? {
-  match words.trim().trim_prefix("fatal ").lower_ascii()[..] {
-    "error" | "internal compiler error" => Label { severity: :error, code: "" }
-    "warning" => Label { severity: :warning, code: "" }
-    "note" | "remark" | "help" => Label { severity: none, code: "" }
+// Reads "error", "fatal error", rustc's "error[E0308]" or MSVC's and tsc's "error C2065".
+fn parse_label(head: Str) -> Label? {
+  words = head.trim().trim_prefix("fatal ").trim_prefix("internal compiler ")
+  (kind, after) = words.cut_in(code_starts)
+  code = (after else "").trim_suffix("]")
+  if code.has(' ') or (after is not none and code.find_in(digits) is none) { return none }
+  match kind.lower_ascii()[..] {
+    "error" => Label { severity: :error, code }
+    "warning" => Label { severity: :warning, code }
+    "note" | "remark" | "help" => Label { severity: none, code }
     else => none
   }
 }
 
-// Returns the file of "a.c:3:9", and whether a position followed it.
+// Returns the file of "a.c:3:9", "a.c(3,9)" or "a.o:(.text+0x1f)", and whether it had a position.
 fn split_position(place: Str) -> (Str, Bool) {
   var file = place
+  if place.strip_suffix(")")?.cut_last('(') is some((before, some(inside))) {
+    if before.ends_with(":") or inside.split(',').all(is_number) { file = before.trim_suffix(":") }
+  }
+
   while file.cut_last(':') is (before, some(number)) and is_number(number) { file = before }
   (file, file.size < place.size)
 }

@@ -26,6 +26,67 @@ test "GCC's errors and warnings are messages, and what surrounds them isn't" {
   ]
 }
 
+test "a linker's messages belong to the file that they name, or else to the linker" {
+  log = """
+    /usr/bin/ld: b.o:(.data+0x0): multiple definition of `v'; a.o:(.data+0x0): first defined here
+    /usr/bin/ld: l.o: in function `main':
+    l.c:(.text+0xa): undefined reference to `f'
+    /usr/bin/ld: l.c:(.text+0x11): undefined reference to `f'
+    /usr/bin/ld: l.c:7: warning: the `gets' function is dangerous
+    /usr/bin/ld: cannot find -lnope: No such file or directory
+    ld.lld: error: undefined symbol: f
+    >>> referenced by l.c:1
+    collect2: error: ld returned 1 exit status
+    """
+  expect found(log) == [
+    "error|b.o||multiple definition of `v'; a.o:(.data+0x0): first defined here",
+    "error|l.c||undefined reference to `f'",
+    "error|l.c||undefined reference to `f'",
+    "warning|l.c||the `gets' function is dangerous",
+    "error|/usr/bin/ld||cannot find -lnope: No such file or directory",
+    "error|ld.lld||undefined symbol: f",
+    "error|collect2||ld returned 1 exit status",
+  ]
+}
+
+test "rustc's place is on the next line" {
+  log = """
+    error[E0308]: mismatched types
+     --> r.rs:1:37
+      |
+    1 | error: String,
+      = note: expected `i32`
+    help: try this
+     --> r.rs:2:1
+    s.rs:1:2: error[E0425]: cannot find `x`
+    error: aborting due to 2 previous errors
+    """
+  expect found(log.replace("\n", each("\n", "\r\n"))) == [
+    "error|r.rs|E0308|mismatched types",
+    "error|s.rs|E0425|cannot find `x`",
+    "error|||aborting due to 2 previous errors",
+  ]
+  expect messages(log)[0].line == "r.rs:1:37: error[E0308]: mismatched types"
+}
+
+test "MSVC and tsc put the code after the label" {
+  log = """
+    a.cpp(12,5): error C2065: 'x': undeclared identifier
+    a.obj : error LNK2019: unresolved external symbol f
+    LINK : fatal error LNK1120: 1 unresolved externals
+    src/a.ts(3,1): error TS2304: Cannot find name 'y'.
+    """
+  expect found(log) == [
+    "error|a.cpp|C2065|'x': undeclared identifier",
+    "error|a.obj|LNK2019|unresolved external symbol f",
+    "error|LINK|LNK1120|1 unresolved externals",
+    "error|src/a.ts|TS2304|Cannot find name 'y'.",
+  ]
+}
+
+// Only a word with a digit in it is a code.
+expect found("a.go:1:2: error value: not used") == ["error|a.go||error value: not used"]
+
 test "a warning keeps its code under -Werror" {
   flag = each("-Wshadow", "-Werror=shadow", "-Werror,-Wshadow")
   expect found("a.c:1:2: error: shadowed [{flag}]") == ["error|a.c|-Wshadow|shadowed"]
