@@ -3,6 +3,7 @@ import cli
 import io
 import system
 import ./build_log
+import ./groups
 
 // Steps through a build's errors, and saves rules for the ones to ignore.
 data Options {
@@ -25,6 +26,6 @@ fn read_log(path: Path) -> List<build_log.Message> {
 fn main() -> u8 {
   options = cli.read<Options>("triage") catch e { return cli.report(e) }
   messages = read_log(options.log.path()) catch e { return report_error(bad_input, "{e}") }
-  for message in messages { Console.print(message.line) }
+  for group in groups.merge(messages) { Console.print("{group.count} {group.example}") }
   0
 }

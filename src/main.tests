@@ -10,9 +10,9 @@ fn with_tool(scene: fn()) {
   scenarios.run(main, autostart: false, files: [("log", log)], scene)
 }
 
-test "lists the log's messages" with scenarios {
+test "lists the groups" with scenarios {
   with_tool(() => {
-    expect run_command("log") == CommandResult { stdout: "a.c:1:5: error: ‘n’ undeclared\n" }
+    expect run_command("log") == CommandResult { stdout: "1 a.c:1:5: error: ‘n’ undeclared\n" }
   })
 }
 

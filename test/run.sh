@@ -3,4 +3,4 @@
 set -eu
 
 printf 'gcc -c a.c\na.c:1:5: error: no\n' > log
-test "$("$PROGRAM" log)" = 'a.c:1:5: error: no'
+test "$("$PROGRAM" log)" = '1 a.c:1:5: error: no'
