@@ -1,0 +1,158 @@
+// The state of a walkthrough, and the decisions that change it. This module uses no ports.
+import ./groups { Group, Signature }
+import ./rules { Rule }
+
+pub type Status = waiting | skipped | blocker | hidden
+pub data Entry { group: Group, status: Status }
+
+// `written_for` is the group that was on screen.
+pub data Accepted { rule: Rule, written_for: Signature }
+
+pub type Refusal = misses_current | hides_blocker
+
+// `earlier` has the rules of earlier runs. `position` is the entry that's on screen.
+pub type Walkthrough {
+  pub readonly entries: List<Entry>,
+  pub readonly earlier: List<Rule>,
+  pub readonly accepted: List<Accepted>,
+  pub readonly position: Size,
+}
+  // The entry on screen is the first that's waiting for a decision.
+  claim @position <= @entries.size
+  claim every index in 0..@position { @entries[index].status is not :waiting }
+  claim if @position < @entries.size { @entries[@position].status is :waiting }
+
+  claim every each in @accepted { each.rule.matches(each.written_for) }
+
+  // A group is hidden exactly when a rule matches it, so no rule matches a blocker.
+  claim every entry in @entries {
+    (entry.status is :hidden)
+      == (@earlier.any(rule => rule.matches(entry.group.signature))
+        or @accepted.any(each => each.rule.matches(entry.group.signature)))
+  }
+
+  // No decision loses a group, changes its count or takes away a blocker's mark.
+  claim every method {
+    @entries.size == old @entries.size and every index, was in old @entries {
+      @entries[index].group == was.group
+        and if was.status is :blocker { @entries[index].status is :blocker }
+    }
+  }
+
+pub fn Walkthrough.new(all: [Group], earlier: [Rule]) -> Walkthrough {
+  claim result.entries.map(entry => entry.group) == all
+  claim result.earlier == earlier and result.accepted.is_empty()
+  claim every entry in result.entries { entry.status is :waiting | :hidden }
+
+  entries = all.map(group => {
+    is_hidden = earlier.any(rule => rule.matches(group.signature))
+    Entry { group, status: if is_hidden { :hidden } else { :waiting } }
+  })
+
+  Walkthrough { position: next_waiting(entries, 0), entries, earlier, accepted: [] }
+}
+
+fn next_waiting(entries: [Entry], from: Size) -> Size {
+  require from <= entries.size
+
+  from + (entries[from..].find_where(entry => entry.status is :waiting) else entries.size - from)
+}
+
+pub fn Walkthrough.is_finished(self) -> Bool { @position == @entries.size }
+
+pub fn Walkthrough.current(self) -> read Group {
+  require not @is_finished()
+
+  @entries[@position].group
+}
+
+pub fn Walkthrough.skip(edit self) {
+  require not @is_finished()
+  claim @entries[old @position].status is :skipped
+
+  @entries[@position].status = :skipped
+  @position = next_waiting(@entries, @position)
+}
+
+pub fn Walkthrough.mark_blocker(edit self) {
+  require not @is_finished()
+  claim @entries[old @position].status is :blocker
+
+  @entries[@position].status = :blocker
+  @position = next_waiting(@entries, @position)
+}
+
+// Tests a rule against the whole build, and returns the groups that it would newly hide.
+pub fn Walkthrough.would_hide(self, rule: Rule) -> List<Entry> {
+  @entries.filter(entry => entry.status is not :hidden and rule.matches(entry.group.signature))
+}
+
+// A rule has to match the group on screen, and no blocker.
+pub spec fn Walkthrough.allows(self, rule: Rule) -> Bool {
+  @position < @entries.size
+    and rule.matches(@entries[@position].group.signature)
+    and every entry in @entries {
+      if entry.status is :blocker { not rule.matches(entry.group.signature) }
+    }
+}
+
+pub fn Walkthrough.refusal(self, rule: Rule) -> Refusal? {
+  require not @is_finished()
+  claim (result is none) == @allows(rule)
+
+  if @entries.any(entry => entry.status is :blocker and rule.matches(entry.group.signature)) {
+    return :hides_blocker
+  }
+
+  if rule.matches(@current().signature) { none } else { :misses_current }
+}
+
+// Returns the rule to start from. It covers other names too, unless that would hide a blocker.
+pub fn Walkthrough.suggestion(self) -> Rule {
+  require not @is_finished()
+
+  wide = rules.for_any_name(@current().signature)
+  if @refusal(wide) is none { wide } else { rules.exact(@current().signature) }
+}
+
+pub fn Walkthrough.accept(edit self, rule: Rule) {
+  require not @is_finished()
+  proved require @allows(rule)
+  claim @accepted
+    == old @accepted + [Accepted { rule, written_for: (old self).current().signature }]
+
+  // It hides the groups that its preview listed, and the others stay as they were.
+  claim every index, was in old @entries {
+    @entries[index].status
+      == if (old self).would_hide(rule).has(was) { :hidden } else { was.status }
+  }
+
+  @accepted.push(Accepted { rule, written_for: @entries[@position].group.signature })
+  for edit entry in @entries {
+    if rule.matches(entry.group.signature) { entry.status = :hidden }
+  }
+
+  @position = next_waiting(@entries, @position)
+}
+
+// Numbers of groups. Those that are shown are the blockers, the skipped and the waiting.
+pub data Totals { all: Int, hidden: Int, shown: Int, blockers: Int, skipped: Int, waiting: Int }
+
+pub fn Walkthrough.totals(self) -> Totals {
+  claim result.all == @entries.size
+  claim result.hidden == @entries.count(entry => entry.status is :hidden)
+  claim result.hidden + result.shown == result.all
+
+  blockers = @entries.count(entry => entry.status is :blocker)
+  skipped = @entries.count(entry => entry.status is :skipped)
+  waiting = @entries.count(entry => entry.status is :waiting)
+  hidden = @entries.count(entry => entry.status is :hidden)
+  Totals {
+    all: @entries.size,
+    hidden,
+    shown: blockers + skipped + waiting,
+    blockers,
+    skipped,
+    waiting,
+  }
+}

@@ -1,0 +1,79 @@
+import ./build_log
+
+const log = """
+  a.c:1: error: 'x' is wrong
+  a.c:2: error: 'y' is wrong
+  b.c:1: error: 'x' is wrong
+  b.c:2: error: 'y' is wrong
+  """
+
+fn start(earlier: [Rule] = []) -> Walkthrough {
+  Walkthrough(groups.merge(build_log.messages(log)), earlier)
+}
+
+fn Walkthrough.statuses(self) -> List<Status> { @entries.map(entry => entry.status) }
+
+fn rule_for(file: Str, name: Str) -> Rule { Rule { file, code: "", message: "'{name}' is wrong" } }
+
+expect Walkthrough([], []).is_finished()
+
+test "an earlier run's rule hides groups before they can be marked" {
+  walk = start(earlier: [rule_for("a.c", "*")])
+  expect walk.statuses() == [:hidden, :hidden, :waiting, :waiting]
+  expect walk.current().signature.file == "b.c"
+}
+
+test "a rule hides skipped groups as well as later ones" {
+  var walk = start()
+  walk.skip()
+  walk.skip()
+  walk.accept(rule_for("*", "x"))
+  expect walk.statuses() == [:hidden, :skipped, :hidden, :waiting]
+  expect walk.totals()
+    == Totals { all: 4, hidden: 2, shown: 2, blockers: 0, skipped: 1, waiting: 1 }
+}
+
+test "the suggestion is narrowed if it would hide a blocker" {
+  var walk = start()
+  expect walk.suggestion() == rule_for("a.c", "*")
+  walk.mark_blocker()
+  expect walk.refusal(rule_for("a.c", "*")) == :hides_blocker
+  expect walk.suggestion() == rule_for("a.c", "y")
+}
+
+type Pick = first | second | both
+type Step = skip | blocker | write(Pick, Pick)
+
+fn Pick.covers(self, index: Int) -> Bool { self is :both or Int(self) == index }
+
+// The model knows which groups a rule covers from how it was picked, and not by matching.
+test "any decisions end as a plain model says" (steps: List<Step>) {
+  var walk = start(), model = List.filled(4, Status.waiting)
+  for step in steps {
+    at = model.find(:waiting) else break
+    match step {
+      :skip => {
+        walk.skip()
+        model[at] = :skipped
+      }
+      :blocker => {
+        walk.mark_blocker()
+        model[at] = :blocker
+      }
+      :write(file, name) => {
+        rule = rule_for(["a.c", "b.c", "*"][Int(file)], ["x", "y", "*"][Int(name)])
+        covered = [0, 1, 2, 3].filter(index => file.covers(index / 2) and name.covers(index % 2))
+        is_allowed = covered.has(at) and covered.all(index => model[index] != :blocker)
+        expect (walk.refusal(rule) is none) == is_allowed
+        expect walk.refusal(walk.suggestion()) is none
+        if is_allowed {
+          walk.accept(rule)
+          for index in covered { model[index] = :hidden }
+        }
+      }
+    }
+
+    expect walk.statuses() == model
+    expect walk.is_finished() == not model.has(:waiting)
+  }
+}
