@@ -4,6 +4,9 @@ import io
 import system
 import ./build_log
 import ./groups
+import ./report
+import ./session
+import ./walkthrough { Walkthrough }
 
 // Steps through a build's errors, and saves rules for the ones to ignore.
 data Options {
@@ -26,6 +29,8 @@ fn read_log(path: Path) -> List<build_log.Message> {
 fn main() -> u8 {
   options = cli.read<Options>("triage") catch e { return cli.report(e) }
   messages = read_log(options.log.path()) catch e { return report_error(bad_input, "{e}") }
-  for group in groups.merge(messages) { Console.print("{group.count} {group.example}") }
+  var walk = Walkthrough(groups.merge(messages), [])
+  session.run(edit walk)
+  Console.print(report.summary(walk))
   0
 }

@@ -3,4 +3,5 @@
 set -eu
 
 printf 'gcc -c a.c\na.c:1:5: error: no\n' > log
-test "$("$PROGRAM" log)" = '1 a.c:1:5: error: no'
+echo blocker | "$PROGRAM" log > out
+grep -qxF '  1 x a.c: error: no' out
