@@ -1,5 +1,5 @@
 // These tests run the real main on a simulated machine.
-import server/scenarios { CommandResult, run_command, write_file }
+import server/scenarios { CommandResult, read_file, run_command, write_file }
 
 const log = """
   gcc -c a.c
@@ -8,9 +8,37 @@ const log = """
   a.c:8:9: warning: unused variable ‘x’ [-Wunused]
   a.c:9:9: warning: unused variable ‘y’ [-Wunused]
   """
+const everything = "file: *\ncode: *\nmessage: *"
+const unused_y = "file: a.c\ncode: -Wunused\nmessage: *'y'"
+
+// The editor copies each draft to "opened", and then saves the next of the texts in "edits". With
+// none left, it changes nothing. It exits with 1 after saving the text "crash".
+fn fake_editor(_program: Str) -> u8 {
+  // This stands in for the shell that starts the editor, which gets the path in a variable.
+  named = Env.get("APP_FILE") else panic("the editor was given no file")
+  draft: Path = "{named}"
+  {
+    io.save("opened", io.read(draft))
+    (text, some(rest)) = io.read_text("edits").cut(';') else return 0
+    io.save(draft, text)
+    io.save("edits", rest)
+    if text == "crash" { 1 } else { 0 }
+  } catch e {
+    panic("the editor failed: {e}")
+  }
+}
+
+fn plan_edits(texts: [Str]) { write_file("edits", texts.map(text => "{text};").join("")) }
 
 fn with_tool(scene: fn()) {
-  scenarios.run(main, autostart: false, files: [("log", log)], scene)
+  scenarios.run(
+    main,
+    autostart: false,
+    settings: ["EDITOR=fake"],
+    files: [("log", log), ("edits", "")],
+    other_programs: fake_editor,
+    scene,
+  )
 }
 
 // Runs a walkthrough that has to succeed, and returns what it printed. Each word is an answer.
@@ -30,21 +58,21 @@ test "steps through the groups, and prints a summary" with scenarios {
         code:    (none)
         message: 'n' undeclared
         first:   a.c:1:5: error: ‘n’ undeclared
-      What now? [s]kip, [b]locker, [q]uit
+      What now? [s]kip, [b]locker, [r]ule, [q]uit
 
       Group 2 of 3: 2 warnings
         file:    a.c
         code:    -Wunused
         message: unused variable 'x'
         first:   a.c:3:9: warning: unused variable ‘x’ [-Wunused]
-      What now? [s]kip, [b]locker, [q]uit
+      What now? [s]kip, [b]locker, [r]ule, [q]uit
 
       Group 3 of 3: 1 warning
         file:    a.c
         code:    -Wunused
         message: unused variable 'y'
         first:   a.c:9:9: warning: unused variable ‘y’ [-Wunused]
-      What now? [s]kip, [b]locker, [q]uit
+      What now? [s]kip, [b]locker, [r]ule, [q]uit
 
       Summary: 3 groups = 0 hidden + 3 shown
       Shown: 1 blocker, 1 skipped, 1 not reached
@@ -76,5 +104,74 @@ test "a missing log is reported" with scenarios {
   with_tool(() => {
     expect run_command("x")
       == CommandResult { exit_code: 2, stderr: "triage: \"x\": no such file or folder\n" }
+  })
+}
+
+test "the editor opens with a suggestion, and what it would hide is shown" with scenarios {
+  with_tool(() => {
+    printed = answer("s r a")
+    expect read_file("opened")
+        ?.starts_with("file: a.c\ncode: -Wunused\nmessage: unused variable '*'\n")
+      == true
+    expect printed.ends_with("""
+      The rule
+        file: a.c
+        code: -Wunused
+        message: unused variable '*'
+      would hide 2 groups (3 messages):
+        2 x a.c: warning: unused variable 'x' [-Wunused]
+        1 x a.c: warning: unused variable 'y' [-Wunused]
+      And this rule? [a]ccept, [r]evise, [d]iscard
+
+      Summary: 3 groups = 2 hidden + 1 shown
+      Shown: 0 blockers, 1 skipped, 0 not reached
+
+      """)
+  })
+}
+
+test "a bad rule is refused, and can't be accepted" with scenarios {
+  (text, reason) = each(
+    (everything, "it would hide these blockers:\n  1 x a.c: error: 'n' undeclared"),
+    (unused_y, "it doesn't match the group on screen."),
+    ("file: *\nmessage: *", "line 2: expected \"code:\""),
+    ("# nothing", "expected one rule, but found 0."),
+    ("{everything}\n{everything}", "expected one rule, but found 2."),
+  )
+  with_tool(() => {
+    plan_edits([text])
+    printed = answer("b r accept d s s")
+    expect printed.contains("Refused: {reason}\nAnd this rule? [r]evise, [d]iscard\n")
+    expect printed.contains("0 hidden + 3 shown\nShown: 1 blocker, 2 skipped, 0 not reached")
+  })
+}
+
+test "revising reopens the developer's own text" with scenarios {
+  with_tool(() => {
+    plan_edits([everything, "file: *\ncode: -W*\nmessage: *'x'"])
+    expect answer("b r r a s").contains("1 hidden + 2 shown\nShown: 1 blocker, 1 skipped")
+    expect read_file("opened") == everything
+  })
+}
+
+test "a rule that's discarded, or never answered for, hides nothing" with scenarios {
+  with_tool(() => {
+    expect answer(each("r d q", "r")).contains("0 hidden + 3 shown")
+  })
+}
+
+test "if the editor fails, the draft's place is told and the group is asked again" with scenarios {
+  with_tool(() => {
+    plan_edits(["crash"])
+    printed = answer("r b q")
+    expect printed.contains("The editor exited with code 1. Your draft is in ")
+    expect printed.contains("Blockers:\n  1 x a.c: error: 'n' undeclared")
+  })
+}
+
+test "with no editor, the suggestion can still be accepted" with scenarios {
+  with_tool(() => {
+    printed = run_command("EDITOR= log", input: "r\na\nq\n").stdout
+    expect printed.contains("Set VISUAL or EDITOR") and printed.contains("1 hidden + 2 shown")
   })
 }

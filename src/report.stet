@@ -1,5 +1,7 @@
 // What the developer reads. This module uses no ports.
+import printf
 import ./groups { Group }
+import ./rules { Rule }
 import ./walkthrough { Entry, Walkthrough }
 
 pub fn introduction(walk: Walkthrough) -> Text { "Found {amount(walk.entries)}." }
@@ -17,6 +19,38 @@ pub fn current_group(walk: Walkthrough) -> Text {
     """
 }
 
+// The text that the editor opens with. The rule comes first, where the cursor starts.
+pub fn draft(walk: Walkthrough) -> Text {
+  """
+    {walk.suggestion().lines().join("\n")}
+
+    # This rule has to match the group on screen:
+    #   {one_line(walk.current())}
+    # Each pattern has to match all of its field. * matches any text, ? matches one
+    # character, and \\ makes the next character literal. <n> is how numbers appear
+    # in a group's message. You'll see what it hides before you accept it.
+
+    """
+}
+
+// Shows a rule, what it would hide, and why it can't be accepted, if it can't.
+pub fn trial(walk: Walkthrough, rule: Rule) -> Text {
+  hidden = walk.would_hide(rule)
+  var lines = ["", "The rule"] + rule_listing(rule)
+  lines.push("would hide {amount(hidden)}{if hidden.is_empty() { "." } else { ":" }}")
+  lines += listing(hidden)
+  match walk.refusal(rule) {
+    some(:misses_current) => lines.push("Refused: it doesn't match the group on screen.")
+    some(:hides_blocker) => {
+      lines.push("Refused: it would hide these blockers:")
+      lines += listing(hidden.filter(entry => entry.status is :blocker))
+    }
+    none => {}
+  }
+
+  lines.join("\n")
+}
+
 pub fn summary(walk: Walkthrough) -> Text {
   totals = walk.totals()
   (hidden, shown) = (totals.hidden.with_commas(), totals.shown.with_commas())
@@ -30,6 +64,10 @@ pub fn summary(walk: Walkthrough) -> Text {
   blockers = walk.entries.filter(entry => entry.status is :blocker)
   if not blockers.is_empty() { lines += ["Blockers:"] + listing(blockers) }
   lines.join("\n")
+}
+
+fn rule_listing(rule: Rule) -> List<Text> {
+  rule.lines().map(line => "  {printf.replace_control_chars(line)}")
 }
 
 fn listing(entries: [Entry]) -> List<Text> { entries.map(entry => "  {one_line(entry.group)}") }

@@ -1,12 +1,21 @@
 // The conversation with the developer, one group at a time.
 import ./ask { Choice }
+import ./editor
 import ./report
+import ./rules { Rule }
 import ./walkthrough { Walkthrough }
 
 table Action | meaning: Str {
   skip       | "leave it shown"
   blocker    | "keep rules from hiding it"
+  rule       | "write an ignore rule in your editor"
   quit       | "stop here"
+}
+
+table Verdict | meaning: Str {
+  accept      | "hide these groups, and save the rule at the end"
+  revise      | "open the rule in your editor again"
+  discard     | "go back to the group"
 }
 
 // Steps through the groups until there are no more, or the developer stops.
@@ -19,10 +28,50 @@ pub fn run(edit walk: Walkthrough) {
 }
 
 fn decide(edit walk: Walkthrough) {
+  require not walk.is_finished()
+
   choices = Action.all.map(action => Choice { word: action.name, meaning: action.meaning })
   match Action.all[ask.choose("What now?", choices)] {
     :skip => walk.skip()
     :blocker => walk.mark_blocker()
+    :rule => write_rule(edit walk)
     :quit => fail ask.Stopped {}
   }
+}
+
+// Returns when a rule for the group on screen has been accepted, or the developer gives up on it.
+fn write_rule(edit walk: Walkthrough) {
+  require not walk.is_finished()
+
+  var draft = report.draft(walk)
+  loop {
+    draft = editor.revise(draft) else return
+    acceptable = try_draft(walk, draft)
+    offered: [Verdict] = if acceptable is none { [:revise, :discard] } else { Verdict.all }
+    choices = offered.map(verdict => Choice { word: verdict.name, meaning: verdict.meaning })
+    match offered[ask.choose("And this rule?", choices)] {
+      :accept => return walk.accept(acceptable else panic("accept is only offered for a rule"))
+      :revise => {}
+      :discard => return
+    }
+  }
+}
+
+// Prints what the draft's rule would hide, or what's wrong with it. Returns it if it's acceptable.
+fn try_draft(walk: Walkthrough, draft: Str) -> Rule? {
+  require not walk.is_finished()
+  claim if result is some(rule) { walk.allows(rule) }
+
+  written = rules.parse(draft) catch e {
+    Console.print("Refused: {e.explanation()}")
+    return none
+  }
+
+  [rule] = written else {
+    Console.print("Refused: expected one rule, but found {written.size}.")
+    return none
+  }
+
+  Console.print(report.trial(walk, rule))
+  if walk.refusal(rule) is none { rule } else { none }
 }

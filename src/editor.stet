@@ -1,0 +1,35 @@
+// Opens a draft in the developer's editor.
+import exec
+import io
+import user
+
+// Returns the edited draft. If the editor fails, this says so and returns none.
+pub fn revise(draft: Str) -> Text? {
+  outcome = user.any_editor(draft, io.temp_folder(), ".conf") catch e {
+    Console.print("The rule can't be edited: {e}")
+    return none
+  }
+
+  match outcome {
+    :saved(text) => return text
+    :no_editor => {
+      Console.print("Set VISUAL or EDITOR to edit rules. This is the suggested one.")
+      return draft
+    }
+    :failed(status) => Console.print("The editor {ending(status)}.")
+    :draft_left(path, status) => {
+      Console.print("The editor {ending(status)}. Your draft is in {path.display()}")
+    }
+  }
+
+  none
+}
+
+fn ending(status: exec.ExitStatus) -> Text {
+  match status {
+    :exited(code) => "exited with code {code}"
+    :killed(signal) => "was ended by signal {signal}"
+    :not_runnable | :failed(_) => "couldn't be started"
+    :timed_out | :needs_terminal | :too_large | :canceled => "was stopped"
+  }
+}
