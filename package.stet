@@ -4,6 +4,6 @@ stet 55 sha384:26ddffcae810c9e652173bd82c143449b901fbec22662ef3d37be99e9c436ea6b
 limits src/main.stet
   may read args
   // The editor is whatever the developer names, and its draft is a temporary file.
-  may edit $TMPDIR, /tmp
+  may edit $--rules, .triage-ignore, $TMPDIR, /tmp
   may run anything
   only src/editor may use programs

@@ -24,10 +24,6 @@ pub fn choose(question: Str, choices: [Choice]) -> Size {
 }
 
 fn read_answer() -> Text {
-  line = io.read_stdin_line(system.no_limit) catch e {
-    if e.reason is not :canceled { io.print_error("triage: {e}") }
-    fail Stopped {}
-  }
-
-  (line else fail Stopped {}).utf8_lossy().trim().lower_ascii()
+  line = io.read_stdin_line(system.no_limit) else fail Stopped {}
+  line.utf8_lossy().trim().lower_ascii()
 }

@@ -2,20 +2,30 @@
 import cli
 import io
 import system
+import user
 import ./build_log
 import ./groups
 import ./report
+import ./rules { Rule }
+import ./rules_file
 import ./session
 import ./walkthrough { Walkthrough }
 
+// Nothing is written but the accepted rules, and the editor's draft.
+claim never uses files except [files.read, rules_file.save, user.any_editor]
+
 // Steps through a build's errors, and saves rules for the ones to ignore.
 data Options {
-  log: cli.File,  // the build's output
+  log: cli.File,     // the build's output
+  rules: cli.File?,  // the project's rules (default: .triage-ignore)
 }
 
-Options is cli.Cli { log as "LOG" }
+Options is cli.Cli { log as "LOG", rules as "--rules FILE" }
+
+type Unreadable { message: Text }
 
 const bad_input: u8 = 2
+const not_saved: u8 = 3
 
 fn report_error(exit_code: u8, message: Str) -> u8 {
   io.report(exit_code, "triage: {system.unquoted_line(message)}")
@@ -26,11 +36,44 @@ fn read_log(path: Path) -> List<build_log.Message> {
   build_log.messages(io.read(path).utf8_lossy().trim_prefix("\u{feff}"))
 }
 
+fn read_rules(path: Path) -> List<Rule> {
+  rules_file.load(path) catch e {
+    message = match e {
+      rules.SyntaxError(mistake) => "{path.display()}: {mistake.explanation()}"
+      io.Error(failure) => "{failure}"
+    }
+
+    fail Unreadable { message }
+  }
+}
+
+// The rules are saved first, so that a closed output can't lose them.
+fn finish(walk: Walkthrough, rules_path: Path) -> u8 {
+  rules_file.save(rules_path, walk) catch e {
+    Console.print(report.summary(walk))
+    return report_error(not_saved, "the new rules may not have been saved: {e}")
+  }
+
+  Console.print(report.summary(walk))
+  if not walk.accepted.is_empty() {
+    Console.print("Saved {walk.accepted.size.with_noun("rule", "rules")} to {rules_path.display()}")
+  }
+
+  0
+}
+
 fn main() -> u8 {
   options = cli.read<Options>("triage") catch e { return cli.report(e) }
+  rules_path: Path = if options.rules is some(file) { file.path() } else { ".triage-ignore" }
   messages = read_log(options.log.path()) catch e { return report_error(bad_input, "{e}") }
-  var walk = Walkthrough(groups.merge(messages), [])
-  session.run(edit walk)
-  Console.print(report.summary(walk))
-  0
+  earlier = read_rules(rules_path) catch e { return report_error(bad_input, e.message) }
+
+  var walk = Walkthrough(groups.merge(messages), earlier)
+  session.run(edit walk) catch e {
+    // The rules that were accepted before the answers broke off are still worth saving.
+    exit_code = report_error(bad_input, "{e}")
+    return max(exit_code, finish(walk, rules_path))
+  }
+
+  finish(walk, rules_path)
 }

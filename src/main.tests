@@ -1,5 +1,8 @@
 // These tests run the real main on a simulated machine.
-import server/scenarios { CommandResult, read_file, run_command, write_file }
+import server/scenarios {
+  CommandResult, check_all_or_nothing, becomes_true, read_file, run_command, start_command,
+  write_file,
+}
 
 const log = """
   gcc -c a.c
@@ -9,6 +12,8 @@ const log = """
   a.c:9:9: warning: unused variable ‘y’ [-Wunused]
   """
 const everything = "file: *\ncode: *\nmessage: *"
+const any_undeclared = "file: a.c\ncode:\nmessage: '*' undeclared\n"
+const any_unused = "file: a.c\ncode: -Wunused\nmessage: unused variable '*'\n"
 const unused_y = "file: a.c\ncode: -Wunused\nmessage: *'y'"
 
 // The editor copies each draft to "opened", and then saves the next of the texts in "edits". With
@@ -110,9 +115,7 @@ test "a missing log is reported" with scenarios {
 test "the editor opens with a suggestion, and what it would hide is shown" with scenarios {
   with_tool(() => {
     printed = answer("s r a")
-    expect read_file("opened")
-        ?.starts_with("file: a.c\ncode: -Wunused\nmessage: unused variable '*'\n")
-      == true
+    expect read_file("opened") is some(draft) and draft.starts_with(any_unused)
     expect printed.ends_with("""
       The rule
         file: a.c
@@ -125,6 +128,11 @@ test "the editor opens with a suggestion, and what it would hide is shown" with 
 
       Summary: 3 groups = 2 hidden + 1 shown
       Shown: 0 blockers, 1 skipped, 0 not reached
+      New rule:
+        file: a.c
+        code: -Wunused
+        message: unused variable '*'
+      Saved 1 rule to .triage-ignore
 
       """)
   })
@@ -143,6 +151,7 @@ test "a bad rule is refused, and can't be accepted" with scenarios {
     printed = answer("b r accept d s s")
     expect printed.contains("Refused: {reason}\nAnd this rule? [r]evise, [d]iscard\n")
     expect printed.contains("0 hidden + 3 shown\nShown: 1 blocker, 2 skipped, 0 not reached")
+    expect read_file(".triage-ignore") is none
   })
 }
 
@@ -173,5 +182,72 @@ test "with no editor, the suggestion can still be accepted" with scenarios {
   with_tool(() => {
     printed = run_command("EDITOR= log", input: "r\na\nq\n").stdout
     expect printed.contains("Set VISUAL or EDITOR") and printed.contains("1 hidden + 2 shown")
+  })
+}
+
+test "saved rules hide their groups in the next run" with scenarios {
+  with_tool(() => {
+    _ = answer("r a r a")
+    expect read_file(".triage-ignore") == "{any_undeclared}\n{any_unused}"
+    expect answer("b") == """
+      Found 3 groups (4 messages). Saved rules hide 3 groups (4 messages).
+
+      Summary: 3 groups = 3 hidden + 0 shown
+      Shown: 0 blockers, 0 skipped, 0 not reached
+
+      """
+  })
+}
+
+test "a rule is added after what the file has, however the run ends" with scenarios {
+  before = "# Ask Ann first.\r\n{unused_y}"
+  with_tool(() => {
+    write_file("mine", before)
+    expect run_command("log --rules mine", input: each("r\na\nq\n", "r\na\n")).exit_code == 0
+    expect read_file("mine") == "{before}\n\n{any_undeclared}"
+    expect read_file(".triage-ignore") is none
+  })
+}
+
+test "a rules file that can't be read stops the run before it starts" with scenarios {
+  with_tool(() => {
+    expect run_command("log --rules log", input: "r\na\n")
+      == CommandResult { exit_code: 2, stderr: "triage: log: line 1: expected \"file:\"\n" }
+    expect read_file("log") == log
+  })
+}
+
+test "rules that can't be saved are still printed" with scenarios {
+  with_tool(() => {
+    result = run_command("log --rules missing/mine", input: "r\na\n")
+    expect result.exit_code == 3 and result.stderr.contains("may not have been saved")
+    expect result.stdout.ends_with("New rule:\n  file: a.c\n  code:\n  message: '*' undeclared\n")
+  })
+}
+
+test "whatever fails, the file keeps its old rules, with or without the whole new one"
+    with scenarios {
+  with_tool(() => {
+    write_file(".triage-ignore", unused_y)
+
+    // A second run may find the rules that an interrupted one hadn't synced. It then has nothing to
+    // ask or save, and doesn't say that it saved anything.
+    check_all_or_nothing("EDITOR= log", input: "r\na\n", second_run_lasts: false)
+  })
+}
+
+test "two walkthroughs at once keep each other's rules" with scenarios {
+  with_tool(() => {
+    first = start_command("log")
+    second = start_command("log")
+    first.type_text("r\na\n")
+    second.type_text("s\nr\n")
+    expect becomes_true(1s, () => [first, second].all(run => run.stdout().contains("would hide")))
+    first.type_text("q\n")
+    second.type_text("a\n")
+    expect first.wait_for_exit(1m) == 0 and second.wait_for_exit(1m) == 0
+    expect read_file(".triage-ignore") is some(saved)
+      and saved.contains(any_undeclared)
+      and saved.contains(any_unused)
   })
 }

@@ -4,7 +4,11 @@ import ./groups { Group }
 import ./rules { Rule }
 import ./walkthrough { Entry, Walkthrough }
 
-pub fn introduction(walk: Walkthrough) -> Text { "Found {amount(walk.entries)}." }
+pub fn introduction(walk: Walkthrough) -> Text {
+  found = "Found {amount(walk.entries)}."
+  if walk.earlier.is_empty() { return found }
+  "{found} Saved rules hide {amount(walk.entries.filter(entry => entry.status is :hidden))}."
+}
 
 pub fn current_group(walk: Walkthrough) -> Text {
   group = walk.current()
@@ -63,6 +67,7 @@ pub fn summary(walk: Walkthrough) -> Text {
   ]
   blockers = walk.entries.filter(entry => entry.status is :blocker)
   if not blockers.is_empty() { lines += ["Blockers:"] + listing(blockers) }
+  for each in walk.accepted { lines += ["New rule:"] + rule_listing(each.rule) }
   lines.join("\n")
 }
 
