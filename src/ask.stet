@@ -1,6 +1,9 @@
-// Asks the developer to choose.
+// Asks the developer to choose, from a menu on a terminal, or else by reading whole lines.
 import io
+import screen_io
 import system
+import terminal
+import extra/prompt
 
 // The developer won't be answering any more.
 pub data Stopped {}
@@ -8,8 +11,30 @@ pub data Stopped {}
 // `word` is what to type. The words of one question begin with different letters.
 pub data Choice { word: Text, meaning: Text }
 
-// Returns the index of the choice.
+// Returns the index of the choice. The last one has to be the way out, since Esc picks it.
 pub fn choose(question: Str, choices: [Choice]) -> Size {
+  require not choices.is_empty()
+
+  from_menu(question, choices) catch e {
+    match e {
+      terminal.NoTerminal(_) => from_lines(question, choices)
+      screen_io.Interrupted(_) => fail Stopped {}
+      system.FsError(reason) => fail io.error("terminal", reason)
+    }
+  }
+}
+
+fn from_menu(question: Str, choices: [Choice]) -> Size {
+  require not choices.is_empty()
+
+  // Answers in a pipe or a file are for from_lines, even if there's a terminal to ask on.
+  if not Terminal.is_terminal(:input) { fail terminal.NoTerminal {} }
+  var menu = prompt.Menu.new(question, choices.map(choice => "{choice.word}: {choice.meaning}"))
+  picked = terminal.prompt(screen => with screen_io.ScreenIo = screen { menu.select() })
+  picked else choices.size - 1
+}
+
+fn from_lines(question: Str, choices: [Choice]) -> Size {
   hints = choices.map(choice => "[{choice.word.first_chars(1)}]{choice.word[1..]}").join(", ")
   loop {
     Console.print("{question} {hints}")

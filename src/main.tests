@@ -1,7 +1,8 @@
 // These tests run the real main on a simulated machine.
+import tasks
 import server/scenarios {
-  CommandResult, check_all_or_nothing, becomes_true, read_file, run_command, start_command,
-  write_file,
+  CommandResult, HostProcess, check_all_or_nothing, becomes_true, read_file, run_command,
+  start_command, write_file,
 }
 
 const log = """
@@ -249,5 +250,43 @@ test "two walkthroughs at once keep each other's rules" with scenarios {
     expect read_file(".triage-ignore") is some(saved)
       and saved.contains(any_undeclared)
       and saved.contains(any_unused)
+  })
+}
+
+// Waits for the menu that follows `shown`, and then types the keys.
+fn press(run: HostProcess, shown: Str, keys: Str) {
+  expect becomes_true(1s, () => {
+    run.terminal_output().cut_last_text(shown).1 is some(after) and after.contains("?")
+  })
+
+  _ = tasks.sleep(100ms)  // A menu ignores an Enter that comes before it has been drawn.
+  run.type_text(keys)
+}
+
+test "on a terminal, a choice is made by its first letter or by the arrow keys" with scenarios {
+  (blocker, skip, rule, accept) =
+    each(("b\r", "s\r", "r\r", "a\r"), ("\u{1b}[B\r", "\r", "\u{1b}[B\u{1b}[B\r", "\r"))
+  with_tool(() => {
+    run = start_command("log", has_terminal: true)
+    press(run, "Group 1 of 3", blocker)
+    press(run, "Group 2 of 3", skip)
+    press(run, "Group 3 of 3", rule)
+    press(run, "would hide 2 groups", accept)
+    expect run.wait_for_exit(1m) == 0
+    expect run.terminal_output().contains("Shown: 1 blocker, 0 skipped, 0 not reached")
+    expect read_file(".triage-ignore") == any_unused
+  })
+}
+
+test "quitting, Esc, Ctrl-C and Ctrl-D all keep the accepted rules" with scenarios {
+  with_tool(() => {
+    run = start_command("log", has_terminal: true)
+    press(run, "Group 1 of 3", "r\r")
+    press(run, "would hide 1 group", "a\r")
+    press(run, "Group 2 of 3", "r\r")
+    press(run, "would hide 2 groups", each("d\r", "\u{1b}"))
+    press(run, "discard: go back", each("q\r", "\u{1b}", "\u{3}", "\u{4}"))
+    expect run.wait_for_exit(1m) == 0
+    expect read_file(".triage-ignore") == any_undeclared
   })
 }
