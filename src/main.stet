@@ -1,6 +1,7 @@
 // The command line, and the files that it names.
 import cli
 import io
+import sockets
 import system
 import user
 import ./build_log
@@ -47,6 +48,14 @@ fn read_rules(path: Path) -> List<Rule> {
   }
 }
 
+fn run_session(edit walk: Walkthrough) -> u8 {
+  session.run(edit walk) catch e {
+    if e.reason is not :canceled { return report_error(bad_input, "{e}") }
+  }
+
+  0
+}
+
 // The rules are saved first, so that a closed output can't lose them.
 fn finish(walk: Walkthrough, rules_path: Path) -> u8 {
   rules_file.save(rules_path, walk) catch e {
@@ -69,11 +78,13 @@ fn main() -> u8 {
   earlier = read_rules(rules_path) catch e { return report_error(bad_input, e.message) }
 
   var walk = Walkthrough(groups.merge(messages), earlier)
-  session.run(edit walk) catch e {
-    // The rules that were accepted before the answers broke off are still worth saving.
-    exit_code = report_error(bad_input, "{e}")
-    return max(exit_code, finish(walk, rules_path))
-  }
 
-  finish(walk, rules_path)
+  // A signal, such as from a closed window, ends the walkthrough as quitting does.
+  (exit_code, received) = sockets.until_signal([:int, :term, :hup], 10s, () => {
+    session_code = run_session(edit walk)
+    max(session_code, as_cleanup(() => finish(walk, rules_path)))
+  })
+
+  if received is some(signal) { Signals.exit_with_signal(signal) }
+  exit_code
 }

@@ -1,5 +1,6 @@
 // These tests run the real main on a simulated machine.
 import tasks
+import unix
 import server/scenarios {
   CommandResult, HostProcess, check_all_or_nothing, becomes_true, read_file, run_command,
   start_command, write_file,
@@ -253,10 +254,11 @@ test "two walkthroughs at once keep each other's rules" with scenarios {
   })
 }
 
-// Waits for the menu that follows `shown`, and then types the keys.
+// Waits for the question that follows `shown`, and then types the keys.
 fn press(run: HostProcess, shown: Str, keys: Str) {
   expect becomes_true(1s, () => {
-    run.terminal_output().cut_last_text(shown).1 is some(after) and after.contains("?")
+    output = run.stdout() + run.terminal_output()  // Only a terminal's output has the menu.
+    output.cut_last_text(shown).1 is some(after) and after.contains("?")
   })
 
   _ = tasks.sleep(100ms)  // A menu ignores an Enter that comes before it has been drawn.
@@ -287,6 +289,21 @@ test "quitting, Esc, Ctrl-C and Ctrl-D all keep the accepted rules" with scenari
     press(run, "would hide 2 groups", each("d\r", "\u{1b}"))
     press(run, "discard: go back", each("q\r", "\u{1b}", "\u{3}", "\u{4}"))
     expect run.wait_for_exit(1m) == 0
+    expect read_file(".triage-ignore") == any_undeclared
+  })
+}
+
+test "a signal keeps the accepted rules" with scenarios {
+  (signal, exit_code) = each((unix.SignalKind.int, 130), (:term, 143), (:hup, 129))
+  has_terminal = each(false, true)
+  enter = if has_terminal { "\r" } else { "\n" }
+  with_tool(() => {
+    run = start_command("log", has_terminal: has_terminal)
+    press(run, "Group 1 of 3", "r{enter}")
+    press(run, "would hide 1 group", "a{enter}")
+    press(run, "Group 2 of 3", "")
+    run.signal(signal)
+    expect run.wait_for_exit(1m) == exit_code
     expect read_file(".triage-ignore") == any_undeclared
   })
 }
