@@ -68,7 +68,14 @@ fn finish(walk: Walkthrough, rules_path: Path) -> u8 {
     Console.print("Saved {walk.accepted.size.with_noun("rule", "rules")} to {rules_path.display()}")
   }
 
+  warn_of_conflicts(walk, rules_path)
   0
+}
+
+// Another run, or a person, may have added a rule without knowing of this run's blockers.
+fn warn_of_conflicts(walk: Walkthrough, rules_path: Path) {
+  warning = report.conflicts(walk, read_rules(rules_path)) catch e { e.message }
+  if warning is some(text) { io.print_error("triage: warning: {text}") }
 }
 
 fn main() -> u8 {

@@ -307,3 +307,14 @@ test "a signal keeps the accepted rules" with scenarios {
     expect read_file(".triage-ignore") == any_undeclared
   })
 }
+
+test "a warning is given if another run saves a rule that matches a blocker" with scenarios {
+  with_tool(() => {
+    run = start_command("log")
+    press(run, "Group 1 of 3", "b\n")
+    _ = answer("r a q")
+    press(run, "Group 2 of 3", "q\n")
+    expect run.wait_for_exit(1m) == 0
+    expect run.stderr().ends_with("will hide these blockers:\n  1 x a.c: error: 'n' undeclared\n")
+  })
+}

@@ -71,6 +71,19 @@ pub fn summary(walk: Walkthrough) -> Text {
   lines.join("\n")
 }
 
+// Returns a warning if any of the `saved` rules match this walkthrough's blockers.
+pub fn conflicts(walk: Walkthrough, saved: [Rule]) -> Text? {
+  at_risk = walk.entries.filter(entry => {
+    entry.status is :blocker and saved.any(rule => rule.matches(entry.group.signature))
+  })
+
+  if at_risk.is_empty() { return none }
+  """
+    rules that were saved from elsewhere during this run will hide these blockers:
+    {listing(at_risk).join("\n")}
+    """
+}
+
 fn rule_listing(rule: Rule) -> List<Text> {
   rule.lines().map(line => "  {printf.replace_control_chars(line)}")
 }
