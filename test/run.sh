@@ -1,7 +1,31 @@
 #!/bin/sh
-# Runs the built program, $PROGRAM, in an empty folder.
+# Runs the built program, $PROGRAM, with a real editor process. It starts in an empty folder.
 set -eu
 
-printf 'gcc -c a.c\na.c:1:5: error: no\n' > log
-echo blocker | "$PROGRAM" log > out
-grep -qxF '  1 x a.c: error: no' out
+expect_line() {
+  grep -qxF -- "$1" out || { echo "expected '$1', but got:"; cat out; exit 1; }
+}
+
+cat > build.log <<'END'
+src/net.c:14:3: error: 'sock' undeclared
+vendor/zip.c:10:7: warning: unused variable 'n' [-Wunused-variable]
+vendor/zip.c:52:7: warning: unused variable 'n' [-Wunused-variable]
+vendor/tar.c:31:9: warning: unused variable 'len' [-Wunused-variable]
+END
+
+# The first edit would hide the blocker. The second is limited to vendor/.
+cat > editor.sh <<'END'
+if grep -qxF 'file: *' "$1"; then file='vendor/*'; else file='*'; fi
+printf 'file: %s\ncode: *\nmessage: *\n' "$file" > "$1"
+END
+
+mkdir drafts
+export TMPDIR="$PWD/drafts" VISUAL='sh editor.sh'
+printf '%s\n' blocker rule revise accept | "$PROGRAM" build.log > out
+expect_line 'Refused: it would hide these blockers:'
+expect_line 'Summary: 3 groups = 2 hidden + 1 shown'
+printf 'file: vendor/*\ncode: *\nmessage: *\n' | diff - .triage-ignore
+test -z "$(ls -A drafts)"
+
+"$PROGRAM" build.log < /dev/null > out
+expect_line 'Found 3 groups (4 messages). Saved rules hide 2 groups (3 messages).'
