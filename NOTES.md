@@ -11,8 +11,30 @@
 1. A group's count is the number of raw messages merged into it, and every message is in exactly
    one group.
 2. A rule that I save matches the group that was on screen when I wrote it.
-3. No rule hides a group that I marked as a blocker, whichever came first.
+3. No rule that a walkthrough loads or accepts matches a group that I marked as a blocker in it.
 4. The hidden groups and the groups still shown add up to all the groups.
 5. A group is hidden only if a rule matches it, and a new rule hides just what I was shown that it
    would.
 6. I don't lose rules. Those that I accepted are saved, and the rest of the file stays as it was.
+
+## Other rules
+- A message is an error or a warning, with or without a place. Notes, source excerpts and make's own
+  lines aren't messages. A line with a source position but no label, as Go prints, is an error.
+- A message has to begin its line, so timestamps and other prefixes have to be removed from a log
+  first. An indented line counts only if it has both a position and a label.
+- A message that names no source file is filed under its tool, as in `collect2`, or under no file.
+- `.` and `..` in a file's path are resolved by spelling. `-Werror=x` is the code `-Wx`.
+- Normalizing removes colors, evens out spacing and quotation marks, and replaces decimal and `0x`
+  numbers.
+- An error and a warning can share a group, which then counts as an error. A rule hides both.
+- Groups with errors come first, and otherwise they're in the log's order.
+- A hidden group isn't stepped through, so it can't be marked. A rule may hide a skipped group.
+- The suggested rule has `*` for each quoted name, unless that would hide a blocker.
+- With no editor set, the suggested rule is offered as it is. If the editor fails, the group is asked
+  about again.
+- Quitting, Ctrl-C, a signal and the end of input all print the summary and save the rules accepted
+  so far. Esc quits at a group, and discards at a rule. Groups that weren't reached count as shown.
+- A rules file with a mistake in it stops the run before the first group. If no rule is accepted, the
+  file isn't made or changed.
+- If a rule that's saved from elsewhere during a run matches one of its blockers, the run ends with a
+  warning, and leaves that rule in the file.

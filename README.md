@@ -1,3 +1,54 @@
 # triage
 
-Steps through a build's errors, and saves rules for the ones to ignore.
+After a large build fails, `triage` merges its repeated compiler and linker messages into groups, by
+file, code and normalized message, and steps through them. At each group you can **skip** it, mark
+it as a **blocker**, or write an ignore **rule** in your editor. You see what a rule would hide
+before you accept it. At the end you get a summary, and the rules are saved for the next build.
+
+## Running it
+`stet build` writes the program to tmp/main. Put that on your PATH as `triage`. Then, in your
+project's folder:
+
+    make -k > build.log 2>&1
+    triage build.log
+
+It reads the plain-text messages of GCC, Clang, GNU ld, lld, rustc, Go, MSVC and tsc. Your editor is
+the one in `VISUAL` or `EDITOR`. Rules are kept in `.triage-ignore`, or the file after `--rules`.
+
+On a terminal, choose with the arrow keys or a first letter, and then Enter. Otherwise each line of
+input is an answer, so this skips one group and marks the next:
+
+    printf 'skip\nblocker\n' | triage build.log
+
+It exits with 0 even if there are blockers, with 2 if an option is wrong or an input can't be read,
+and with 3 if the rules can't be saved.
+
+## Rules
+    file: vendor/*
+    code: -Wunused-variable
+    message: unused variable '*'
+
+A rule has these three lines in this order, and each pattern has to match all of its field. `*`
+matches any text, including `/`. `?` matches one character, and `\` makes the next one literal.
+`message` is matched against the group's message, in which each number is `<n>`. A line that begins
+with `#` is a comment. To see a group again, delete its rule from the file.
+
+## What's proved
+- Each group's count is the number of messages with its file, code and normalized message, and every
+  message is in exactly one group. Finding the messages in a log and normalizing them is only tested.
+- An accepted rule matches the group that the walkthrough was at. No accepted rule, and no rule that
+  was loaded at the start, matches a group marked as a blocker in that run. A rule that's been read
+  from the editor is refused only if it would break one of those.
+- A group is hidden exactly when one of those rules matches it. Accepting a rule hides the groups
+  that were found for its preview, and changes no others.
+- The hidden groups and the shown groups add up to all the groups.
+- The bytes that are saved begin with all that the rules file had.
+
+## What's only tested
+- What a pattern matches, that a suggested rule can be accepted, and that a saved rule reads back
+  the same.
+- What's printed, the menus and the editor. MSVC's, tsc's, Clang's and lld's formats are tested on
+  hand-written lines only.
+- That accepted rules are saved after quitting or a signal, that two runs keep each other's rules,
+  and that a crash or a failing disk leaves the file whole.
+- Size: a million messages in 50,000 groups load in about a second, in under 400 MB.
