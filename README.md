@@ -42,7 +42,8 @@ with `#` is a comment. To see a group again, delete its rule from the file.
 - A group is hidden exactly when one of those rules matches it. Accepting a rule hides the groups
   that were found for its preview, and changes no others.
 - The hidden groups and the shown groups add up to all the groups.
-- The bytes that are saved begin with all that the rules file had.
+- Adding rules to the text of the rules file keeps all that it had. Reading and writing the file is
+  only tested.
 
 ## What's only tested
 - What a pattern matches, that a suggested rule can be accepted, and that a saved rule reads back
