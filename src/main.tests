@@ -318,3 +318,101 @@ test "a warning is given if another run saves a rule that matches a blocker" wit
     expect run.stderr().ends_with("will hide these blockers:\n  1 x a.c: error: 'n' undeclared\n")
   })
 }
+
+test "ESLint's rows are grouped under the file above them" with scenarios {
+  with_tool(() => {
+    write_file(
+      "log",
+      """
+
+        > app@1.0.0 lint
+        > eslint .
+
+        /p/src/app.js
+           1:10  error    'foo' is defined but never used  no-unused-vars
+           3:1   warning  Unexpected console statement     no-console
+          19:1   warning  Unexpected console statement     no-console
+
+        /p/src/my page.js
+          7:3  error  Parsing error: Unexpected token )
+
+        ✖ 4 problems (2 errors, 2 warnings)
+          1 error and 0 warnings potentially fixable with the `--fix` option.
+
+        """,
+    )
+    expect answer("s b s") == """
+      Found 3 groups (4 messages).
+
+      Group 1 of 3: 1 error
+        file:    /p/src/app.js
+        code:    no-unused-vars
+        message: 'foo' is defined but never used
+        first:   /p/src/app.js:1:10  error    'foo' is defined but never used  no-unused-vars
+      What now? [s]kip, [b]locker, [r]ule, [q]uit
+
+      Group 2 of 3: 1 error
+        file:    /p/src/my page.js
+        code:    (none)
+        message: Parsing error: Unexpected token )
+        first:   /p/src/my page.js:7:3  error  Parsing error: Unexpected token )
+      What now? [s]kip, [b]locker, [r]ule, [q]uit
+
+      Group 3 of 3: 2 warnings
+        file:    /p/src/app.js
+        code:    no-console
+        message: Unexpected console statement
+        first:   /p/src/app.js:3:1   warning  Unexpected console statement     no-console
+      What now? [s]kip, [b]locker, [r]ule, [q]uit
+
+      Summary: 3 groups = 0 hidden + 3 shown
+      Shown: 1 blocker, 2 skipped, 0 not reached
+      Blockers:
+        1 x /p/src/my page.js: error: Parsing error: Unexpected token )
+
+      """
+  })
+}
+
+test "a rule can hide ESLint's code, in a log that has colors and a compiler too" with scenarios {
+  with_tool(() => {
+    write_file(
+      "log",
+      """
+        a.c:3:9: warning: unused variable 'x' [-Wunused-variable]\r
+        \r
+        \u{1b}[0m\u{1b}[4m/p/a.ts\u{1b}[24m\u{1b}[0m\r
+        \u{1b}[0m  \u{1b}[2m2:9\u{1b}[22m  \u{1b}[33mwarning\u{1b}[39m  Unexpected any. Specify a different type  \u{1b}[2m@typescript-eslint/no-explicit-any\u{1b}[22m\u{1b}[0m\r
+        \u{1b}[0m  \u{1b}[2m5:1\u{1b}[22m  \u{1b}[31merror\u{1b}[39m    Expected indentation of 2 spaces          \u{1b}[2mindent\u{1b}[22m\u{1b}[0m\r
+        \r
+        /p/b.ts\r
+          4:9  warning  Unexpected any. Specify a different type  @typescript-eslint/no-explicit-any\r
+
+        """,
+    )
+    write_file(".triage-ignore", "file: *\ncode: @typescript-eslint/*\nmessage: *\n")
+    expect answer("b s") == """
+      Found 4 groups (4 messages). Saved rules hide 2 groups (2 messages).
+
+      Group 1 of 4: 1 error
+        file:    /p/a.ts
+        code:    indent
+        message: Expected indentation of <n> spaces
+        first:   /p/a.ts:5:1  error    Expected indentation of 2 spaces          indent
+      What now? [s]kip, [b]locker, [r]ule, [q]uit
+
+      Group 2 of 4: 1 warning
+        file:    a.c
+        code:    -Wunused-variable
+        message: unused variable 'x'
+        first:   a.c:3:9: warning: unused variable 'x' [-Wunused-variable]
+      What now? [s]kip, [b]locker, [r]ule, [q]uit
+
+      Summary: 4 groups = 2 hidden + 2 shown
+      Shown: 1 blocker, 1 skipped, 0 not reached
+      Blockers:
+        1 x /p/a.ts: error: Expected indentation of <n> spaces [indent]
+
+      """
+  })
+}
