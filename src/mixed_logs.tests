@@ -1,0 +1,104 @@
+// Draws findings, prints them as each tool would, and expects to read back exactly those findings.
+import ./build_log { Message, Severity }
+
+// Pieces of a finding's text. Most of them mean something elsewhere in a log.
+table Phrase | text: Str {
+  plain      | "unused `x`"
+  label      | "error: no"
+  place      | "a.py:1:2: warning: no"
+  row        | "1:2  error  not here"
+  gutter     | "X | Y"
+  quoted     | "\"x\": y"
+  flag       | "see [-Wall]"
+  code       | "E501 too"
+  fixable    | "not [*]"
+  arrow      | "--> a.py:1:2"
+}
+
+table Stem | printed: Str    | file: Str {
+  plain    | "app/main"      | "app/main"
+  dotted   | "./app/../main" | "main"
+  absolute | "/p/main"       | "/p/main"
+  windows  | `C:\p\main`     | `C:\p\main`
+  spaced   | "my app/a b"    | "my app/a b"
+}
+
+table EslintRule | code: Str {
+  unnamed        | ""
+  core           | "no-console"
+  plugin         | "@typescript-eslint/no-explicit-any"
+}
+
+data Finding { line: u16, column: u8, first: Phrase, second: Phrase? }
+
+fn Finding.position(self) -> Text { "{@line}:{@column}" }
+
+fn Finding.text(self) -> Text {
+  if @second is some(second) { "{@first.text} {second.text}" } else { @first.text }
+}
+
+data Row { finding: Finding, severity: Severity, rule: EslintRule, padding: Padding }
+type Padding = Int where 2 <= it <= 5
+
+type Output =
+  | gcc(Stem, Finding, Severity)
+  | go(Finding)
+  | rustc(Stem, Finding)
+  | eslint(Stem, List<Row>)
+
+// The lines of a log, and the messages that they hold.
+data Sample { lines: List<Text> = [], expected: List<Message> = [] }
+
+fn Sample.add_gcc(edit self, stem: Stem, finding: Finding, severity: Severity) {
+  text = finding.text()
+  line = "{stem.printed}.c:{finding.position()}: {severity.name}: {text} [-Wx]"
+  @lines += [line, "    1 | {text}", "      | ^~~"]
+  @expected.push(Message { file: "{stem.file}.c", code: "-Wx", text, severity, line })
+}
+
+fn Sample.add_go(edit self, finding: Finding) {
+  text = "SHA256 {finding.text()} here"
+  line = "./a.go:{finding.position()}: {text}"
+  @lines += ["# example.org/a", line]
+  @expected.push(Message { file: "a.go", code: "", text, severity: :error, line })
+}
+
+fn Sample.add_rustc(edit self, stem: Stem, finding: Finding) {
+  (text, place) = (finding.text(), "{stem.printed}.rs:{finding.position()}")
+  @lines += ["error[E0308]: {text}", " --> {place}", "  |", "1 | {text}", ""]
+  line = "{place}: error[E0308]: {text}"
+  @expected.push(Message { file: "{stem.file}.rs", code: "E0308", text, severity: :error, line })
+}
+
+fn Sample.add_eslint(edit self, stem: Stem, rows: [Row]) {
+  @lines += ["", "{stem.printed}.js"]
+  for Row { finding, severity, rule, padding } in rows {
+    (text, gap) = (finding.text(), " ".repeat(padding))
+    row = [finding.position(), severity.name, text, rule.code].join(gap)
+    @lines.push(gap + row)
+    line = "{stem.printed}.js:{row.trim()}"
+    @expected.push(Message { file: "{stem.file}.js", code: rule.code, text, severity, line })
+  }
+
+  @lines += ["", "✖ 2 problems (1 error, 1 warning)", "  1 error and 0 warnings are fixable."]
+}
+
+test "every finding is read once, with its own file and code, whatever tools share the log" (
+  outputs: List<Output>,
+  has_colors: Bool,
+  has_crlf: Bool,
+) {
+  var sample = Sample {}
+  for output in outputs {
+    match output {
+      :gcc(stem, finding, severity) => sample.add_gcc(stem, finding, severity)
+      :go(finding) => sample.add_go(finding)
+      :rustc(stem, finding) => sample.add_rustc(stem, finding)
+      :eslint(stem, rows) => sample.add_eslint(stem, rows)
+    }
+  }
+
+  color = if has_colors { "\u{1b}[0m" } else { "" }
+  lines = sample.lines.map(line => color + line.replace(" ", "{color} ") + color)
+  expect build_log.messages(lines.join(if has_crlf { "\r\n" } else { "\n" })) == sample.expected
+}
