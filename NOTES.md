@@ -16,12 +16,14 @@
 5. A group is hidden only if a rule matches it, and a new rule hides just what I was shown that it
    would.
 6. I don't lose rules. Those that I accepted are saved, and the rest of the file stays as it was.
+7. Every finding in a form that README.md lists is counted exactly once, under its own file and code,
+   whatever other tools wrote to the same log.
 
 ## Other rules
 - A message is an error or a warning, with or without a place. Notes, source excerpts and make's own
   lines aren't messages. A line with a source position but no label, as Go prints, is an error.
 - A message has to begin its line, so timestamps and other prefixes have to be removed from a log
-  first. An indented line counts only if it has both a position and a label.
+  first. An indented line counts only if it has both a position and a label, as ESLint's rows do.
 - A message that names no source file is filed under its tool, as in `collect2`, or under no file.
 - `.` and `..` in a file's path are resolved by spelling. `-Werror=x` is the code `-Wx`.
 - Normalizing removes colors, evens out spacing and quotation marks, and replaces decimal and `0x`

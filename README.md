@@ -1,9 +1,9 @@
 # triage
 
-After a large build fails, `triage` merges its repeated compiler and linker messages into groups, by
-file, code and normalized message, and steps through them. At each group you can **skip** it, mark
-it as a **blocker**, or write an ignore **rule** in your editor. You see what a rule would hide
-before you accept it. At the end you get a summary, and the rules are saved for the next build.
+After a large build fails, `triage` merges its repeated compiler, linker and linter messages into
+groups, by file, code and normalized message, and steps through them. At each group you can **skip**
+it, mark it as a **blocker**, or write an ignore **rule** in your editor. You see what a rule would
+hide before you accept it. At the end you get a summary, and the rules are saved for the next build.
 
 ## Running it
 `stet build` writes the program to tmp/main. Put that on your PATH as `triage`. Then, in your
@@ -12,8 +12,9 @@ project's folder:
     make -k > build.log 2>&1
     triage build.log
 
-It reads the plain-text messages of GCC, Clang, GNU ld, lld, rustc, Go, MSVC and tsc. Your editor is
-the one in `VISUAL` or `EDITOR`. Rules are kept in `.triage-ignore`, or the file after `--rules`.
+It reads the plain-text messages of GCC, Clang, GNU ld, lld, rustc, Go, MSVC and tsc, and of the
+linters below. One log may mix them all. Your editor is the one in `VISUAL` or `EDITOR`. Rules are
+kept in `.triage-ignore`, or the file after `--rules`.
 
 On a terminal, choose with the arrow keys or a first letter, and then Enter. Otherwise each line of
 input is an answer, so this skips one group and marks the next:
@@ -22,6 +23,17 @@ input is an answer, so this skips one group and marks the next:
 
 It exits with 0 even if there are blockers, with 2 if an option is wrong or an input can't be read,
 and with 3 if the rules can't be saved.
+
+## Linters
+**ESLint** is read in its default format, `stylish`:
+
+    /p/src/app.js
+      3:1  warning  Unexpected console statement  no-console
+
+- A row is indented, and has LINE:COLUMN, `error` or `warning`, and the text, with two or more spaces
+  between them. Its code is its last word, if two or more spaces set that off from the text.
+- Its file is the nearest line above that's neither blank nor indented. So if another job prints a
+  line among a file's rows, that line is taken for the file of the rest.
 
 ## Rules
     file: vendor/*

@@ -1,4 +1,4 @@
-// Finds the compiler and linker messages in a build's output.
+// Finds the compiler, linker and linter messages in a build's output.
 import printf
 
 pub type Severity = error | warning
@@ -22,9 +22,13 @@ pub fn messages(log: Str) -> List<Message> {
     if line.is_empty() { none } else { plain_text(line) }
   })
 
-  var found = List<Message>()
+  // `heading` is the latest line that's neither blank nor indented.
+  var found = List<Message>(), heading: Str = ""
   for index, line in lines {
-    if parse_line(line, following: lines.get(index + 1)) is some(each) { found.push(each) }
+    // A linter's text can look like a compiler's message, so its forms are tried first.
+    parsed = eslint_message(line, heading) else parse_line(line, following: lines.get(index + 1))
+    if parsed is some(each) { found.push(each) }
+    if not line.is_empty() and not line.starts_with(" ") { heading = line.trim() }
   }
 
   found
@@ -47,6 +51,32 @@ fn after_escape(piece: Str) -> Str {
   // A link ends with BEL, or else with ESC and a backslash, which then begins the next piece.
   if piece.starts_with("]") { return piece.cut('\u{7}').1 else "" }
   piece.trim_prefix("\\")
+}
+
+// Reads a row such as "  3:1  warning  Unexpected console  no-console". `heading` names its file.
+fn eslint_message(line: Str, heading: Str) -> Message? {
+  if not line.starts_with(" ") { return none }
+  row = line.trim()
+  (position, rest) = try split_column(row)
+  (line_number, column_number) = position.cut(':')
+  if not is_number(line_number) or not is_number(try column_number) { return none }
+
+  (kind, said) = try split_column(rest)
+  severity = try Severity.from_name(kind)
+  (text, code) = if said.cut_last_text("  ") is (words, some(last)) and not last.has(' ') {
+    (words.trim(), last)
+  } else {
+    (said, "")
+  }
+
+  placed = if heading.is_empty() { "{row}" } else { "{heading}:{row}" }
+  Message { file: tidy_path(heading), code, text, severity, line: placed }
+}
+
+// Splits off a row's first column, which ends at two or more spaces.
+fn split_column(row: Str) -> (Str, Str)? {
+  (column, rest) = row.cut_text("  ")
+  (column, try rest?.trim())
 }
 
 fn parse_line(line: Str, following: Str?) -> Message? {

@@ -84,6 +84,33 @@ test "MSVC and tsc put the code after the label" {
   ]
 }
 
+test "an ESLint row's file is the nearest line above that's neither blank nor indented" {
+  log = "  1:1  error  a\nx.js\n./y.js \n\n \n\u{1b}[0m\n  z.js\n\t2:2  warning  b  semi"
+  expect found(log) == ["error|||a", "warning|y.js|semi|b"]
+  expect messages(log).map(each => each.line) == ["1:1  error  a", "./y.js:2:2  warning  b  semi"]
+}
+
+test "an ESLint row's code is its last word, if two spaces set that off from the text" {
+  expect found("  1:1  error  semi") == ["error|||semi"]
+  expect found("  1:1  error  a  b c") == ["error|||a  b c"]
+  expect found("  1:1  error  a  b   c  ") == ["error||c|a  b"]
+}
+
+test "a line that's nearly an ESLint row isn't a message" {
+  line = each(
+    "1:1  error  unindented",
+    "  1:1 error  one space",
+    "  1:1  error one  space",
+    "  1  error  no column",
+    "  1:  error  no column",
+    "  12:30:45  error  a time",
+    "  1:1  note  another label",
+    "  1:1  error  ",
+    "  7 |  1:1  error  an excerpt",
+  )
+  expect found("a.js\n{line}") == []
+}
+
 // Only a word with a digit in it is a code.
 expect found("a.go:1:2: error value: not used") == ["error|a.go||error value: not used"]
 
@@ -110,7 +137,8 @@ test "colors and links are removed, and other controls can't reach the terminal"
 }
 
 test "whatever a line holds, its message is safe to print" (file: Text, text: Text) {
-  for each in messages("{file}:1: error: {text}") {
+  log = each("{file}:1: error: {text}", "{file}\n  1:1  error  {text}")
+  for each in messages(log) {
     for field in [each.file, each.code, each.text, each.line] {
       expect not field.has_controls() and field == field.trim()
     }
