@@ -416,3 +416,55 @@ test "a rule can hide ESLint's code, in a log that has colors and a compiler too
       """
   })
 }
+
+test "Ruff's full form has its place on the next line" with scenarios {
+  with_tool(() => {
+    write_file(
+      "log",
+      """
+        F401 [*] `os` imported but unused
+         --> app/main.py:1:8
+          |
+        1 | import os
+          |        ^^
+        2 | def f(x: int): return x
+          |
+        help: Remove unused import: `os`
+
+        invalid-syntax: Expected an expression
+          --> app/bad.py:12:5
+           |
+        12 | x = 
+           |     ^
+           |
+
+        Found 2 errors.
+        [*] 1 fixable with the `--fix` option.
+
+        """,
+    )
+    expect answer("s b") == """
+      Found 2 groups (2 messages).
+
+      Group 1 of 2: 1 error
+        file:    app/main.py
+        code:    F401
+        message: 'os' imported but unused
+        first:   app/main.py:1:8: F401 [*] `os` imported but unused
+      What now? [s]kip, [b]locker, [r]ule, [q]uit
+
+      Group 2 of 2: 1 error
+        file:    app/bad.py
+        code:    invalid-syntax
+        message: Expected an expression
+        first:   app/bad.py:12:5: invalid-syntax: Expected an expression
+      What now? [s]kip, [b]locker, [r]ule, [q]uit
+
+      Summary: 2 groups = 0 hidden + 2 shown
+      Shown: 1 blocker, 1 skipped, 0 not reached
+      Blockers:
+        1 x app/bad.py: error: Expected an expression [invalid-syntax]
+
+      """
+  })
+}
