@@ -29,6 +29,13 @@ table EslintRule | code: Str {
   plugin         | "@typescript-eslint/no-explicit-any"
 }
 
+table PythonCode | text: Str {
+  short          | "F401"
+  warning        | "W0611"
+  long           | "ASYNC100"
+  syntax         | "invalid-syntax"
+}
+
 data Finding { line: u16, column: u8, first: Phrase, second: Phrase? }
 
 fn Finding.position(self) -> Text { "{@line}:{@column}" }
@@ -40,11 +47,44 @@ fn Finding.text(self) -> Text {
 data Row { finding: Finding, severity: Severity, rule: EslintRule, padding: Padding }
 type Padding = Int where 2 <= it <= 5
 
+// A Python linter's finding, and the marks that may follow its code.
+data Lint {
+  stem: Stem,
+  is_stub: Bool,
+  finding: Finding,
+  code: PythonCode,
+  has_colon: Bool,
+  is_fixable: Bool,
+}
+
+fn Lint.extension(self) -> Str {
+  if @is_stub { ".pyi" } else { ".py" }
+}
+
+fn Lint.place(self) -> Text { "{@stem.printed}{@extension()}:{@finding.position()}" }
+
+fn Lint.headline(self) -> Text {
+  colon = if @has_colon { ":" } else { "" }
+  mark = if @is_fixable { " [*]" } else { "" }
+  "{@code.text}{colon}{mark} {@finding.text()}"
+}
+
+fn Lint.message(self) -> Message {
+  Message {
+    file: "{@stem.file}{@extension()}",
+    code: @code.text,
+    text: @finding.text(),
+    severity: :error,
+    line: "{@place()}: {@headline()}",
+  }
+}
+
 type Output =
   | gcc(Stem, Finding, Severity)
   | go(Finding)
   | rustc(Stem, Finding)
   | eslint(Stem, List<Row>)
+  | ruff(Lint)
 
 // The lines of a log, and the messages that they hold.
 data Sample { lines: List<Text> = [], expected: List<Message> = [] }
@@ -83,6 +123,13 @@ fn Sample.add_eslint(edit self, stem: Stem, rows: [Row]) {
   @lines += ["", "✖ 2 problems (1 error, 1 warning)", "  1 error and 0 warnings are fixable."]
 }
 
+fn Sample.add_ruff(edit self, lint: Lint) {
+  text = lint.finding.text()
+  @lines += [lint.headline(), " --> {lint.place()}", "  |", "1 | {text}", "  | ^^ {text}"]
+  @lines += ["help: {text}", "", "Found 1 error.", "[*] 1 fixable with the `--fix` option."]
+  @expected.push(lint.message())
+}
+
 test "every finding is read once, with its own file and code, whatever tools share the log" (
   outputs: List<Output>,
   has_colors: Bool,
@@ -95,6 +142,7 @@ test "every finding is read once, with its own file and code, whatever tools sha
       :go(finding) => sample.add_go(finding)
       :rustc(stem, finding) => sample.add_rustc(stem, finding)
       :eslint(stem, rows) => sample.add_eslint(stem, rows)
+      :ruff(lint) => sample.add_ruff(lint)
     }
   }
 
