@@ -35,6 +35,18 @@ and with 3 if the rules can't be saved.
 - Its file is the nearest line above that's neither blank nor indented. So if another job prints a
   line among a file's rows, that line is taken for the file of the rest.
 
+**Ruff** is read in its default format, `full`:
+
+    F401 [*] `os` imported but unused
+     --> app/main.py:1:8
+
+- A code is the first word of an unlabeled message about a `.py` or `.pyi` file, and text has to
+  follow it. It's one or more capital letters and then three or more digits, or `invalid-syntax`.
+  A colon or `[*]` after it is dropped.
+- These messages have no label, so they're errors, whatever the code's letter.
+- A finding in this form isn't read if it has no such code, or is about another kind of file, such
+  as a notebook or pyproject.toml.
+
 ## Rules
     file: vendor/*
     code: -Wunused-variable

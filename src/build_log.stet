@@ -16,6 +16,7 @@ const line_breaks = ascii_set("\r\n")
 const code_starts = ascii_set(" [")
 const color_ends = ascii_set_where(c => c is '@'..='~')
 const digits = ascii_set("0123456789")
+const capitals = ascii_set_where(c => c is 'A'..='Z')
 
 pub fn messages(log: Str) -> List<Message> {
   lines = log.split_in(line_breaks).filter_map(line => {
@@ -25,8 +26,12 @@ pub fn messages(log: Str) -> List<Message> {
   // `heading` is the latest line that's neither blank nor indented.
   var found = List<Message>(), heading: Str = ""
   for index, line in lines {
+    place_below = lines.get(index + 1)?.trim().strip_prefix("--> ")  // rustc and Ruff print this.
+
     // A linter's text can look like a compiler's message, so its forms are tried first.
-    parsed = eslint_message(line, heading) else parse_line(line, following: lines.get(index + 1))
+    parsed = eslint_message(line, heading)
+      else ruff_message(line, place_below)
+      else parse_line(line, place_below)
     if parsed is some(each) { found.push(each) }
     if not line.is_empty() and not line.starts_with(" ") { heading = line.trim() }
   }
@@ -79,7 +84,32 @@ fn split_column(row: Str) -> (Str, Str)? {
   (column, try rest?.trim())
 }
 
-fn parse_line(line: Str, following: Str?) -> Message? {
+// In Ruff's full form, the line begins with its code, and the next line has its place.
+fn ruff_message(line: Str, place_below: Str?) -> Message? {
+  place = try place_below
+  file = split_position(place).0
+  (label, text) = try split_python_code(file, line)
+  message("{place}: {line}", file, label, text)
+}
+
+// Splits "F401 [*] text" or "W0611: text" into a label with that code, and its text. In a message
+// about any other language, such a word may be a name, as in Go's "SHA256 redeclared".
+fn split_python_code(file: Str, body: Str) -> (Label, Str)? {
+  if not file.ends_with(".py") and not file.ends_with(".pyi") { return none }
+  (word, rest) = body.cut(' ')
+  code = word.trim_suffix(":")
+  said = try rest?.trim()
+  text = if said.cut(' ') is ("[*]", after_mark) { after_mark else "" } else { said }
+  if not is_python_code(code) or text.is_empty() { return none }
+  (Label { severity: :error, code }, text)
+}
+
+fn is_python_code(word: Str) -> Bool {
+  number = word.trim_start_chars(capitals)
+  word == "invalid-syntax" or (3 <= number.size < word.size and is_number(number))
+}
+
+fn parse_line(line: Str, place_below: Str?) -> Message? {
   (head, rest) = line.trim().cut_text(": ")
   body = try rest
 
@@ -88,7 +118,7 @@ fn parse_line(line: Str, following: Str?) -> Message? {
   is_indented = line.starts_with(" ")
   if file.has('|') or file.has('"') or (is_indented and not has_position) { return none }
 
-  if parse_label(head) is some(label) { return unplaced_message(line, label, body, following) }
+  if parse_label(head) is some(label) { return unplaced_message(line, label, body, place_below) }
   if is_linker(file) { return linker_message(line, file, body) }
   if split_label(body) is some((label, text)) { return message(line, file, label, text) }
 
@@ -99,8 +129,8 @@ fn parse_line(line: Str, following: Str?) -> Message? {
 }
 
 // The line begins with its label. If it's from rustc, the next line has its place.
-fn unplaced_message(line: Str, label: Label, text: Str, following: Str?) -> Message? {
-  place = following?.trim().strip_prefix("--> ") else return message(line, "", label, text)
+fn unplaced_message(line: Str, label: Label, text: Str, place_below: Str?) -> Message? {
+  place = place_below else return message(line, "", label, text)
   message("{place}: {line}", split_position(place).0, label, text)
 }
 

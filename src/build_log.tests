@@ -111,6 +111,36 @@ test "a line that's nearly an ESLint row isn't a message" {
   expect found("a.js\n{line}") == []
 }
 
+// None of these is a Python linter's code and then its text.
+const without_codes: List<Text> = [
+  "T12 short",
+  "501 no letter",
+  "e501 small",
+  "E501x more",
+  "E5E501 mixed",
+  "E501:joined up",
+  "E501:: twice",
+  "invalid-name other",
+  "[*] E501 second",
+  "E501",
+  "E501: ",
+  "F401 [*]",
+  "F401 [*]  ",
+]
+
+test "Ruff's full form needs a code, a text, and a Python file on the next line" {
+  expect found("F401  [*]  unused\n--> a.py:1:1") == ["error|a.py|F401|unused"]
+  expect found("F401 [*]x\n --> a.py:1:1") == ["error|a.py|F401|[*]x"]
+  for line in without_codes { expect found("{line}\n --> a.py:1:1") == [] }
+  for file in ["a.rs", "a.pyx", "a.py/b", "happy"] {
+    expect found("F401 unused\n --> {file}:1:1") == []
+  }
+
+  expect found("  F401 indented\n --> a.py:1:1") == []
+  expect found("F401 unused\n  |\n --> a.py:1:1") == []
+  expect found("warning: F401 labeled\n --> a.py:1:1") == ["warning|a.py||F401 labeled"]
+}
+
 // Only a word with a digit in it is a code.
 expect found("a.go:1:2: error value: not used") == ["error|a.go||error value: not used"]
 
@@ -137,7 +167,11 @@ test "colors and links are removed, and other controls can't reach the terminal"
 }
 
 test "whatever a line holds, its message is safe to print" (file: Text, text: Text) {
-  log = each("{file}:1: error: {text}", "{file}\n  1:1  error  {text}")
+  log = each(
+    "{file}:1: error: {text}",
+    "{file}\n  1:1  error  {text}",
+    "F401 {text}\n --> {file}.py:1:1",
+  )
   for each in messages(log) {
     for field in [each.file, each.code, each.text, each.line] {
       expect not field.has_controls() and field == field.trim()
