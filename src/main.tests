@@ -468,3 +468,108 @@ test "Ruff's full form has its place on the next line" with scenarios {
       """
   })
 }
+
+test "a rule can hide Flake8's code, and Pylint's is shown" with scenarios {
+  with_tool(() => {
+    write_file(
+      "log",
+      """
+        app/main.py:10:80: E501 line too long (88 > 79 characters)
+        app/main.py:14:80: E501 line too long (102 > 79 characters)
+        app/types.pyi:2:80: E501 line too long (80 > 79 characters)
+        ************* Module app.main
+        app/main.py:3:0: W0611: Unused import os (unused-import)
+
+        Your code has been rated at 5.00/10 (previous run: 5.00/10, +0.00)
+
+        """,
+    )
+    write_file(".triage-ignore", "file: *\ncode: E501\nmessage: *\n")
+    expect answer("s") == """
+      Found 3 groups (4 messages). Saved rules hide 2 groups (3 messages).
+
+      Group 3 of 3: 1 error
+        file:    app/main.py
+        code:    W0611
+        message: Unused import os (unused-import)
+        first:   app/main.py:3:0: W0611: Unused import os (unused-import)
+      What now? [s]kip, [b]locker, [r]ule, [q]uit
+
+      Summary: 3 groups = 2 hidden + 1 shown
+      Shown: 0 blockers, 1 skipped, 0 not reached
+
+      """
+  })
+}
+
+test "a finding is one group in Flake8's form and in both of Ruff's" with scenarios {
+  with_tool(() => {
+    write_file(
+      "log",
+      """
+        ./app/main.py:1:1: F401 'os' imported but unused
+        app/main.py:1:8: F401 [*] `os` imported but unused
+        F401 [*] `os` imported but unused
+         --> app/main.py:1:8
+
+        """,
+    )
+    expect answer("s") == """
+      Found 1 group (3 messages).
+
+      Group 1 of 1: 3 errors
+        file:    app/main.py
+        code:    F401
+        message: 'os' imported but unused
+        first:   ./app/main.py:1:1: F401 'os' imported but unused
+      What now? [s]kip, [b]locker, [r]ule, [q]uit
+
+      Summary: 1 group = 0 hidden + 1 shown
+      Shown: 0 blockers, 1 skipped, 0 not reached
+
+      """
+  })
+}
+
+test "a word that only looks like a linter's code stays in the message" with scenarios {
+  with_tool(() => {
+    write_file(
+      "log",
+      """
+        a.go:3:6: SHA256 redeclared in this block
+        a.py:2:1: T12 is too short a code
+        a.py:7: error: X509 has no attribute "pem"  [attr-defined]
+        E501 is a code that this project leaves on
+
+        """,
+    )
+    expect answer("s s s") == """
+      Found 3 groups (3 messages).
+
+      Group 1 of 3: 1 error
+        file:    a.go
+        code:    (none)
+        message: SHA256 redeclared in this block
+        first:   a.go:3:6: SHA256 redeclared in this block
+      What now? [s]kip, [b]locker, [r]ule, [q]uit
+
+      Group 2 of 3: 1 error
+        file:    a.py
+        code:    (none)
+        message: T12 is too short a code
+        first:   a.py:2:1: T12 is too short a code
+      What now? [s]kip, [b]locker, [r]ule, [q]uit
+
+      Group 3 of 3: 1 error
+        file:    a.py
+        code:    attr-defined
+        message: X509 has no attribute "pem"
+        first:   a.py:7: error: X509 has no attribute "pem"  [attr-defined]
+      What now? [s]kip, [b]locker, [r]ule, [q]uit
+
+      Summary: 3 groups = 0 hidden + 3 shown
+      Shown: 0 blockers, 3 skipped, 0 not reached
+
+      """
+  })
+}
