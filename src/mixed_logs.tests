@@ -85,6 +85,7 @@ type Output =
   | rustc(Stem, Finding)
   | eslint(Stem, List<Row>)
   | ruff(Lint)
+  | one_line(Lint)
 
 // The lines of a log, and the messages that they hold.
 data Sample { lines: List<Text> = [], expected: List<Message> = [] }
@@ -130,6 +131,12 @@ fn Sample.add_ruff(edit self, lint: Lint) {
   @expected.push(lint.message())
 }
 
+// Flake8, Pylint and Ruff's concise form differ only in the marks after the code.
+fn Sample.add_one_line(edit self, lint: Lint) {
+  @lines += ["************* Module app.main", "{lint.place()}: {lint.headline()}"]
+  @expected.push(lint.message())
+}
+
 test "every finding is read once, with its own file and code, whatever tools share the log" (
   outputs: List<Output>,
   has_colors: Bool,
@@ -143,6 +150,7 @@ test "every finding is read once, with its own file and code, whatever tools sha
       :rustc(stem, finding) => sample.add_rustc(stem, finding)
       :eslint(stem, rows) => sample.add_eslint(stem, rows)
       :ruff(lint) => sample.add_ruff(lint)
+      :one_line(lint) => sample.add_one_line(lint)
     }
   }
 
