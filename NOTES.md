@@ -24,6 +24,7 @@
   lines aren't messages. A line with a source position but no label, as Go prints, is an error.
 - A message has to begin its line, so timestamps and other prefixes have to be removed from a log
   first. An indented line counts only if it has both a position and a label, as ESLint's rows do.
+- An unlabeled line whose path has a space is a message only if it has a Python linter's code.
 - A message that names no source file is filed under its tool, as in `collect2`, or under no file.
 - `.` and `..` in a file's path are resolved by spelling. `-Werror=x` is the code `-Wx`.
 - Normalizing removes colors, evens out spacing and quotation marks, and replaces decimal and `0x`

@@ -35,17 +35,24 @@ and with 3 if the rules can't be saved.
 - Its file is the nearest line above that's neither blank nor indented. So if another job prints a
   line among a file's rows, that line is taken for the file of the rest.
 
-**Ruff** is read in its default format, `full`:
+**Ruff** is read in its `full` and `concise` formats, and **Flake8** and **Pylint** in their default
+ones. The same finding in either of Ruff's and in Flake8's is one group.
 
     F401 [*] `os` imported but unused
      --> app/main.py:1:8
+    app/main.py:10:80: E501 line too long (88 > 79 characters)
+    app/main.py:3:0: W0611: Unused import os (unused-import)
 
 - A code is the first word of an unlabeled message about a `.py` or `.pyi` file, and text has to
   follow it. It's one or more capital letters and then three or more digits, or `invalid-syntax`.
   A colon or `[*]` after it is dropped.
 - These messages have no label, so they're errors, whatever the code's letter.
-- A finding in this form isn't read if it has no such code, or is about another kind of file, such
-  as a notebook or pyproject.toml.
+- A log can't always show what is a code, so no other first word is taken for one. Go's
+  `a.go:3:6: SHA256 redeclared in this block` has none, and neither do rustc's and Clippy's lints.
+- A finding in Ruff's `full` format isn't read if it has no such code, or is about another kind of
+  file, such as a notebook or pyproject.toml.
+- A rule that spells a linter's code in its `message`, as in `message: E501 *`, doesn't match, so its
+  groups are shown. Move the code to the rule's `code` line.
 
 ## Rules
     file: vendor/*

@@ -118,6 +118,11 @@ fn parse_line(line: Str, place_below: Str?) -> Message? {
   is_indented = line.starts_with(" ")
   if file.has('|') or file.has('"') or (is_indented and not has_position) { return none }
 
+  // A code shows that the line is a linter's, even if its path has spaces or begins like a label.
+  if has_position and not is_indented and split_python_code(file, body) is some((label, text)) {
+    return message(line, file, label, text)
+  }
+
   if parse_label(head) is some(label) { return unplaced_message(line, label, body, place_below) }
   if is_linker(file) { return linker_message(line, file, body) }
   if split_label(body) is some((label, text)) { return message(line, file, label, text) }

@@ -141,6 +141,26 @@ test "Ruff's full form needs a code, a text, and a Python file on the next line"
   expect found("warning: F401 labeled\n --> a.py:1:1") == ["warning|a.py||F401 labeled"]
 }
 
+test "a one-line message has a code only if that begins it, and it's about a Python file" {
+  for body in without_codes {
+    expect found("a.py:1:1: {body}") == ["error|a.py||{body.trim()}"]
+  }
+
+  for file in ["a.go", "a.pyx", "a.py/b"] {
+    expect found("{file}:1:1: E501 long") == ["error|{file}||E501 long"]
+  }
+
+  expect found("a.py:1:1: warning: E501 labeled") == ["warning|a.py||E501 labeled"]
+  expect found("ld: a.py:1: E501 from the linker") == ["error|a.py||E501 from the linker"]
+}
+
+test "a code doesn't make a message of an excerpt, or of a line with no position" {
+  start = each("  a.py:1:1", "7 | # a.py:1:1", "print(\"a.py:1:1", "a.py")
+  expect found("{start}: E501 long") == []
+}
+
+expect found("error 404.py:1:1: E501 long") == ["error|error 404.py|E501|long"]
+
 // Only a word with a digit in it is a code.
 expect found("a.go:1:2: error value: not used") == ["error|a.go||error value: not used"]
 
@@ -171,6 +191,7 @@ test "whatever a line holds, its message is safe to print" (file: Text, text: Te
     "{file}:1: error: {text}",
     "{file}\n  1:1  error  {text}",
     "F401 {text}\n --> {file}.py:1:1",
+    "{file}.py:1:1: F401 {text}",
   )
   for each in messages(log) {
     for field in [each.file, each.code, each.text, each.line] {
