@@ -83,4 +83,5 @@ with `#` is a comment. To see a group again, delete its rule from the file.
   hand-written lines only.
 - That accepted rules are saved after quitting or a signal, that two runs keep each other's rules,
   and that a crash or a failing disk leaves the file whole.
-- Size: a million messages in 50,000 groups load in about a second, in under 400 MB.
+- Size: a million messages in 50,000 groups load in about a second, in under 400 MB. Source
+  excerpts add to that: a million in Ruff's `full` format take about two seconds and 650 MB.
