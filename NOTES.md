@@ -1,11 +1,7 @@
 # Notes
 
 ## Open questions
-- **Should a blocker outlast its walkthrough?** SPEC.md saves only the rules, so a blocker lasts for
-  one run. A later run can accept a rule that hides it, unless it's marked again first. That rule's
-  preview lists the group before the developer accepts it.
-- **Should messages that differ only in a name be one group?** They aren't, so that one undefined
-  symbol can be a blocker while another is ignored. One rule can still cover them all.
+None.
 
 ## Rules that must always hold
 1. A group's count is the number of raw messages merged into it, and every message is in exactly
@@ -16,8 +12,8 @@
 5. A group is hidden only if a rule matches it, and a new rule hides just what I was shown that it
    would.
 6. I don't lose rules. Those that I accepted are saved, and the rest of the file stays as it was.
-7. Every finding in a form that README.md lists is counted exactly once, under its own file and code,
-   whatever other tools wrote to the same log.
+7. Every finding in a form that README.md lists is counted exactly once, under its own file and
+   code, whatever other tools wrote to the same log.
 
 ## Other rules
 - A message is an error or a warning, with or without a place. Notes, source excerpts and make's own
@@ -29,8 +25,12 @@
 - `.` and `..` in a file's path are resolved by spelling. `-Werror=x` is the code `-Wx`.
 - Normalizing removes colors, evens out spacing and quotation marks, and replaces decimal and `0x`
   numbers.
+- Messages that differ only in a name are separate groups, so that one undefined symbol can be a
+  blocker while another is ignored. One rule can still cover them all.
 - An error and a warning can share a group, which then counts as an error. A rule hides both.
 - Groups with errors come first, and otherwise they're in the log's order.
+- A blocker lasts for one run. A later run can accept a rule that hides it, unless it's marked again
+  first. That rule's preview lists the group before the developer accepts it.
 - A hidden group isn't stepped through, so it can't be marked. A rule may hide a skipped group.
 - The suggested rule has `*` for each quoted name, unless that would hide a blocker.
 - With no editor set, the suggested rule is offered as it is. If the editor fails, the group is asked

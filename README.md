@@ -30,8 +30,8 @@ and with 3 if the rules can't be saved.
     /p/src/app.js
       3:1  warning  Unexpected console statement  no-console
 
-- A row is indented, and has LINE:COLUMN, `error` or `warning`, and the text, with two or more spaces
-  between them. Its code is its last word, if two or more spaces set that off from the text.
+- A row is indented, and has LINE:COLUMN, `error` or `warning`, and the text, with two or more
+  spaces between them. Its code is its last word, if two or more spaces set that off from the text.
 - Its file is the nearest line above that's neither blank nor indented. So if another job prints a
   line among a file's rows, that line is taken for the file of the rest.
 
@@ -51,8 +51,8 @@ ones. The same finding in either of Ruff's and in Flake8's is one group.
   `a.go:3:6: SHA256 redeclared in this block` has none, and neither do rustc's and Clippy's lints.
 - A finding in Ruff's `full` format isn't read if it has no such code, or is about another kind of
   file, such as a notebook or pyproject.toml.
-- A rule that spells a linter's code in its `message`, as in `message: E501 *`, doesn't match, so its
-  groups are shown. Move the code to the rule's `code` line.
+- A rule that spells a linter's code in its `message`, as in `message: E501 *`, doesn't match, so
+  its groups are shown. Move the code to the rule's `code` line.
 
 ## Rules
     file: vendor/*
@@ -79,8 +79,10 @@ with `#` is a comment. To see a group again, delete its rule from the file.
 ## What's only tested
 - What a pattern matches, that a suggested rule can be accepted, and that a saved rule reads back
   the same.
-- What's printed, the menus and the editor. MSVC's, tsc's, Clang's and lld's formats are tested on
-  hand-written lines only.
+- That each linter finding is read once, with its own file and code, in a log that mixes tools. The
+  linters' formats, and MSVC's, tsc's, Clang's and lld's, are tested on hand-written and generated
+  lines only, and not on those tools' own output.
+- What's printed, the menus and the editor.
 - That accepted rules are saved after quitting or a signal, that two runs keep each other's rules,
   and that a crash or a failing disk leaves the file whole.
 - Size: a million messages in 50,000 groups load in about a second, in under 400 MB. Source
