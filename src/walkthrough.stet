@@ -39,6 +39,11 @@ pub type Walkthrough {
     }
   }
 
+  // No decision drops or changes a rule.
+  claim every method {
+    @earlier == old @earlier and (old @accepted).is_prefix_of(@accepted)
+  }
+
 pub fn Walkthrough.new(all: [Group], earlier: [Rule]) -> Walkthrough {
   claim result.entries.map(entry => entry.group) == all
   claim result.earlier == earlier and result.accepted.is_empty()
@@ -66,9 +71,19 @@ pub fn Walkthrough.current(self) -> read Group {
   @entries[@position].group
 }
 
+// The group that was on screen has this status, and the other groups and the rules are unchanged.
+pub spec fn Walkthrough.only_marked(self, before: Walkthrough, status: Status) -> Bool {
+  @earlier == before.earlier
+    and @accepted == before.accepted
+    and @entries.size == before.entries.size
+    and every index, was in before.entries {
+      @entries[index] == if index == before.position { Entry { ..was, status } } else { was }
+    }
+}
+
 pub fn Walkthrough.skip(edit self) {
   require not @is_finished()
-  claim @entries[old @position].status is :skipped
+  claim @only_marked(old self, :skipped)
 
   @entries[@position].status = :skipped
   @position = next_waiting(@entries, @position)
@@ -76,7 +91,7 @@ pub fn Walkthrough.skip(edit self) {
 
 pub fn Walkthrough.mark_blocker(edit self) {
   require not @is_finished()
-  claim @entries[old @position].status is :blocker
+  claim @only_marked(old self, :blocker)
 
   @entries[@position].status = :blocker
   @position = next_waiting(@entries, @position)
@@ -142,6 +157,9 @@ pub fn Walkthrough.totals(self) -> Totals {
   claim result.all == @entries.size
   claim result.hidden == @entries.count(entry => entry.status is :hidden)
   claim result.hidden + result.shown == result.all
+  claim result.blockers == @entries.count(entry => entry.status is :blocker)
+  claim result.skipped == @entries.count(entry => entry.status is :skipped)
+  claim result.blockers + result.skipped + result.waiting == result.shown
 
   blockers = @entries.count(entry => entry.status is :blocker)
   skipped = @entries.count(entry => entry.status is :skipped)
