@@ -308,6 +308,21 @@ test "a signal keeps the accepted rules" with scenarios {
   })
 }
 
+test "closing the output in mid-run keeps the accepted rules" with scenarios {
+  with_tool(() => {
+    run = start_command("log")
+    press(run, "Group 1 of 3", "r\n")
+    press(run, "would hide 1 group", "a\n")
+    press(run, "Group 2 of 3", "")
+    run.close_output()
+
+    // What can't be printed next is a group, a preview, the help for an answer, or the summary.
+    run.type_text(each("s\n", "r\n", "what\n", "q\n"))
+    expect run.wait_for_exit(1m) == 141 and run.stderr() == ""
+    expect read_file(".triage-ignore") == any_undeclared
+  })
+}
+
 test "a warning is given if another run saves a rule that matches a blocker" with scenarios {
   with_tool(() => {
     run = start_command("log")

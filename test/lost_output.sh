@@ -1,0 +1,15 @@
+#!/bin/sh
+# Accepts a rule, and then loses the reader of the built program's output, through a real pipe.
+set -eu
+
+# Walking through these prints far more than a pipe holds.
+awk 'BEGIN { for (i = 0; i < 5000; i++) printf "f%d.c:1: error: wrong\n", i }' > build.log
+{ printf 'rule\naccept\n'; yes skip | head -n 5000; } > answers
+printf 'file: f0.c\ncode:\nmessage: wrong\n' > expected
+export VISUAL=true
+
+# The reader leaves, as head does.
+{ "$PROGRAM" build.log < answers 2> errors || echo $? > code; } | sed '/^Group 2 of/q' > out
+test "$(cat code)" = 141
+test ! -s errors
+diff expected .triage-ignore
