@@ -35,8 +35,9 @@ None.
 - The suggested rule has `*` for each quoted name, unless that would hide a blocker.
 - With no editor set, the suggested rule is offered as it is. If the editor fails, the group is asked
   about again.
-- Quitting, Ctrl-C, a signal and the end of input all print the summary and save the rules accepted
-  so far. Esc quits at a group, and discards at a rule. Groups that weren't reached count as shown.
+- Quitting, Ctrl-C, a signal to stop (INT, TERM, HUP, QUIT or XCPU) and the end of input all print
+  the summary and save the rules accepted so far. Any other fatal signal saves nothing.
+- Esc quits at a group, and discards at a rule. Groups that weren't reached count as shown.
 - A rules file with a mistake in it stops the run before the first group. If no rule is accepted, the
   file isn't made or changed.
 - If a rule that's saved from elsewhere during a run matches one of its blockers, the run ends with a

@@ -87,7 +87,7 @@ fn main() -> u8 {
   var walk = Walkthrough(groups.merge(messages), earlier)
 
   // A signal, such as from a closed window, ends the walkthrough as quitting does.
-  (exit_code, received) = sockets.until_signal([:int, :term, :hup], 10s, () => {
+  (exit_code, received) = sockets.until_signal([:int, :term, :hup, :quit, :xcpu], 10s, () => {
     session_code = run_session(edit walk)
     max(session_code, as_cleanup(() => finish(walk, rules_path)))
   })

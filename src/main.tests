@@ -294,7 +294,8 @@ test "quitting, Esc, Ctrl-C and Ctrl-D all keep the accepted rules" with scenari
 }
 
 test "a signal keeps the accepted rules" with scenarios {
-  (signal, exit_code) = each((unix.SignalKind.int, 130), (:term, 143), (:hup, 129))
+  (signal, exit_code) =
+    each((unix.SignalKind.int, 130), (:term, 143), (:hup, 129), (:quit, 131), (:xcpu, 152))
   has_terminal = each(false, true)
   enter = if has_terminal { "\r" } else { "\n" }
   with_tool(() => {
