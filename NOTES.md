@@ -37,6 +37,8 @@ None.
   about again.
 - Quitting, Ctrl-C, a signal to stop (INT, TERM, HUP, QUIT or XCPU) and the end of input all print
   the summary and save the rules accepted so far. Any other fatal signal saves nothing.
+- If the output is closed or can't be written, the walkthrough stops there and saves the rules
+  accepted so far. A closed pipe then ends it quietly, with 141.
 - Esc quits at a group, and discards at a rule. Groups that weren't reached count as shown.
 - A rules file with a mistake in it stops the run before the first group. If no rule is accepted, the
   file isn't made or changed.

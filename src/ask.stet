@@ -11,6 +11,11 @@ pub data Stopped {}
 // `word` is what to type. The words of one question begin with different letters.
 pub data Choice { word: Text, meaning: Text }
 
+// Prints a line, or fails, so that no answer is taken for something that wasn't shown.
+// Console.print would go on waiting for a stalled reader after a signal, and the rules would never
+// be saved.
+pub fn show(text: Str) { io.write_stdout("{text}\n") }
+
 // Returns the index of the choice. The last one has to be the way out, since Esc picks it.
 pub fn choose(question: Str, choices: [Choice]) -> Size {
   require not choices.is_empty()
@@ -37,14 +42,14 @@ fn from_menu(question: Str, choices: [Choice]) -> Size {
 fn from_lines(question: Str, choices: [Choice]) -> Size {
   hints = choices.map(choice => "[{choice.word.first_chars(1)}]{choice.word[1..]}").join(", ")
   loop {
-    Console.print("{question} {hints}")
+    show("{question} {hints}")
     answer = read_answer()
     if choices.find_where(choice => not answer.is_empty() and choice.word.starts_with(answer))
         is some(index) {
       return index
     }
 
-    for choice in choices { Console.print("  {choice.word}: {choice.meaning}") }
+    for choice in choices { show("  {choice.word}: {choice.meaning}") }
   }
 }
 

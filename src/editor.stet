@@ -2,23 +2,24 @@
 import exec
 import io
 import user
+import ./ask
 
 // Returns the edited draft. If the editor fails, this says so and returns none.
 pub fn revise(draft: Str) -> Text? {
   outcome = user.any_editor(draft, io.temp_folder(), ".conf") catch e {
-    Console.print("The rule can't be edited: {e}")
+    ask.show("The rule can't be edited: {e}")
     return none
   }
 
   match outcome {
     :saved(text) => return text
     :no_editor => {
-      Console.print("Set VISUAL or EDITOR to edit rules. This is the suggested one.")
+      ask.show("Set VISUAL or EDITOR to edit rules. This is the suggested one.")
       return draft
     }
-    :failed(status) => Console.print("The editor {ending(status)}.")
+    :failed(status) => ask.show("The editor {ending(status)}.")
     :draft_left(path, status) => {
-      Console.print("The editor {ending(status)}. Your draft is in {path.display()}")
+      ask.show("The editor {ending(status)}. Your draft is in {path.display()}")
     }
   }
 

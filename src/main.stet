@@ -50,7 +50,8 @@ fn read_rules(path: Path) -> List<Rule> {
 
 fn run_session(edit walk: Walkthrough) -> u8 {
   session.run(edit walk) catch e {
-    if e.reason is not :canceled { return report_error(bad_input, "{e}") }
+    // These two come with a signal, which gives the exit code.
+    if e.reason is not :canceled | :closed { return report_error(bad_input, "{e}") }
   }
 
   0

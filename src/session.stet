@@ -20,9 +20,9 @@ table Verdict | meaning: Str {
 
 // Steps through the groups until there are no more, or the developer stops.
 pub fn run(edit walk: Walkthrough) {
-  Console.print(report.introduction(walk))
+  ask.show(report.introduction(walk))
   while not walk.is_finished() {
-    Console.print(report.current_group(walk))
+    ask.show(report.current_group(walk))
     decide(edit walk) catch ask.Stopped(_) { return }
   }
 }
@@ -60,18 +60,18 @@ fn write_rule(edit walk: Walkthrough) {
 // Prints what the draft's rule would hide, or what's wrong with it. Returns it if it's acceptable.
 fn try_draft(walk: Walkthrough, draft: Str) -> Rule? {
   require not walk.is_finished()
-  claim if result is some(rule) { walk.allows(rule) }
+  claim if succeeds and result is some(rule) { walk.allows(rule) }
 
   written = rules.parse(draft) catch e {
-    Console.print("Refused: {e.explanation()}")
+    ask.show("Refused: {e.explanation()}")
     return none
   }
 
   [rule] = written else {
-    Console.print("Refused: expected one rule, but found {written.size}.")
+    ask.show("Refused: expected one rule, but found {written.size}.")
     return none
   }
 
-  Console.print(report.trial(walk, rule))
+  ask.show(report.trial(walk, rule))
   if walk.refusal(rule) is none { rule } else { none }
 }

@@ -3,8 +3,8 @@
 set -eu
 
 # Walking through these prints far more than a pipe holds.
-awk 'BEGIN { for (i = 0; i < 5000; i++) printf "f%d.c:1: error: wrong\n", i }' > build.log
-{ printf 'rule\naccept\n'; yes skip | head -n 5000; } > answers
+awk 'BEGIN { for (i = 0; i < 50000; i++) printf "f%d.c:1: error: wrong\n", i }' > build.log
+{ printf 'rule\naccept\n'; yes skip | head -n 50000; } > answers
 printf 'file: f0.c\ncode:\nmessage: wrong\n' > expected
 export VISUAL=true
 
@@ -13,3 +13,12 @@ export VISUAL=true
 test "$(cat code)" = 141
 test ! -s errors
 diff expected .triage-ignore
+
+# Nothing can be printed at all, so no rule is accepted without its preview.
+[ -w /dev/full ] || exit 0
+rm .triage-ignore
+code=0
+"$PROGRAM" build.log < answers > /dev/full 2> errors || code=$?
+test "$code" = 2
+grep -q '^triage: .*standard output' errors
+test ! -e .triage-ignore
