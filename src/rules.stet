@@ -1,6 +1,6 @@
 // Ignore rules: what they match, and how they're written in the editor and in the rules file.
-import glob
 import ./groups { Signature }
+import ./patterns { escape, fits, is_covered }
 
 // Three patterns, in which * matches any text, ? one character, and \ makes the next one literal.
 pub data Rule { file: Text, code: Text, message: Text }
@@ -12,14 +12,27 @@ pub fn SyntaxError.explanation(self) -> Text { "line {@line_number}: expected \"
 
 const fields = ["file", "code", "message"]
 
+// Each pattern has to fit all of its own field.
+pub spec fn Rule.describes(self, signature: Signature) -> Bool {
+  fits(@file, signature.file) and fits(@code, signature.code) and fits(@message, signature.message)
+}
+
 pub fn Rule.matches(self, signature: Signature) -> Bool {
-  glob.matches_wildcard(@code, signature.code)
-    and glob.matches_wildcard(@file, signature.file)
-    and glob.matches_wildcard(@message, signature.message)
+  claim if is_covered(@file, signature.file)
+      and is_covered(@code, signature.code)
+      and is_covered(@message, signature.message) {
+    result == @describes(signature)
+  }
+
+  patterns.matches(@code, signature.code)
+    and patterns.matches(@file, signature.file)
+    and patterns.matches(@message, signature.message)
 }
 
 // Returns the rule that matches this signature and no other.
 pub fn exact(signature: Signature) -> Rule {
+  claim every other: Signature { result.describes(other) == (other == signature) }
+
   Rule {
     file: escape(signature.file),
     code: escape(signature.code),
@@ -30,11 +43,6 @@ pub fn exact(signature: Signature) -> Rule {
 // Returns a rule that also matches the same message about other names.
 pub fn for_any_name(signature: Signature) -> Rule {
   Rule { ..exact(signature), message: star_quoted(escape(signature.message)) }
-}
-
-// glob.escape would also escape brackets and braces, which aren't special here.
-fn escape(text: Str) -> Text {
-  text.replace(`\`, `\\`).replace("*", `\*`).replace("?", `\?`)
 }
 
 // Replaces each 'name' with '*'. The apostrophe of "can't" doesn't open a quotation.
@@ -60,22 +68,22 @@ pub fn Rule.lines(self) -> List<Text> {
 // Reads any number of rules. All three fields are required, so that deleting a line by mistake
 // can't widen a rule. Blank lines and lines that begin with # are skipped.
 pub fn parse(text: Str) -> List<Rule> {
-  var found = List<Rule>(), patterns = List<Text>()
+  var found = List<Rule>(), values = List<Text>()
   lines = text.trim_prefix("\u{feff}").lines()
   for index, line in lines {
     if line.is_blank() or line.trim().starts_with("#") { continue }
-    field = fields[patterns.size]
+    field = fields[values.size]
     pattern = line.trim().strip_prefix("{field}:")
       else fail SyntaxError { line_number: index + 1, field }
-    patterns.push(pattern.trim())
-    if patterns is [file, code, message] {
+    values.push(pattern.trim())
+    if values is [file, code, message] {
       found.push(Rule { file, code, message })
-      patterns.clear()
+      values.clear()
     }
   }
 
-  if not patterns.is_empty() {
-    fail SyntaxError { line_number: lines.size + 1, field: fields[patterns.size] }
+  if not values.is_empty() {
+    fail SyntaxError { line_number: lines.size + 1, field: fields[values.size] }
   }
 
   found
