@@ -2,6 +2,8 @@
 import ./groups { Signature }
 import ./patterns { escape, fits, is_covered }
 
+part proofs/rules
+
 // Three patterns, in which * matches any text, ? one character, and \ makes the next one literal.
 pub data Rule { file: Text, code: Text, message: Text }
 
@@ -65,16 +67,80 @@ pub fn Rule.lines(self) -> List<Text> {
   ["file: {@file}", "code: {@code}".trim_end(), "message: {@message}"]
 }
 
+// The text has just these rules, in this order, as README.md defines the format.
+pub spec fn spells(text: [u8], rules: [Rule]) -> Bool { are_lines_of(content_of(text), rules) }
+
+// The lines that aren't blank or comments. A byte-order mark may come first, or two of them.
+pub spec fn content_of(text: [u8]) -> [[u8]] {
+  without_comments(without_mark(without_mark(text)).line_list())
+}
+
+pub spec fn without_mark(text: [u8]) -> [u8] {
+  if text.starts_with("\u{feff}") { text[3..] } else { text }
+}
+
+pub spec fn without_comments(lines: [[u8]]) -> [[u8]] {
+  lines.map(line => line.trim()).filter(line => is_content(line))
+}
+
+pub spec fn is_content(line: [u8]) -> Bool {
+  not line.starts_with("#") and not every char in utf8_chars(line) { is_blank_char(char) }
+}
+
+pub spec fn are_lines_of(lines: [[u8]], rules: [Rule]) -> Bool {
+  lines.size == 3 * rules.size and every index, rule in rules {
+    gives(lines[3 * index], "file:", rule.file)
+      and gives(lines[3 * index + 1], "code:", rule.code)
+      and gives(lines[3 * index + 2], "message:", rule.message)
+  }
+}
+
+pub spec fn gives(line: [u8], label: [u8], pattern: [u8]) -> Bool {
+  line.starts_with(label) and line[label.size..].trim() == pattern
+}
+
+// A rule with a line break in a pattern, or a space at either end of one, wouldn't read back.
+pub spec fn Rule.can_be_written(self) -> Bool {
+  is_one_line(@file) and is_one_line(@code) and is_one_line(@message)
+}
+
+pub spec fn is_one_line(pattern: [u8]) -> Bool {
+  not pattern.has('\n') and pattern.trim() == pattern
+}
+
 // Reads any number of rules. All three fields are required, so that deleting a line by mistake
 // can't widen a rule. Blank lines and lines that begin with # are skipped.
 pub fn parse(text: Str) -> List<Rule> {
+  claim if succeeds {
+    spells(text, result) and every rule in result { rule.can_be_written() }
+  }
+
+  claim every rules: List<Rule> {
+    if spells(text, rules) { succeeds and result == rules }
+  }
+
   var found = List<Rule>(), values = List<Text>()
   lines = text.trim_prefix("\u{feff}").lines()
-  for index, line in lines {
-    if line.is_blank() or line.trim().starts_with("#") { continue }
+  proof lines_drop_mark(text.trim_prefix("\u{feff}"))
+  prove without_comments(lines) == content_of(text)
+  for index, untrimmed in lines {
+    invariant is_partly_read(without_comments(lines[..index]), found, values)
+    invariant every rule in found { rule.can_be_written() }
+    invariant every value in values { is_one_line(value) }
+
+    line = untrimmed.trim()
+    spec before = without_comments(lines[..index])
+    proof one_more_line(lines, index)
+    prove is_content(line) == not (line.is_blank() or line.starts_with("#"))
+    if line.is_blank() or line.starts_with("#") { continue }
     field = fields[values.size]
-    pattern = line.trim().strip_prefix("{field}:")
-      else fail SyntaxError { line_number: index + 1, field }
+    prove "{field}:" == label_at(values.size)
+    proof labels_take_turns(content_of(text), before.size)
+    prove before.size % 3 == values.size
+    pattern = line.strip_prefix("{field}:") else fail SyntaxError { line_number: index + 1, field }
+    proof trimmed_is_one_line(untrimmed)
+    proof trimmed_is_one_line(pattern)
+    prove gives(line, label_at(values.size), pattern.trim())
     values.push(pattern.trim())
     if values is [file, code, message] {
       found.push(Rule { file, code, message })
@@ -82,6 +148,7 @@ pub fn parse(text: Str) -> List<Rule> {
     }
   }
 
+  prove lines[..lines.size] == lines
   if not values.is_empty() {
     fail SyntaxError { line_number: lines.size + 1, field: fields[values.size] }
   }
