@@ -155,3 +155,46 @@ pub fn parse(text: Str) -> List<Rule> {
 
   found
 }
+
+// Returns the contents of a rules file, with more rules at its end.
+pub fn append(contents: [u8], added: [Rule]) -> List<u8> {
+  proved require every rule in added { rule.can_be_written() }
+  claim result.starts_with(contents)
+
+  // The file reads back as the rules that it had, and then the added ones.
+  claim if is_utf8(contents) { is_utf8(result) }
+  claim every had: List<Rule> {
+    if spells(contents, had) { spells(result, had + added) }
+  }
+
+  // A blank line comes before each rule, and the file's last line may be unfinished.
+  gap = if contents.is_empty() { "" } else if contents.ends_with("\n") { "\n" } else { "\n\n" }
+  paragraphs = added.map(rule => rule.paragraph())
+  addition = paragraphs.join("\n")
+  proof paragraphs_read_back(paragraphs, added)
+  proof addition_follows(contents, gap, addition)
+  prove every had: List<Rule> {
+    if spells(contents, had) { spells(contents + gap + addition, had + added) }
+  } by {
+    lines_of_both(content_of(contents), had, content_in(addition), added)
+  }
+
+  contents + concat([gap, addition])
+}
+
+fn Rule.paragraph(self) -> Text {
+  claim if @can_be_written() { is_paragraph_of(result, self) }
+
+  lines = @lines()
+  proof if @can_be_written() { rule_reads_back(self, lines[0], lines[1], lines[2]) }
+  prove lines.join("\n") == lines[0] + "\n" + lines[1] + "\n" + lines[2]
+  "{lines.join("\n")}\n"
+}
+
+// The next run loads the rules that the file had, and then exactly the ones that were added.
+pub proof fn added_rules_read_back(text: Str, added: [Rule]) {
+  require every rule in added { rule.can_be_written() }
+  claim if parse(text) returns had {
+    append(text, added).utf8() is some(saved) and parse(saved) == had + added
+  }
+}

@@ -66,3 +66,15 @@ test "any rule that can be typed reads back the same" (file: Text, code: Text, m
   typed = parse("file:{file}\ncode:{code}\nmessage:{message}") catch _ { return }
   for rule in typed { expect parse(rule.lines().join("\n")) == [rule] }
 }
+
+test "added rules read back after the old ones, however the file ends" (
+  file: List<Piece>,
+  message: List<Piece>,
+) {
+  signature = signature_from(file, message)
+  added = [exact(signature), for_any_name(signature)]
+  text = each("", "\u{feff}")
+    + each("", "# note", "file: a\r\ncode:\r\nmessage: b\\")
+    + each("", "\r", "\n", "\r\n")
+  expect append(text, added).utf8() is some(saved) and parse(saved) == parse(text) + added
+}

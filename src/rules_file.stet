@@ -12,14 +12,5 @@ pub fn save(path: Path, walk: Walkthrough) {
   claim if walk.accepted.is_empty() { io.update never called }
 
   if walk.accepted.is_empty() { return }
-  io.update(path, contents => with_rules(contents else [], walk.accepted.map(each => each.rule)))
-}
-
-fn with_rules(contents: [u8], added: [Rule]) -> List<u8> {
-  claim result.starts_with(contents)
-
-  // A blank line comes before each rule, and the file's last line may be unfinished.
-  gap = if contents.is_empty() { "" } else if contents.ends_with("\n") { "\n" } else { "\n\n" }
-  paragraphs = added.map(rule => "{rule.lines().join("\n")}\n")
-  contents + concat([gap, paragraphs.join("\n")])
+  io.update(path, contents => rules.append(contents else [], walk.accepted.map(each => each.rule)))
 }

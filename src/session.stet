@@ -60,7 +60,7 @@ fn write_rule(edit walk: Walkthrough) {
 // Prints what the draft's rule would hide, or what's wrong with it. Returns it if it's acceptable.
 fn try_draft(walk: Walkthrough, draft: Str) -> Rule? {
   require not walk.is_finished()
-  claim if succeeds and result is some(rule) { walk.allows(rule) }
+  claim if succeeds and result is some(rule) { walk.allows(rule) and rule.can_be_written() }
 
   written = rules.parse(draft) catch e {
     ask.show("Refused: {e.explanation()}")

@@ -23,6 +23,7 @@ pub type Walkthrough {
   claim if @position < @entries.size { @entries[@position].status is :waiting }
 
   claim every each in @accepted { each.rule.matches(each.written_for) }
+  claim every each in @accepted { each.rule.can_be_written() }
 
   // A group is hidden exactly when a rule matches it, so no rule matches a blocker.
   claim every entry in @entries {
@@ -132,7 +133,7 @@ pub fn Walkthrough.suggestion(self) -> Rule {
 
 pub fn Walkthrough.accept(edit self, rule: Rule) {
   require not @is_finished()
-  proved require @allows(rule)
+  proved require @allows(rule) and rule.can_be_written()
   claim @accepted
     == old @accepted + [Accepted { rule, written_for: (old self).current().signature }]
 

@@ -40,3 +40,160 @@ proof fn trimmed_is_one_line(text: [u8]) {
   require not text.has('\n')
   claim is_one_line(text.trim())
 }
+
+// ## Writing
+
+// Like content_of, for text that isn't at the start of a file.
+spec fn content_in(text: [u8]) -> [[u8]] { without_comments(text.line_list()) }
+
+spec fn is_paragraph_of(text: [u8], rule: Rule) -> Bool {
+  text.size > 0 and text[0] == 'f' and are_lines_of(content_in(text), [rule])
+}
+
+spec fn is_gap(byte: u8) -> Bool { byte is ' ' | '\t' | '\n' | '\r' | 12 }
+
+proof fn trim_is(text: [u8], start: Int, end: Int) {
+  require 0 <= start <= end <= text.size
+  require every at in 0..start { is_gap(text[at]) }
+  require every at in end..text.size { is_gap(text[at]) }
+  require start == end or not (is_gap(text[start]) or is_gap(text[end - 1]))
+  claim text.trim() == text[start..end]
+
+  from = spaces_from(text, 0)
+  gaps_from(text, 0)
+  gaps_back(text, from, text.size)
+}
+
+proof fn gaps_from(text: [u8], start: Int) {
+  require 0 <= start <= text.size
+  claim every at in start..spaces_from(text, start) { is_gap(text[at]) }
+}
+
+proof fn gaps_back(text: [u8], start: Int, end: Int) {
+  require 0 <= start <= end <= text.size
+  claim every at in spaces_back(text, start, end)..end { is_gap(text[at]) }
+}
+
+proof fn trim_drops_return(line: [u8]) {
+  require line.size > 0, line[line.size - 1] == '\r'
+  claim line[..line.size - 1].trim() == line.trim()
+
+  shorter = line[..line.size - 1]
+  start = spaces_from(shorter, 0)
+  end = spaces_back(shorter, start, shorter.size)
+  gaps_from(shorter, 0)
+  gaps_back(shorter, start, shorter.size)
+  trim_is(line, start, end)
+}
+
+proof fn content_of_first_line(line: [u8], rest: [u8]) {
+  require not line.has('\n')
+  claim content_in(line) == if is_content(line.trim()) { [line.trim()] } else { [] }
+  claim content_in(line + "\n" + rest) == content_in(line) + content_in(rest)
+
+  whole = line + "\n" + rest
+  prove whole[line.size] == '\n' and whole.find_or_end('\n') == line.size
+  prove whole[line.size + 1..] == rest
+  has_return = line.size > 0 and line[line.size - 1] == '\r'
+  first = if has_return { line[..line.size - 1] } else { line }
+  if has_return { trim_drops_return(line) }
+  prove whole.line_list() == [first] + rest.line_list()
+  prove line.line_list() == if line.size == 0 { [] } else { [line] }
+}
+
+proof fn content_of_both(first: [u8], second: [u8]) {
+  decreases first.size
+  claim content_in(first + "\n" + second) == content_in(first) + content_in(second)
+
+  if first.find('\n') is some(end) {
+    (line, rest) = (first[..end], first[end + 1..])
+    prove first == line + "\n" + rest
+    prove first + "\n" + second == line + "\n" + (rest + "\n" + second)
+    content_of_first_line(line, rest)
+    content_of_first_line(line, rest + "\n" + second)
+    content_of_both(rest, second)
+  } else {
+    content_of_first_line(first, second)
+  }
+}
+
+proof fn lines_of_both(lines: [[u8]], rules: [Rule], more_lines: [[u8]], more: [Rule]) {
+  claim if are_lines_of(lines, rules) and are_lines_of(more_lines, more) {
+    are_lines_of(lines + more_lines, rules + more)
+  }
+}
+
+// The line is a label and a pattern. With an empty pattern, the space between them may be left out.
+proof fn line_reads_back(line: [u8], label: [u8], pattern: [u8]) {
+  require label == "file:" or label == "code:" or label == "message:"
+  require is_one_line(pattern)
+  require line == label + " " + pattern or (pattern.size == 0 and line == label)
+  claim content_in(line) == [line.trim()] and gives(line.trim(), label, pattern)
+
+  if pattern.size == 0 {
+    trim_is(line, 0, label.size)
+    prove line.trim() == label
+  } else {
+    trim_is(line, 0, line.size)
+    trim_is(line[label.size..], 1, pattern.size + 1)
+    prove line.trim() == line
+  }
+
+  prove line.trim()[0] == label[0]
+  prove utf8_chars(line.trim())[0] == label[0]
+  prove is_content(line.trim())
+  content_of_first_line(line, [])
+}
+
+proof fn rule_reads_back(rule: Rule, file: [u8], code: [u8], message: [u8]) {
+  require rule.can_be_written()
+  require file == "file: " + rule.file, message == "message: " + rule.message
+  require code == if rule.code.size == 0 { "code:" } else { "code: " + rule.code }
+  claim is_paragraph_of(file + "\n" + code + "\n" + message + "\n", rule)
+
+  line_reads_back(file, "file:", rule.file)
+  line_reads_back(code, "code:", rule.code)
+  line_reads_back(message, "message:", rule.message)
+  content_of_both(file, code)
+  content_of_both(file + "\n" + code, message)
+  content_of_both(file + "\n" + code + "\n" + message, [])
+}
+
+proof fn paragraphs_read_back(paragraphs: [[u8]], rules: [Rule]) {
+  require paragraphs.size == rules.size
+  require every index, rule in rules { is_paragraph_of(paragraphs[index], rule) }
+
+  spec text = paragraphs.join("\n")
+  claim are_lines_of(content_in(text), rules)
+  claim if rules.size > 0 { text.size > 0 and text[0] == 'f' } else { text.size == 0 }
+
+  last = rules.size - 1
+  if last > 0 {
+    earlier = paragraphs[..last].join("\n")
+    paragraphs_read_back(paragraphs[..last], rules[..last])
+    content_of_both(earlier, paragraphs[last])
+    lines_of_both(content_in(earlier), rules[..last], content_in(paragraphs[last]), [rules[last]])
+    prove rules[..last] + [rules[last]] == rules
+  }
+}
+
+proof fn mark_is_before_break(text: [u8], rest: [u8]) {
+  claim without_mark(text + "\n" + rest) == without_mark(text) + "\n" + rest
+
+  prove (text + "\n" + rest)[text.size] == '\n'
+}
+
+proof fn addition_follows(contents: [u8], gap: [u8], addition: [u8]) {
+  require gap == "\n" or gap == "\n\n" or (gap == "" and contents == "")
+  require addition.size == 0 or addition[0] == 'f'
+  claim content_of(contents + gap + addition) == content_of(contents) + content_in(addition)
+
+  if gap.size > 0 {
+    rest = gap[1..] + addition
+    prove contents + gap + addition == contents + "\n" + rest
+    mark_is_before_break(contents, rest)
+    mark_is_before_break(without_mark(contents), rest)
+    content_of_both(without_mark(without_mark(contents)), rest)
+    content_of_both([], addition)
+  }
+}
