@@ -15,6 +15,9 @@ import ./walkthrough { Walkthrough }
 // Nothing is written but the accepted rules, and the editor's draft.
 claim never uses files except [files.read, rules_file.save, user.any_editor]
 
+// There's no session that isn't followed by a save.
+claim never uses session.run except [walk_and_save]
+
 // Steps through a build's errors, and saves rules for the ones to ignore.
 data Options {
   log: cli.File,     // the build's output
@@ -59,6 +62,8 @@ fn run_session(edit walk: Walkthrough) -> u8 {
 
 // The rules are saved first, so that a closed output can't lose them.
 fn finish(walk: Walkthrough, rules_path: Path) -> u8 {
+  claim before Console.print(_) { rules_file.save called }
+
   rules_file.save(rules_path, walk) catch e {
     Console.print(report.summary(walk))
     return report_error(not_saved, "the new rules may not have been saved: {e}")
@@ -79,7 +84,27 @@ fn warn_of_conflicts(walk: Walkthrough, rules_path: Path) {
   if warning is some(text) { io.print_error("triage: warning: {text}") }
 }
 
+fn walk_and_save(edit walk: Walkthrough, rules_path: Path) -> u8 {
+  // However the session ends, the rules that it ended with are saved, or the exit code says so.
+  claim result == not_saved
+    or any rules_file.save(path, saved) returned _ { path == rules_path and saved == walk }
+
+  session_code = run_session(edit walk)
+  max(session_code, as_cleanup(() => finish(walk, rules_path)))
+}
+
 fn main() -> u8 {
+  // Rules are saved to the file that they were loaded from.
+  claim before rules_file.save(path, _) { rules_file.load(path) returned _ }
+
+  // A session starts with the groups of the log, and the rules that were loaded.
+  claim before session.run(walk) {
+    any rules_file.load(_) returned loaded { walk.earlier == loaded }
+      and any read_log(_) returned messages {
+        walk.entries.map(entry => entry.group) == groups.merge(messages)
+      }
+  }
+
   options = cli.read<Options>("triage") catch e { return cli.report(e) }
   rules_path: Path = if options.rules is some(file) { file.path() } else { ".triage-ignore" }
   messages = read_log(options.log.path()) catch e { return report_error(bad_input, "{e}") }
@@ -89,8 +114,7 @@ fn main() -> u8 {
 
   // A signal, such as from a closed window, ends the walkthrough as quitting does.
   (exit_code, received) = sockets.until_signal([:int, :term, :hup, :quit, :xcpu], 10s, () => {
-    session_code = run_session(edit walk)
-    max(session_code, as_cleanup(() => finish(walk, rules_path)))
+    walk_and_save(edit walk, rules_path)
   })
 
   if received is some(signal) { Signals.exit_with_signal(signal) }
