@@ -14,7 +14,11 @@ pub data Choice { word: Text, meaning: Text }
 // Prints a line, or fails, so that no answer is taken for something that wasn't shown.
 // Console.print would go on waiting for a stalled reader after a signal, and the rules would never
 // be saved.
-pub fn show(text: Str) { io.write_stdout("{text}\n") }
+pub fn show(text: Str) {
+  claim if succeeds { io.printed() == text + "\n" }
+
+  io.write_stdout("{text}\n")
+}
 
 // Returns the index of the choice. The last one has to be the way out, since Esc picks it.
 pub fn choose(question: Str, choices: [Choice]) -> Size {

@@ -39,9 +39,17 @@ pub fn draft(walk: Walkthrough) -> Text {
 
 // Shows a rule, what it would hide, and why it can't be accepted, if it can't.
 pub fn trial(walk: Walkthrough, rule: Rule) -> Text {
+  // It ends with the numbers of groups and messages that accepting the rule hides, and then a line
+  // for each of those groups and for no other.
+  spec to_hide = walk.would_hide(rule)
+  claim if walk.allows(rule) {
+    result.ends_with("\nwould hide " + amount(to_hide) + ":\n" + listing(to_hide).join("\n"))
+  }
+
   hidden = walk.would_hide(rule)
   var lines = ["", "The rule"] + rule_listing(rule)
   lines.push("would hide {amount(hidden)}{if hidden.is_empty() { "." } else { ":" }}")
+  proof join_both(lines, listing(hidden))
   lines += listing(hidden)
   match walk.refusal(rule) {
     some(:misses_current) => lines.push("Refused: it doesn't match the group on screen.")
@@ -88,9 +96,17 @@ fn rule_listing(rule: Rule) -> List<Text> {
   rule.lines().map(line => "  {printf.replace_control_chars(line)}")
 }
 
-fn listing(entries: [Entry]) -> List<Text> { entries.map(entry => "  {one_line(entry.group)}") }
+fn listing(entries: [Entry]) -> List<Text> {
+  claim result.size == entries.size
+  claim every index, entry in entries { result[index] == "  " + one_line(entry.group) }
+
+  entries.map(entry => "  {one_line(entry.group)}")
+}
 
 fn one_line(group: Group) -> Text {
+  claim result.starts_with(decimal_with_commas(group.count) + " x " + group.signature.file)
+  claim result.contains(group.signature.message) and result.contains(group.signature.code)
+
   signature = group.signature
   file = if signature.file.is_empty() { "" } else { "{signature.file}: " }
   code = if signature.code.is_empty() { "" } else { " [{signature.code}]" }
@@ -98,12 +114,28 @@ fn one_line(group: Group) -> Text {
 }
 
 fn amount(entries: [Entry]) -> Text {
+  claim result
+    == counted(entries.size, "group")
+      + " ("
+      + counted(entries.sum(entry => entry.group.count), "message")
+      + ")"
+
   messages = entries.sum(entry => entry.group.count)
   "{groups_text(entries.size)} ({messages.with_noun("message", "messages")})"
+}
+
+spec fn counted(count: Int, noun: [u8]) -> [u8] {
+  decimal_with_commas(count) + " " + noun + if count == 1 { "" } else { "s" }
 }
 
 fn groups_text(count: Int) -> Text { count.with_noun("group", "groups") }
 
 fn or_none(field: Str) -> Str {
   if field.is_empty() { "(none)" } else { field }
+}
+
+proof fn join_both(first: [[u8]], second: [[u8]]) {
+  claim if first.size > 0 and second.size > 0 {
+    (first + second).join("\n") == first.join("\n") + "\n" + second.join("\n")
+  }
 }

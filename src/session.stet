@@ -18,8 +18,22 @@ table Verdict | meaning: Str {
   discard     | "go back to the group"
 }
 
+spec fn is_on_screen(walk: Walkthrough) -> Bool {
+  last report.current_group(walk) returned text and ask.show(text) returned _
+}
+
 // Steps through the groups until there are no more, or the developer stops.
 pub fn run(edit walk: Walkthrough) {
+  // Each decision is about the latest group that was printed.
+  claim before Walkthrough.skip(now) { is_on_screen(now) }
+  claim before Walkthrough.mark_blocker(now) { is_on_screen(now) }
+  claim before Walkthrough.accept(now, _) { is_on_screen(now) }
+
+  // A rule is accepted only after its own preview has been printed, with no decision in between.
+  claim before Walkthrough.accept(now, rule) {
+    last report.trial(now, rule) returned preview and ask.show(preview) returned _
+  }
+
   ask.show(report.introduction(walk))
   while not walk.is_finished() {
     ask.show(report.current_group(walk))

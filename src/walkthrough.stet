@@ -100,6 +100,8 @@ pub fn Walkthrough.mark_blocker(edit self) {
 
 // Tests a rule against the whole build, and returns the groups that it would newly hide.
 pub fn Walkthrough.would_hide(self, rule: Rule) -> List<Entry> {
+  claim every entry in result { @entries.has(entry) and entry.status is not :hidden }
+
   @entries.filter(entry => entry.status is not :hidden and rule.matches(entry.group.signature))
 }
 
@@ -142,6 +144,9 @@ pub fn Walkthrough.accept(edit self, rule: Rule) {
     @entries[index].status
       == if (old self).would_hide(rule).has(was) { :hidden } else { was.status }
   }
+
+  claim @entries.count(entry => entry.status is :hidden)
+    == (old @entries).count(entry => entry.status is :hidden) + (old self).would_hide(rule).size
 
   @accepted.push(Accepted { rule, written_for: @entries[@position].group.signature })
   for edit entry in @entries {
