@@ -55,6 +55,9 @@ pub fn merge(messages: [Message]) -> List<Group> {
 }
 
 fn signature_of(message: Message) -> Signature {
+  // Messages about different files, or with different codes, never share a group.
+  claim result.file == message.file and result.code == message.code
+
   Signature { file: message.file, code: message.code, message: normalize(message.text) }
 }
 

@@ -11,6 +11,13 @@ pub fn introduction(walk: Walkthrough) -> Text {
 }
 
 pub fn current_group(walk: Walkthrough) -> Text {
+  // The count and the fields on screen are those that a rule is tested against.
+  spec shown = walk.current()
+  claim result.contains(": " + counted(shown.count, shown.severity.name) + "\n")
+  claim result.contains("file:    " + shown.signature.file)
+  claim result.contains("code:    " + shown.signature.code)
+  claim result.contains("message: " + shown.signature.message + "\n")
+
   group = walk.current()
   heading = "Group {(walk.position + 1).with_commas()} of {walk.entries.size.with_commas()}"
   """
@@ -64,6 +71,18 @@ pub fn trial(walk: Walkthrough, rule: Rule) -> Text {
 }
 
 pub fn summary(walk: Walkthrough) -> Text {
+  // The numbers that are printed add up.
+  spec hidden_count = walk.entries.count(entry => entry.status is :hidden)
+  spec shown_count = walk.entries.size - hidden_count
+  spec equation = "Summary: "
+    + counted(walk.entries.size, "group")
+    + " = "
+    + decimal_with_commas(hidden_count)
+    + " hidden + "
+    + decimal_with_commas(shown_count)
+    + " shown"
+  claim result.starts_with("\n" + equation + "\n")
+
   totals = walk.totals()
   (hidden, shown) = (totals.hidden.with_commas(), totals.shown.with_commas())
   (skipped, waiting) = (totals.skipped.with_commas(), totals.waiting.with_commas())
@@ -75,12 +94,25 @@ pub fn summary(walk: Walkthrough) -> Text {
   ]
   blockers = walk.entries.filter(entry => entry.status is :blocker)
   if not blockers.is_empty() { lines += ["Blockers:"] + listing(blockers) }
-  for each in walk.accepted { lines += ["New rule:"] + rule_listing(each.rule) }
+  for each in walk.accepted {
+    invariant lines.size > 2 and lines[0] == "" and lines[1] == equation
+
+    lines += ["New rule:"] + rule_listing(each.rule)
+  }
+
+  proof join_both(lines[..2], lines[2..])
+  prove lines[..2] + lines[2..] == lines and lines[..2].join("\n") == "\n" + equation
   lines.join("\n")
 }
 
 // Returns a warning if any of the `saved` rules match this walkthrough's blockers.
 pub fn conflicts(walk: Walkthrough, saved: [Rule]) -> Text? {
+  claim (result is none) == every entry in walk.entries {
+    if entry.status is :blocker {
+      every rule in saved { not rule.matches(entry.group.signature) }
+    }
+  }
+
   at_risk = walk.entries.filter(entry => {
     entry.status is :blocker and saved.any(rule => rule.matches(entry.group.signature))
   })
