@@ -335,6 +335,103 @@ test "a warning is given if another run saves a rule that matches a blocker" wit
   })
 }
 
+test "rules are still saved, with a warning, if the file is spoiled during the run" with scenarios {
+  with_tool(() => {
+    run = start_command("log")
+    press(run, "Group 1 of 3", "r\n")
+    press(run, "would hide 1 group", "a\n")
+    write_file(".triage-ignore", "file: half.c")
+    press(run, "Group 2 of 3", "q\n")
+    expect run.wait_for_exit(1m) == 0
+    expect run.stderr() == "triage: warning: .triage-ignore: line 3: expected \"code:\"\n"
+    expect read_file(".triage-ignore") == "file: half.c\n\n{any_undeclared}"
+  })
+}
+
+// Four groups, about two names in two places. The second place is no file at all.
+const grid_log = """
+  a.c:1: error: 'x' is wrong
+  a.c:2: error: 'y' is wrong
+  error: 'x' is wrong
+  error: 'y' is wrong
+  a.c:3: error: 'y' is wrong
+  """
+
+const grid_lines: List<Text> = [
+  "  1 x a.c: error: 'x' is wrong\n",
+  "  2 x a.c: error: 'y' is wrong\n",
+  "  1 x error: 'x' is wrong\n",
+  "  1 x error: 'y' is wrong\n",
+]
+
+type Pick = first | second | both
+type Move = skip | blocker | write(Pick, Pick, Bool)  // The Bool says whether to accept the rule.
+type Moves = List<Move> where it.size <= 8
+
+fn Pick.covers(self, index: Int) -> Bool { self is :both or Int(self) == index }
+
+// Returns the groups that each preview lists.
+fn previews_in(printed: Str) -> List<Text> {
+  printed.split_text("\nwould hide ").list()[1..].map(rest => {
+    lines = rest.lines()[1..]
+    end = lines.find_where(line => not line.starts_with("  ")) else lines.size
+    lines[..end].map(line => "{line}\n").join("")
+  })
+}
+
+// The model knows which groups a rule covers from how it was picked, and not by matching.
+test "any answers give the previews, the file and the next run that a plain model says" (
+  moves: Moves,
+) with scenarios {
+  var statuses = List.filled(4, walkthrough.Status.waiting)
+  var answers = "", edits = List<Text>(), previews = List<Text>(), saved = List<Text>()
+  for move in moves {
+    at = statuses.find(:waiting) else break
+    match move {
+      :skip => {
+        answers.add("s ")
+        statuses[at] = :skipped
+      }
+      :blocker => {
+        answers.add("b ")
+        statuses[at] = :blocker
+      }
+      :write(place, name, is_wanted) => {
+        file = ["a.c", "", "*"][Int(place)]
+        rule = "file: {file}\ncode:\nmessage: '{["x", "y", "?"][Int(name)]}' *\n"
+        covered = [0, 1, 2, 3].filter(index => {
+          place.covers(index / 2) and name.covers(index % 2) and statuses[index] != :hidden
+        })
+
+        edits.push(rule)
+        previews.push(covered.map(index => grid_lines[index]).join(""))
+        is_allowed = covered.has(at) and covered.all(index => statuses[index] != :blocker)
+
+        // A refused rule doesn't take "accept" for an answer, so that's asked again.
+        answers.add(if not is_wanted { "r d " } else if is_allowed { "r a " } else { "r a d " })
+        if is_wanted and is_allowed {
+          saved.push(rule)
+          for index in covered { statuses[index] = :hidden }
+        }
+      }
+    }
+  }
+
+  hidden = statuses.count(status => status is :hidden)
+  totals = "Summary: 4 groups = {hidden} hidden + {4 - hidden} shown\n"
+  with_tool(() => {
+    write_file("log", grid_log)
+    plan_edits(edits)
+    printed = answer(answers)
+    expect previews_in(printed) == previews and printed.contains(totals)
+    expect read_file(".triage-ignore") == if saved.is_empty() { none } else { saved.join("\n") }
+
+    // Marking all that the next run shows has its summary list them.
+    shown = [0, 1, 2, 3].filter(index => statuses[index] != :hidden).map(index => grid_lines[index])
+    expect (answer("b b b b").cut_text("Blockers:\n").1 else "") == shown.join("")
+  })
+}
+
 test "ESLint's rows are grouped under the file above them" with scenarios {
   with_tool(() => {
     write_file(
