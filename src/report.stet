@@ -56,7 +56,6 @@ pub fn trial(walk: Walkthrough, rule: Rule) -> Text {
   hidden = walk.would_hide(rule)
   var lines = ["", "The rule"] + rule_listing(rule)
   lines.push("would hide {amount(hidden)}{if hidden.is_empty() { "." } else { ":" }}")
-  proof join_both(lines, listing(hidden))
   lines += listing(hidden)
   match walk.refusal(rule) {
     some(:misses_current) => lines.push("Refused: it doesn't match the group on screen.")

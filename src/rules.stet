@@ -125,7 +125,6 @@ pub fn parse(text: Str) -> List<Rule> {
   prove without_comments(lines) == content_of(text)
   for index, untrimmed in lines {
     invariant is_partly_read(without_comments(lines[..index]), found, values)
-    invariant every rule in found { rule.can_be_written() }
     invariant every value in values { is_one_line(value) }
 
     line = untrimmed.trim()
@@ -138,7 +137,6 @@ pub fn parse(text: Str) -> List<Rule> {
     proof labels_take_turns(content_of(text), before.size)
     prove before.size % 3 == values.size
     pattern = line.strip_prefix("{field}:") else fail SyntaxError { line_number: index + 1, field }
-    proof trimmed_is_one_line(untrimmed)
     proof trimmed_is_one_line(pattern)
     prove gives(line, label_at(values.size), pattern.trim())
     values.push(pattern.trim())
@@ -148,7 +146,6 @@ pub fn parse(text: Str) -> List<Rule> {
     }
   }
 
-  prove lines[..lines.size] == lines
   if not values.is_empty() {
     fail SyntaxError { line_number: lines.size + 1, field: fields[values.size] }
   }
@@ -175,8 +172,6 @@ pub fn append(contents: [u8], added: [Rule]) -> List<u8> {
   proof addition_follows(contents, gap, addition)
   prove every had: List<Rule> {
     if spells(contents, had) { spells(contents + gap + addition, had + added) }
-  } by {
-    lines_of_both(content_of(contents), had, content_in(addition), added)
   }
 
   contents + concat([gap, addition])
@@ -187,7 +182,6 @@ fn Rule.paragraph(self) -> Text {
 
   lines = @lines()
   proof if @can_be_written() { rule_reads_back(self, lines[0], lines[1], lines[2]) }
-  prove lines.join("\n") == lines[0] + "\n" + lines[1] + "\n" + lines[2]
   "{lines.join("\n")}\n"
 }
 

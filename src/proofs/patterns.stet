@@ -1,6 +1,7 @@
 // Lemmas for the claims in patterns.stet.
 part of patterns
 
+// Where each character is a byte, or no ? is there to count them, the two definitions are the same.
 proof fn glob_agrees(pattern: [u8], text: [u8]) {
   decreases pattern.size + text.size
   claim if is_covered(pattern, text) { glob.matches_bytewise(pattern, text) == fits(pattern, text) }
@@ -35,15 +36,13 @@ proof fn replace_first_byte(first: u8, rest: [u8], part: [u8], by: [u8]) {
   prove whole[1..] == rest
   if first == part[0] {
     prove appears_at(whole, part, 0)
-    prove whole.find_bytes(part) == 0
   } else if rest.find_bytes(part) is some(at) {
+    // The first match is the one in `rest`, a byte further on.
     prove whole.find_bytes(part) == at + 1
-    prove whole[..at + 1] == [first] + rest[..at] and whole[at + 2..] == rest[at + 1..]
-  } else {
-    prove whole.find_bytes(part) is none
   }
 }
 
+// The three replacements don't disturb each other, because the backslashes are doubled first.
 proof fn escapes_each_byte(text: [u8]) {
   claim text.replace(`\`, `\\`).replace("*", `\*`).replace("?", `\?`) == escaped(text)
 

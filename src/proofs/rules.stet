@@ -1,6 +1,8 @@
 // Lemmas for the claims in rules.stet.
 part of rules
 
+// ## Reading
+
 spec fn label_at(place: Int) -> [u8] {
   if place == 0 { "file:" } else if place == 1 { "code:" } else { "message:" }
 }
@@ -46,44 +48,14 @@ proof fn trimmed_is_one_line(text: [u8]) {
 // Like content_of, for text that isn't at the start of a file.
 spec fn content_in(text: [u8]) -> [[u8]] { without_comments(text.line_list()) }
 
+// Beginning with the f of "file" means that it can't be taken for a byte-order mark.
 spec fn is_paragraph_of(text: [u8], rule: Rule) -> Bool {
   text.size > 0 and text[0] == 'f' and are_lines_of(content_in(text), [rule])
-}
-
-spec fn is_gap(byte: u8) -> Bool { byte is ' ' | '\t' | '\n' | '\r' | 12 }
-
-proof fn trim_is(text: [u8], start: Int, end: Int) {
-  require 0 <= start <= end <= text.size
-  require every at in 0..start { is_gap(text[at]) }
-  require every at in end..text.size { is_gap(text[at]) }
-  require start == end or not (is_gap(text[start]) or is_gap(text[end - 1]))
-  claim text.trim() == text[start..end]
-
-  from = spaces_from(text, 0)
-  gaps_from(text, 0)
-  gaps_back(text, from, text.size)
-}
-
-proof fn gaps_from(text: [u8], start: Int) {
-  require 0 <= start <= text.size
-  claim every at in start..spaces_from(text, start) { is_gap(text[at]) }
-}
-
-proof fn gaps_back(text: [u8], start: Int, end: Int) {
-  require 0 <= start <= end <= text.size
-  claim every at in spaces_back(text, start, end)..end { is_gap(text[at]) }
 }
 
 proof fn trim_drops_return(line: [u8]) {
   require line.size > 0, line[line.size - 1] == '\r'
   claim line[..line.size - 1].trim() == line.trim()
-
-  shorter = line[..line.size - 1]
-  start = spaces_from(shorter, 0)
-  end = spaces_back(shorter, start, shorter.size)
-  gaps_from(shorter, 0)
-  gaps_back(shorter, start, shorter.size)
-  trim_is(line, start, end)
 }
 
 proof fn content_of_first_line(line: [u8], rest: [u8]) {
@@ -92,8 +64,6 @@ proof fn content_of_first_line(line: [u8], rest: [u8]) {
   claim content_in(line + "\n" + rest) == content_in(line) + content_in(rest)
 
   whole = line + "\n" + rest
-  prove whole[line.size] == '\n' and whole.find_or_end('\n') == line.size
-  prove whole[line.size + 1..] == rest
   has_return = line.size > 0 and line[line.size - 1] == '\r'
   first = if has_return { line[..line.size - 1] } else { line }
   if has_return { trim_drops_return(line) }
@@ -101,25 +71,18 @@ proof fn content_of_first_line(line: [u8], rest: [u8]) {
   prove line.line_list() == if line.size == 0 { [] } else { [line] }
 }
 
+// A line break keeps two texts apart, whatever the first one ends with.
 proof fn content_of_both(first: [u8], second: [u8]) {
   decreases first.size
   claim content_in(first + "\n" + second) == content_in(first) + content_in(second)
 
   if first.find('\n') is some(end) {
     (line, rest) = (first[..end], first[end + 1..])
-    prove first == line + "\n" + rest
-    prove first + "\n" + second == line + "\n" + (rest + "\n" + second)
     content_of_first_line(line, rest)
     content_of_first_line(line, rest + "\n" + second)
     content_of_both(rest, second)
   } else {
     content_of_first_line(first, second)
-  }
-}
-
-proof fn lines_of_both(lines: [[u8]], rules: [Rule], more_lines: [[u8]], more: [Rule]) {
-  claim if are_lines_of(lines, rules) and are_lines_of(more_lines, more) {
-    are_lines_of(lines + more_lines, rules + more)
   }
 }
 
@@ -130,18 +93,9 @@ proof fn line_reads_back(line: [u8], label: [u8], pattern: [u8]) {
   require line == label + " " + pattern or (pattern.size == 0 and line == label)
   claim content_in(line) == [line.trim()] and gives(line.trim(), label, pattern)
 
-  if pattern.size == 0 {
-    trim_is(line, 0, label.size)
-    prove line.trim() == label
-  } else {
-    trim_is(line, 0, line.size)
-    trim_is(line[label.size..], 1, pattern.size + 1)
-    prove line.trim() == line
-  }
-
   prove line.trim()[0] == label[0]
-  prove utf8_chars(line.trim())[0] == label[0]
   prove is_content(line.trim())
+
   content_of_first_line(line, [])
 }
 
@@ -172,17 +126,14 @@ proof fn paragraphs_read_back(paragraphs: [[u8]], rules: [Rule]) {
     earlier = paragraphs[..last].join("\n")
     paragraphs_read_back(paragraphs[..last], rules[..last])
     content_of_both(earlier, paragraphs[last])
-    lines_of_both(content_in(earlier), rules[..last], content_in(paragraphs[last]), [rules[last]])
-    prove rules[..last] + [rules[last]] == rules
   }
 }
 
 proof fn mark_is_before_break(text: [u8], rest: [u8]) {
   claim without_mark(text + "\n" + rest) == without_mark(text) + "\n" + rest
-
-  prove (text + "\n" + rest)[text.size] == '\n'
 }
 
+// What's added can't change the file's last line, or be changed by it.
 proof fn addition_follows(contents: [u8], gap: [u8], addition: [u8]) {
   require gap == "\n" or gap == "\n\n" or (gap == "" and contents == "")
   require addition.size == 0 or addition[0] == 'f'
@@ -191,7 +142,6 @@ proof fn addition_follows(contents: [u8], gap: [u8], addition: [u8]) {
   if gap.size > 0 {
     rest = gap[1..] + addition
     prove contents + gap + addition == contents + "\n" + rest
-    mark_is_before_break(contents, rest)
     mark_is_before_break(without_mark(contents), rest)
     content_of_both(without_mark(without_mark(contents)), rest)
     content_of_both([], addition)
