@@ -19,7 +19,7 @@ table Verdict | meaning: Str {
 }
 
 spec fn is_on_screen(walk: Walkthrough) -> Bool {
-  last report.current_group(walk) returned text and ask.show(text) returned _
+  last report.current_group(then) returned text and then == walk and ask.show(text) returned _
 }
 
 // Steps through the groups until there are no more, or the developer stops.
@@ -29,9 +29,12 @@ pub fn run(edit walk: Walkthrough) {
   claim before Walkthrough.mark_blocker(now) { is_on_screen(now) }
   claim before Walkthrough.accept(now, _) { is_on_screen(now) }
 
-  // A rule is accepted only after its own preview has been printed, with no decision in between.
+  // The rule that's accepted is the latest that was previewed, and nothing has been decided since.
   claim before Walkthrough.accept(now, rule) {
-    last report.trial(now, rule) returned preview and ask.show(preview) returned _
+    last report.trial(then, tried) returned preview
+      and then == now
+      and tried == rule
+      and ask.show(preview) returned _
   }
 
   ask.show(report.introduction(walk))
