@@ -1,6 +1,7 @@
 // Opens a draft in the developer's editor.
 import exec
 import io
+import tasks
 import user
 import ./ask
 
@@ -19,7 +20,13 @@ pub fn revise(draft: Str) -> Text? {
     }
     :failed(status) => ask.show("The editor {ending(status)}.")
     :draft_left(path, status) => {
-      ask.show("The editor {ending(status)}. Your draft is in {path.display()}")
+      // This has to be printed after a signal too, but mustn't then hold up saving the rules.
+      notice = "The editor {ending(status)}. Your draft is in {path.display()}"
+      if tasks.is_canceled() {
+        tasks.uncanceled(1s, () => ask.show(notice))
+      } else {
+        ask.show(notice)
+      }
     }
   }
 

@@ -19,7 +19,8 @@ const any_unused = "file: a.c\ncode: -Wunused\nmessage: unused variable '*'\n"
 const unused_y = "file: a.c\ncode: -Wunused\nmessage: *'y'"
 
 // The editor copies each draft to "opened", and then saves the next of the texts in "edits". With
-// none left, it changes nothing. It exits with 1 after saving the text "crash".
+// none left, it changes nothing. It exits with 1 after saving the text "crash", and stays open
+// after "wait".
 fn fake_editor(_program: Str) -> u8 {
   // This stands in for the shell that starts the editor, which gets the path in a variable.
   named = Env.get("APP_FILE") else panic("the editor was given no file")
@@ -29,6 +30,7 @@ fn fake_editor(_program: Str) -> u8 {
     (text, some(rest)) = io.read_text("edits").cut(';') else return 0
     io.save(draft, text)
     io.save("edits", rest)
+    if text == "wait" { _ = tasks.sleep(1h) }
     if text == "crash" { 1 } else { 0 }
   } catch e {
     panic("the editor failed: {e}")
@@ -305,6 +307,22 @@ test "a signal keeps the accepted rules" with scenarios {
     press(run, "Group 2 of 3", "")
     run.signal(signal)
     expect run.wait_for_exit(1m) == exit_code
+    expect read_file(".triage-ignore") == any_undeclared
+  })
+}
+
+test "a signal while the editor is open keeps the rules, and tells where the draft is"
+    with scenarios {
+  with_tool(() => {
+    run = start_command("log")
+    press(run, "Group 1 of 3", "r\n")
+    press(run, "would hide 1 group", "a\n")
+    plan_edits(["wait"])
+    press(run, "Group 2 of 3", "r\n")
+    expect becomes_true(1s, () => read_file("edits") == "")
+    run.signal(:term)
+    expect run.wait_for_exit(1m) == 143
+    expect run.stdout().contains("The editor was stopped. Your draft is in ")
     expect read_file(".triage-ignore") == any_undeclared
   })
 }
