@@ -39,8 +39,12 @@ None.
   the summary and save the rules accepted so far. Any other fatal signal saves nothing.
 - If the output is closed or can't be written, the walkthrough stops there and saves the rules
   accepted so far. A closed pipe then ends it quietly, with 141.
+- After a signal, a reader that has stalled holds up the summary for ten seconds at most. The rules
+  are saved before that.
 - Esc quits at a group, and discards at a rule. Groups that weren't reached count as shown.
 - A rules file with a mistake in it stops the run before the first group. If no rule is accepted, the
   file isn't made or changed.
 - If a rule that's saved from elsewhere during a run matches one of its blockers, the run ends with a
   warning, and leaves that rule in the file.
+- If the rules file gets a mistake in it during a run, the accepted rules are still added to it, and
+  the run ends with a warning that names the line.

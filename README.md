@@ -62,28 +62,49 @@ ones. The same finding in either of Ruff's and in Flake8's is one group.
 A rule has these three lines in this order, and each pattern has to match all of its field. `*`
 matches any text, including `/`. `?` matches one character, and `\` makes the next one literal.
 `message` is matched against the group's message, in which each number is `<n>`. A line that begins
-with `#` is a comment. To see a group again, delete its rule from the file.
+with `#` is a comment. Blank lines, and spaces around a line or a pattern, don't count. To see a
+group again, delete its rule from the file.
 
 ## What's proved
-- Each group's count is the number of messages with its file, code and normalized message, and every
-  message is in exactly one group. Finding the messages in a log and normalizing them is only tested.
-- An accepted rule matches the group that the walkthrough was at. No accepted rule, and no rule that
-  was loaded at the start, matches a group marked as a blocker in that run. A rule that's been read
-  from the editor is refused only if it would break one of those.
-- A group is hidden exactly when one of those rules matches it. Accepting a rule hides the groups
-  that were found for its preview, and changes no others.
-- The hidden groups and the shown groups add up to all the groups.
-- Adding rules to the text of the rules file keeps all that it had. Reading and writing the file is
-  only tested.
+Each of these is about the calls that return. Nothing is proved about panics or running out of
+memory, and a panic would lose that run's rules.
+
+- **Counts.** Each group's count is the number of messages with its file, code and normalized
+  message, and every message is in exactly one group. The count, file, code and message that are
+  printed for a group are its own. Finding the messages in a log and normalizing them is only tested.
+- **Patterns.** A rule matches a group exactly when each pattern fits all of its own field, as
+  [Rules](#rules) defines it. That leaves out one case, which is only tested: a pattern that has a
+  `?` in it, even as `\?`, against a field that isn't ASCII. The next three points hold in that case
+  too, but for whatever the matcher answers.
+- **Blockers.** An accepted rule matches the latest group that was printed. No accepted rule, and no
+  rule that was loaded at the start, matches a group marked as a blocker in that run. A rule that's
+  been read from the editor is refused only if it would break one of those.
+- **Hidden groups.** A group is hidden exactly when one of those rules matches it. The summary prints
+  the true numbers of all, hidden and shown groups, and they add up.
+- **Previews.** A rule is accepted only if the latest preview that was printed is its own. That ends
+  with the numbers of groups and messages that accepting it hides, and a line for each of those
+  groups and for no other. Accepting it changes no other group. What a refused rule's preview says
+  is only tested.
+- **Skipping and marking** change the latest group that was printed, and leave every other group and
+  all the rules as they were. That your answer picks the right action is only tested.
+- **The rules file.** Its text is read as just the rules that it spells, and is refused only if it's
+  not in the format. Adding the accepted rules keeps every byte that it had. If it could be read
+  before, it then reads back as its old rules and exactly the accepted ones, in order.
+- **Saving.** However a walkthrough returns, its rules are then passed on to be saved in the file
+  that they were loaded from. If that fails, the exit code is 3, unless a signal ends the program.
+  Reading and writing the file itself, and getting that far after a signal, is only tested.
 
 ## What's only tested
-- What a pattern matches, that a suggested rule can be accepted, and that a saved rule reads back
-  the same.
+- A `?` against text that isn't ASCII, which is compared with a plain matcher on all short patterns
+  of a few characters, and on generated long ones.
+- That a suggested rule can be accepted, and is the one that the editor opens with.
 - That each linter finding is read once, with its own file and code, in a log that mixes tools. The
   linters' formats, and MSVC's, tsc's, Clang's and lld's, are tested on hand-written and generated
   lines only, and not on those tools' own output.
-- What's printed, the menus and the editor.
-- That accepted rules are saved after quitting or a signal, that two runs keep each other's rules,
-  and that a crash or a failing disk leaves the file whole.
+- The menus, the editor and the rest of what's printed. Whole runs on generated answers are compared
+  with a plain model: their previews, the saved file, and what the next run shows.
+- That accepted rules are saved after quitting, a signal or a closed output, and after a signal
+  while nobody reads the output. That two runs keep each other's rules, and that a crash or a
+  failing disk leaves the file whole.
 - Size: a million messages in 50,000 groups load in about a second, in under 400 MB. Source
   excerpts add to that: a million in Ruff's `full` format take about two seconds and 650 MB.
