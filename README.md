@@ -71,7 +71,8 @@ memory, and a panic would lose that run's rules.
 
 - **Counts.** Each group's count is the number of messages with its file, code and normalized
   message, and every message is in exactly one group. The count, file, code and message that are
-  printed for a group are its own. Finding the messages in a log and normalizing them is only tested.
+  printed for a group are its own. Finding the messages in a log and normalizing them is only
+  tested.
 - **Patterns.** A rule matches a group exactly when each pattern fits all of its own field, as
   [Rules](#rules) defines it. That leaves out one case, which is only tested: a pattern that has a
   `?` in it, even as `\?`, against a field that isn't ASCII. The next three points hold in that case
@@ -79,8 +80,8 @@ memory, and a panic would lose that run's rules.
 - **Blockers.** An accepted rule matches the latest group that was printed. No accepted rule, and no
   rule that was loaded at the start, matches a group marked as a blocker in that run. A rule that's
   been read from the editor is refused only if it would break one of those.
-- **Hidden groups.** A group is hidden exactly when one of those rules matches it. The summary prints
-  the true numbers of all, hidden and shown groups, and they add up.
+- **Hidden groups.** A group is hidden exactly when one of those rules matches it. The summary
+  prints the true numbers of all, hidden and shown groups, and they add up.
 - **Previews.** A rule is accepted only if the latest preview that was printed is its own. That ends
   with the numbers of groups and messages that accepting it hides, and a line for each of those
   groups and for no other. Accepting it changes no other group. What a refused rule's preview says

@@ -86,7 +86,8 @@ fn warn_of_conflicts(walk: Walkthrough, rules_path: Path) {
 
 fn walk_and_save(edit walk: Walkthrough, rules_path: Path) -> u8 {
   // However the session ends, the rules that it ended with are saved, or the exit code says so.
-  claim result == not_saved
+  claim (result == not_saved
+      and any rules_file.save(path, saved) failed _ { path == rules_path and saved == walk })
     or any rules_file.save(path, saved) returned _ { path == rules_path and saved == walk }
 
   session_code = run_session(edit walk)

@@ -11,8 +11,10 @@ pub fn introduction(walk: Walkthrough) -> Text {
 }
 
 pub fn current_group(walk: Walkthrough) -> Text {
+  require not walk.is_finished()
+
   // The count and the fields on screen are those that a rule is tested against.
-  spec shown = walk.current()
+  spec shown = walk.entries[walk.position].group
   claim result.contains(": " + counted(shown.count, shown.severity.name) + "\n")
   claim result.contains("file:    " + shown.signature.file)
   claim result.contains("code:    " + shown.signature.code)
