@@ -49,6 +49,33 @@ test "a linker's messages belong to the file that they name, or else to the link
   ]
 }
 
+// These are from GNU ld 2.40, with shorter paths.
+test "GNU ld's messages are found wherever it puts its own name and the object's" {
+  log = """
+    /usr/bin/ld: Scrt1.o: in function `_start':
+    (.text+0x17): undefined reference to `main'
+    /usr/bin/ld: cc1.ltrans0.ltrans.o: in function `main':
+    <artificial>:(.text.startup+0x31): undefined reference to `h'
+    /usr/bin/ld: cc2.o: in function `main':
+    /my proj/l.c:2: undefined reference to `h'
+    /usr/bin/ld: cc2.o:/my proj/l.c:1: undefined reference to `v'
+    /usr/bin/ld: ./libl.a(l.o):l.c:(.text+0x1e): more undefined references to `g' follow
+    /usr/bin/ld: n.o: warning: relocation against `z' in read-only section `.text'
+    x86_64-linux-gnu-ld.bfd: cannot find nope.o: No such file or directory
+    ld:x.ld:0: syntax error
+    """
+  expect found(log) == [
+    "error|||undefined reference to `main'",
+    "error|<artificial>||undefined reference to `h'",
+    "error|/my proj/l.c||undefined reference to `h'",
+    "error|/my proj/l.c||undefined reference to `v'",
+    "error|l.c||more undefined references to `g' follow",
+    "warning|n.o||relocation against `z' in read-only section `.text'",
+    "error|x86_64-linux-gnu-ld.bfd||cannot find nope.o: No such file or directory",
+    "error|x.ld||syntax error",
+  ]
+}
+
 test "rustc's place is on the next line" {
   log = """
     error[E0308]: mismatched types
