@@ -79,8 +79,46 @@ fn Lint.message(self) -> Message {
   }
 }
 
+table Linker | program: Str {
+  bare       | "ld"
+  installed  | "/usr/bin/ld"
+  cross      | "/opt/bin/arm-none-eabi-ld"
+  cross_bfd  | "x86_64-linux-gnu-ld.bfd"
+  mingw      | "C:/msys64/bin/ld.exe"
+  windows    | `C:\Arm Tools\arm-none-eabi-ld.exe`
+}
+
+table Object | name: Str {
+  plain      | "obj/a.o"
+  archived   | "libx.a(a.o)"
+  windows    | "a.c.obj"
+}
+
+// What ld knows of a place depends on the object's debugging information.
+type LinkPlace = line(Stem) | section(Stem) | both(Stem) | optimized | unknown
+
+// Returns the place as ld prints it, and its file.
+fn LinkPlace.spelled(self) -> (Text, Text) {
+  match self {
+    :line(stem) => ("{stem.printed}.c:7", "{stem.file}.c")
+    :section(stem) => ("{stem.printed}.c:(.text+0x1f)", "{stem.file}.c")
+    :both(stem) => ("{stem.printed}.c:7:(.text+0x1f)", "{stem.file}.c")
+    :optimized => ("<artificial>:(.text.startup+0x5)", "<artificial>")
+    :unknown => ("(.text+0x17)", "")
+  }
+}
+
+// Where a linker's finding is, which decides what comes before it on its line.
+type LinkSite =
+  | first_in_function(Object, LinkPlace)
+  | later_in_function(LinkPlace)
+  | outside_functions(Object, Stem)
+  | script
+  | nowhere
+
 type Output =
   | gcc(Stem, Finding, Severity)
+  | ld(Linker, LinkSite, Finding, Severity)
   | go(Finding)
   | rustc(Stem, Finding)
   | eslint(Stem, List<Row>)
@@ -95,6 +133,29 @@ fn Sample.add_gcc(edit self, stem: Stem, finding: Finding, severity: Severity) {
   line = "{stem.printed}.c:{finding.position()}: {severity.name}: {text} [-Wx]"
   @lines += [line, "    1 | {text}", "      | ^~~"]
   @expected.push(Message { file: "{stem.file}.c", code: "-Wx", text, severity, line })
+}
+
+fn Sample.add_ld(edit self, linker: Linker, site: LinkSite, finding: Finding, severity: Severity) {
+  program = linker.program
+  if site is :first_in_function(object, _) {
+    @lines.push("{program}: {object.name}: in function `main':")
+  }
+
+  (start, file) = match site {
+    :first_in_function(_, place) => place.spelled()
+    :later_in_function(place) => ("{program}: {place.spelled().0}", place.spelled().1)
+    :outside_functions(object, stem) => {
+      ("{program}: {object.name}:{stem.printed}.c:1", "{stem.file}.c")
+    }
+    :script => ("{program}:link.ld:3", "link.ld")
+    :nowhere => ("{program}", "{program}")
+  }
+
+  // With no place before it, a phrase could be taken for one.
+  text = "cannot use `f{if site is :nowhere { "" } else { finding.text() }}'"
+  line = "{start}: {if severity is :warning { "warning: " } else { "" }}{text}"
+  @lines.push(line)
+  @expected.push(Message { file, code: "", text, severity, line })
 }
 
 fn Sample.add_go(edit self, finding: Finding) {
@@ -146,6 +207,7 @@ test "every finding is read once, with its own file and code, whatever tools sha
   for output in outputs {
     match output {
       :gcc(stem, finding, severity) => sample.add_gcc(stem, finding, severity)
+      :ld(linker, site, finding, severity) => sample.add_ld(linker, site, finding, severity)
       :go(finding) => sample.add_go(finding)
       :rustc(stem, finding) => sample.add_rustc(stem, finding)
       :eslint(stem, rows) => sample.add_eslint(stem, rows)
