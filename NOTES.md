@@ -22,6 +22,7 @@ None.
   first. An indented line counts only if it has both a position and a label, as ESLint's rows do.
 - An unlabeled line whose path has a space is a message only if it has a Python linter's code.
 - A message that names no source file is filed under its tool, as in `collect2`, or under no file.
+  GNU ld's may be filed under an object, if that's given with a position or before a label.
 - `.` and `..` in a file's path are resolved by spelling. `-Werror=x` is the code `-Wx`.
 - Normalizing removes colors, evens out spacing and quotation marks, and replaces decimal and `0x`
   numbers.

@@ -13,6 +13,7 @@ data Label { severity: Severity?, code: Str }
 
 const unlabeled = Label { severity: :error, code: "" }
 const line_breaks = ascii_set("\r\n")
+const separators = ascii_set(`/\`)
 const code_starts = ascii_set(" [")
 const color_ends = ascii_set_where(c => c is '@'..='~')
 const digits = ascii_set("0123456789")
@@ -31,7 +32,7 @@ pub fn messages(log: Str) -> List<Message> {
     // A linter's text can look like a compiler's message, so its forms are tried first.
     parsed = eslint_message(line, heading)
       else ruff_message(line, place_below)
-      else parse_line(line, place_below)
+      else parse_line(line, heading, place_below)
     if parsed is some(each) { found.push(each) }
     if not line.is_empty() and not line.starts_with(" ") { heading = line.trim() }
   }
@@ -109,7 +110,7 @@ fn is_python_code(word: Str) -> Bool {
   word == "invalid-syntax" or (3 <= number.size < word.size and is_number(number))
 }
 
-fn parse_line(line: Str, place_below: Str?) -> Message? {
+fn parse_line(line: Str, heading: Str, place_below: Str?) -> Message? {
   (head, rest) = line.trim().cut_text(": ")
   body = try rest
 
@@ -123,8 +124,16 @@ fn parse_line(line: Str, place_below: Str?) -> Message? {
     return message(line, file, label, text)
   }
 
+  if split_linker(line) is some((linker, said)) { return linker_message(line, linker, said) }
+
+  // GNU ld leaves its name off the line under a function's heading, and old versions off most
+  // lines.
+  is_from_linker = is_function_heading(heading) or head.contains("+0x")
+  if has_position and not is_indented and is_from_linker {
+    return linker_message(line, "", line.trim())
+  }
+
   if parse_label(head) is some(label) { return unplaced_message(line, label, body, place_below) }
-  if is_linker(file) { return linker_message(line, file, body) }
   if split_label(body) is some((label, text)) { return message(line, file, label, text) }
 
   // Go gives no label. GCC's "required from here" has none either, but more spaces come before it.
@@ -139,24 +148,44 @@ fn unplaced_message(line: Str, label: Label, text: Str, place_below: Str?) -> Me
   message("{place}: {line}", split_position(place).0, label, text)
 }
 
-fn is_linker(program: Str) -> Bool {
-  (whole, after_slash) = program.cut_last('/')
-  name = after_slash else whole
-  name is "ld" | "ld.bfd" | "ld.gold" | "ld.lld" or name.ends_with("-ld")
+// Splits "/usr/bin/ld: text" or "ld:link.ld:3: text" into the linker and what it says.
+fn split_linker(line: Str) -> (Str, Str)? {
+  after_drive = if line.get(1) is some(':') { 2 } else { 0 }
+  end = after_drive + try line[after_drive..].find(':')
+  program = line[..end]
+  name = (try program.split_in(separators).last()).trim_suffix(".exe")
+
+  // A cross linker has its target first, as in "arm-none-eabi-ld".
+  if (try name.split('-').last()) is not "ld" | "ld.bfd" | "ld.gold" | "ld.lld" { return none }
+  (program, line[end + 1..].trim())
 }
 
-// GNU ld puts its own name before some of its lines, and labels few of them.
-fn linker_message(line: Str, linker: Str, body: Str) -> Message? {
-  if body.ends_with(":") and body.contains(": in function ") { return none }
-  (head, rest) = body.cut_text(": ")
-  (file, said) = if rest is some(after) and split_position(head) is (source, true) {
-    (source, after)
-  } else {
-    (linker, body)
-  }
+fn is_function_heading(line: Str) -> Bool {
+  line.ends_with(":") and line.contains(": in function ")
+}
 
+// GNU ld labels few of its lines. `body` is the line without the linker's own name.
+fn linker_message(line: Str, linker: Str, body: Str) -> Message? {
+  if is_function_heading(body) { return none }
+  (file, said) = split_linker_place(body) else (linker, body)
   (label, text) = split_label(said) else (unlabeled, said)
   message(line, file, label, text)
+}
+
+// Splits "a.o:a.c:3: text" or "a.o: warning: text" into its file and the rest.
+fn split_linker_place(body: Str) -> (Str, Str)? {
+  (head, rest) = body.cut_text(": ")
+  said = try rest
+  (file, has_position) = split_position(head)
+  comes_before_label = parse_label(head) is none and split_label(said) is not none
+  if not has_position and not comes_before_label { return none }
+
+  // The object, which may be a temporary file, comes before the source that it was built from.
+  for ending in [".o:", ".o):", ".obj:", ".obj):"] {
+    if file.cut_text(ending).1 is some(source) { return (source, said) }
+  }
+
+  (file, said)
 }
 
 fn message(line: Str, file: Str, label: Label, text: Str) -> Message? {
@@ -189,7 +218,8 @@ fn parse_label(head: Str) -> Label? {
 fn split_position(place: Str) -> (Str, Bool) {
   var file = place
   if place.strip_suffix(")")?.cut_last('(') is some((before, some(inside))) {
-    if before.ends_with(":") or inside.split(',').all(is_number) { file = before.trim_suffix(":") }
+    is_section = before.ends_with(":") or inside.contains("+0x")
+    if is_section or inside.split(',').all(is_number) { file = before.trim_suffix(":") }
   }
 
   while file.cut_last(':') is (before, some(number)) and is_number(number) { file = before }

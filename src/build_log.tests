@@ -76,6 +76,12 @@ test "GNU ld's messages are found wherever it puts its own name and the object's
   ]
 }
 
+test "a place in a section is ld's, even with no heading above it" {
+  expect found("(.text+0x20): undefined reference") == ["error|||undefined reference"]
+  expect found("a.o:my a.c:(.text+0x5): undefined reference")
+    == ["error|my a.c||undefined reference"]
+}
+
 test "rustc's place is on the next line" {
   log = """
     error[E0308]: mismatched types
