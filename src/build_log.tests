@@ -194,6 +194,21 @@ test "a code doesn't make a message of an excerpt, or of a line with no position
 
 expect found("error 404.py:1:1: E501 long") == ["error|error 404.py|E501|long"]
 
+test "a space in a path doesn't hide a message, or turn its first word into a label" {
+  log = """
+    help center/h.c:1:16: error: ‘y’ undeclared
+    Error Handling/e.c:1:16: error: ‘y’ undeclared
+    Error Handling/e.c:1:16: note: each undeclared identifier is reported only once
+    sub/my file.go:2:11: undefined: y
+    2027/01/07 12:00:00 main.go:12: this is a program's own log
+    """
+  expect found(log) == [
+    "error|help center/h.c||‘y’ undeclared",
+    "error|Error Handling/e.c||‘y’ undeclared",
+    "error|sub/my file.go||undefined: y",
+  ]
+}
+
 // Only a word with a digit in it is a code.
 expect found("a.go:1:2: error value: not used") == ["error|a.go||error value: not used"]
 
