@@ -15,12 +15,16 @@ table Phrase | text: Str {
   arrow      | "--> a.py:1:2"
 }
 
-table Stem | printed: Str    | file: Str {
-  plain    | "app/main"      | "app/main"
-  dotted   | "./app/../main" | "main"
-  absolute | "/p/main"       | "/p/main"
-  windows  | `C:\p\main`     | `C:\p\main`
-  spaced   | "my app/a b"    | "my app/a b"
+table Stem | printed: Str       | file: Str {
+  plain    | "app/main"         | "app/main"
+  dotted   | "./app/../main"    | "main"
+  absolute | "/p/main"          | "/p/main"
+  windows  | `C:\p\main`        | `C:\p\main`
+  spaced   | "my app/a b"       | "my app/a b"
+  error    | "Error Handling/a" | "Error Handling/a"
+  help     | "help center/a"    | "help center/a"
+  numbered | "1 - intro/a"      | "1 - intro/a"
+  brackets | "app/(shop)/[id]"  | "app/(shop)/[id]"
 }
 
 table EslintRule | code: Str {
@@ -119,7 +123,7 @@ type LinkSite =
 type Output =
   | gcc(Stem, Finding, Severity)
   | ld(Linker, LinkSite, Finding, Severity)
-  | go(Finding)
+  | go(Stem, Finding)
   | rustc(Stem, Finding)
   | eslint(Stem, List<Row>)
   | ruff(Lint)
@@ -131,7 +135,7 @@ data Sample { lines: List<Text> = [], expected: List<Message> = [] }
 fn Sample.add_gcc(edit self, stem: Stem, finding: Finding, severity: Severity) {
   text = finding.text()
   line = "{stem.printed}.c:{finding.position()}: {severity.name}: {text} [-Wx]"
-  @lines += [line, "    1 | {text}", "      | ^~~"]
+  @lines += [line, "    1 | {text}", "      | ^~~", "{stem.printed}.c:1:1: note: {text}"]
   @expected.push(Message { file: "{stem.file}.c", code: "-Wx", text, severity, line })
 }
 
@@ -158,11 +162,11 @@ fn Sample.add_ld(edit self, linker: Linker, site: LinkSite, finding: Finding, se
   @expected.push(Message { file, code: "", text, severity, line })
 }
 
-fn Sample.add_go(edit self, finding: Finding) {
+fn Sample.add_go(edit self, stem: Stem, finding: Finding) {
   text = "SHA256 {finding.text()} here"
-  line = "./a.go:{finding.position()}: {text}"
+  line = "{stem.printed}.go:{finding.position()}: {text}"
   @lines += ["# example.org/a", line]
-  @expected.push(Message { file: "a.go", code: "", text, severity: :error, line })
+  @expected.push(Message { file: "{stem.file}.go", code: "", text, severity: :error, line })
 }
 
 fn Sample.add_rustc(edit self, stem: Stem, finding: Finding) {
@@ -208,7 +212,7 @@ test "every finding is read once, with its own file and code, whatever tools sha
     match output {
       :gcc(stem, finding, severity) => sample.add_gcc(stem, finding, severity)
       :ld(linker, site, finding, severity) => sample.add_ld(linker, site, finding, severity)
-      :go(finding) => sample.add_go(finding)
+      :go(stem, finding) => sample.add_go(stem, finding)
       :rustc(stem, finding) => sample.add_rustc(stem, finding)
       :eslint(stem, rows) => sample.add_eslint(stem, rows)
       :ruff(lint) => sample.add_ruff(lint)
