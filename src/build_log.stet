@@ -119,7 +119,7 @@ fn parse_line(line: Str, heading: Str, place_below: Str?) -> Message? {
   is_indented = line.starts_with(" ")
   if file.has('|') or file.has('"') or (is_indented and not has_position) { return none }
 
-  // A code shows that the line is a linter's, even if its path has spaces or begins like a label.
+  // A code shows that the line is a linter's, even if its path has spaces.
   if has_position and not is_indented and split_python_code(file, body) is some((label, text)) {
     return message(line, file, label, text)
   }
@@ -133,11 +133,17 @@ fn parse_line(line: Str, heading: Str, place_below: Str?) -> Message? {
     return linker_message(line, "", line.trim())
   }
 
-  if parse_label(head) is some(label) { return unplaced_message(line, label, body, place_below) }
+  // A path can begin like a label, as "Error Handling/a.c:3" does.
+  if not has_position and parse_label(head) is some(label) {
+    return unplaced_message(line, label, body, place_below)
+  }
+
   if split_label(body) is some((label, text)) { return message(line, file, label, text) }
 
   // Go gives no label. GCC's "required from here" has none either, but more spaces come before it.
-  names_source = has_position and file.has('.') and not file.has(' ')
+  // A space is usually prose or a timestamp, so then it takes Go's own form, with a column.
+  is_go_place = file.ends_with(".go") and head[file.size..].count(":") == 2
+  names_source = has_position and file.has('.') and (is_go_place or not file.has(' '))
   if is_indented or not names_source or body.starts_with(" ") { return none }
   message(line, file, unlabeled, body)
 }
