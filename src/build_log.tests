@@ -102,6 +102,27 @@ test "rustc's place is on the next line" {
   expect messages(log)[0].line == "r.rs:1:37: error[E0308]: mismatched types"
 }
 
+// These are from rustc 1.95, without their excerpts.
+test "rustc's text can have several lines before its place" {
+  log = """
+    warning: use of deprecated function `old`: line one
+             line two
+     --> src/main.rs:6:21
+    error: 
+           enable a feature
+     --> t.rs:1:1
+    error: a
+           
+           b.rs:1:2: error: c
+      --> u.rs:10:1
+    """
+  expect found(log) == [
+    "warning|src/main.rs||use of deprecated function `old`: line one line two",
+    "error|t.rs||enable a feature",
+    "error|u.rs||a b.rs:1:2: error: c",
+  ]
+}
+
 test "MSVC and tsc put the code after the label" {
   log = """
     a.cpp(12,5): error C2065: 'x': undeclared identifier
