@@ -124,7 +124,7 @@ type Output =
   | gcc(Stem, Finding, Severity)
   | ld(Linker, LinkSite, Finding, Severity)
   | go(Stem, Finding)
-  | rustc(Stem, Finding)
+  | rustc(Stem, Finding, Bool, List<Phrase?>)
   | eslint(Stem, List<Row>)
   | ruff(Lint)
   | one_line(Lint)
@@ -169,11 +169,20 @@ fn Sample.add_go(edit self, stem: Stem, finding: Finding) {
   @expected.push(Message { file: "{stem.file}.go", code: "", text, severity: :error, line })
 }
 
-fn Sample.add_rustc(edit self, stem: Stem, finding: Finding) {
-  (text, place) = (finding.text(), "{stem.printed}.rs:{finding.position()}")
-  @lines += ["error[E0308]: {text}", " --> {place}", "  |", "1 | {text}", ""]
-  line = "{place}: error[E0308]: {text}"
-  @expected.push(Message { file: "{stem.file}.rs", code: "E0308", text, severity: :error, line })
+// rustc lines up the rest of a text under its first line. Any of its lines may be blank.
+fn Sample.add_rustc(edit self, stem: Stem, finding: Finding, has_code: Bool, above: [Phrase?]) {
+  (label, code) = if has_code { ("error[E0308]: ", "E0308") } else { ("error: ", "") }
+  ending = if has_code { "" } else { " here" }  // Or a last "[-Wall]" would be the code.
+  parts = above.map(phrase => "{phrase?.text else ""}") + [finding.text() + ending]
+  for index, part in parts {
+    @lines.push("{if index == 0 { label } else { " ".repeat(label.size) }}{part}")
+  }
+
+  text = parts.filter(part => not part.is_empty()).join(" ")
+  place = "{stem.printed}.rs:{finding.position()}"
+  @lines += [" --> {place}", "  |", "1 | {text}", ""]
+  line = "{place}: {label}{text}"
+  @expected.push(Message { file: "{stem.file}.rs", code, text, severity: :error, line })
 }
 
 fn Sample.add_eslint(edit self, stem: Stem, rows: [Row]) {
@@ -213,7 +222,7 @@ test "every finding is read once, with its own file and code, whatever tools sha
       :gcc(stem, finding, severity) => sample.add_gcc(stem, finding, severity)
       :ld(linker, site, finding, severity) => sample.add_ld(linker, site, finding, severity)
       :go(stem, finding) => sample.add_go(stem, finding)
-      :rustc(stem, finding) => sample.add_rustc(stem, finding)
+      :rustc(stem, finding, has_code, above) => sample.add_rustc(stem, finding, has_code, above)
       :eslint(stem, rows) => sample.add_eslint(stem, rows)
       :ruff(lint) => sample.add_ruff(lint)
       :one_line(lint) => sample.add_one_line(lint)
