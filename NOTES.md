@@ -20,6 +20,8 @@ None.
   lines aren't messages. A line with a source position but no label, as Go prints, is an error.
 - A message has to begin its line, so timestamps and other prefixes have to be removed from a log
   first. An indented line counts only if it has both a position and a label, as ESLint's rows do.
+- If rustc gives a text of several lines and then its place, the lines are joined by spaces. Of any
+  other text, only the first line is read.
 - An unlabeled line whose path has a space is a message only if it's GNU ld's, has a Python linter's
   code, or has a line and a column in a `.go` file.
 - A message that names no source file is filed under its tool, as in `collect2`, or under no file.

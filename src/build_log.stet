@@ -20,14 +20,12 @@ const digits = ascii_set("0123456789")
 const capitals = ascii_set_where(c => c is 'A'..='Z')
 
 pub fn messages(log: Str) -> List<Message> {
-  lines = log.split_in(line_breaks).filter_map(line => {
-    if line.is_empty() { none } else { plain_text(line) }
-  })
+  lines = plain_lines(log)
 
   // `heading` is the latest line that's neither blank nor indented.
   var found = List<Message>(), heading: Str = ""
   for index, line in lines {
-    place_below = lines.get(index + 1)?.trim().strip_prefix("--> ")  // rustc and Ruff print this.
+    place_below = if lines.get(index + 1) is some(below) { arrow_place(below) } else { none }
 
     // A linter's text can look like a compiler's message, so its forms are tried first.
     parsed = eslint_message(line, heading)
@@ -38,6 +36,35 @@ pub fn messages(log: Str) -> List<Message> {
   }
 
   found
+}
+
+// rustc and Ruff print a message's place on a line of its own, below the text.
+fn arrow_place(line: Str) -> Str? { line.trim().strip_prefix("--> ") }
+
+// Returns the log's lines, with each of rustc's texts on one line.
+fn plain_lines(log: Str) -> List<Text> {
+  var lines = List<Text>()
+  for raw in log.split_in(line_breaks) {
+    if raw.is_empty() { continue }
+    line = plain_text(raw)
+    if arrow_place(line) is not none and not continues_text(line) { join_last_text(edit lines) }
+    lines.push(line)
+  }
+
+  lines
+}
+
+// rustc indents the rest of a text by the width of its label, of which "error: " is the shortest.
+fn continues_text(line: Str) -> Bool { line.is_empty() or line.starts_with("       ") }
+
+// If the lines end with a label's text that takes several of them, this joins those into one.
+fn join_last_text(edit lines: List<Text>) {
+  start = lines.find_last_where(line => not continues_text(line)) else return
+  is_labeled =
+    not lines[start].starts_with(" ") and parse_label(lines[start].cut(':').0) is not none
+  if not is_labeled or start == lines.size - 1 { return }
+  parts = lines.split_off(start)
+  lines.push(parts.map(part => part.trim()).filter(part => not part.is_empty()).join(" "))
 }
 
 // Removes the colors and links that a compiler writes for a terminal, and any other controls.
