@@ -138,6 +138,24 @@ test "MSVC and tsc put the code after the label" {
   ]
 }
 
+test "MSVC's messages about its options are found, and it may put a space before the colon" {
+  log = """
+    cl : Command line error D8021 : invalid numeric argument '/Wextra'
+    cl : Command line warning D9025 : overriding '/W3' with '/W4'
+    a.cpp(12) : error C2065: 'x' : undeclared identifier
+    """
+  expect found(log) == [
+    "error|cl|D8021|invalid numeric argument '/Wextra'",
+    "warning|cl|D9025|overriding '/W3' with '/W4'",
+    "error|a.cpp|C2065|'x' : undeclared identifier",
+  ]
+}
+
+test "a label is still a label if no text follows it" {
+  expect found("e.c:1:21: warning: \ne.c:2:1: note: ") == ["warning|e.c||"]
+  expect found("error:") == []  // Old versions of Clang quote a goto's label like this.
+}
+
 test "an ESLint row's file is the nearest line above that's neither blank nor indented" {
   log = "  1:1  error  a\nx.js\n./y.js \n\n \n\u{1b}[0m\n  z.js\n\t2:2  warning  b  semi"
   expect found(log) == ["error|||a", "warning|y.js|semi|b"]
