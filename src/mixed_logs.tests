@@ -22,7 +22,7 @@ table Stem | printed: Str       | file: Str {
   windows  | `C:\p\main`        | `C:\p\main`
   spaced   | "my app/a b"       | "my app/a b"
   error    | "Error Handling/a" | "Error Handling/a"
-  help     | "help center/a"    | "help center/a"
+  help     | "help center/a1"   | "help center/a1"
   numbered | "1 - intro/a"      | "1 - intro/a"
   brackets | "app/(shop)/[id]"  | "app/(shop)/[id]"
 }
@@ -120,9 +120,35 @@ type LinkSite =
   | script
   | nowhere
 
+// The words before a text in MSVC's and tsc's form, and what they mean.
+table CodedLabel | words: Str                   | severity: Severity? | code: Str {
+  error          | "error C2065"                | :error              | "C2065"
+  fatal          | "fatal error LNK1120"        | :error              | "LNK1120"
+  warning        | "warning C4100"              | :warning            | "C4100"
+  typescript     | "error TS2304"               | :error              | "TS2304"
+  bad_option     | "Command line error D8021"   | :error              | "D8021"
+  odd_option     | "Command line warning D9025" | :warning            | "D9025"
+  note           | "note"                       | none                | ""
+}
+
+table CodedPosition | text: Str {
+  absent            | ""
+  line              | "(12)"
+  column            | "(12,5)"
+}
+
+data Coded {
+  stem: Stem,
+  position: CodedPosition,
+  label: CodedLabel,
+  finding: Finding?,
+  is_spaced: Bool,
+}
+
 type Output =
   | gcc(Stem, Finding, Severity)
   | ld(Linker, LinkSite, Finding, Severity)
+  | msvc(Coded)
   | go(Stem, Finding)
   | rustc(Stem, Finding, Bool, List<Phrase?>)
   | eslint(Stem, List<Row>)
@@ -160,6 +186,22 @@ fn Sample.add_ld(edit self, linker: Linker, site: LinkSite, finding: Finding, se
   line = "{start}: {if severity is :warning { "warning: " } else { "" }}{text}"
   @lines.push(line)
   @expected.push(Message { file, code: "", text, severity, line })
+}
+
+fn Sample.add_msvc(edit self, coded: Coded) {
+  Coded { stem, position, label, finding, is_spaced } = coded
+  text = finding?.text() else ""
+  parts: List<Text> = ["{stem.printed}.cpp{position.text}", label.words, text]
+  line = parts.join(if is_spaced { " : " } else { ": " })
+  @lines.push(line)
+  severity = label.severity else return
+  @expected.push(Message {
+    file: "{stem.file}.cpp",
+    code: label.code,
+    text,
+    severity,
+    line: line.trim(),
+  })
 }
 
 fn Sample.add_go(edit self, stem: Stem, finding: Finding) {
@@ -221,6 +263,7 @@ test "every finding is read once, with its own file and code, whatever tools sha
     match output {
       :gcc(stem, finding, severity) => sample.add_gcc(stem, finding, severity)
       :ld(linker, site, finding, severity) => sample.add_ld(linker, site, finding, severity)
+      :msvc(coded) => sample.add_msvc(coded)
       :go(stem, finding) => sample.add_go(stem, finding)
       :rustc(stem, finding, has_code, above) => sample.add_rustc(stem, finding, has_code, above)
       :eslint(stem, rows) => sample.add_eslint(stem, rows)
