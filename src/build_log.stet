@@ -142,7 +142,7 @@ fn parse_line(line: Str, heading: Str, place_below: Str?) -> Message? {
   body = try rest
 
   // An excerpt of source code can look like a message, but it's indented or has a gutter.
-  (file, has_position) = split_position(head)
+  (file, has_position) = split_position(head.trim())
   is_indented = line.starts_with(" ")
   if file.has('|') or file.has('"') or (is_indented and not has_position) { return none }
 
@@ -227,18 +227,21 @@ fn message(line: Str, file: Str, label: Label, text: Str) -> Message? {
   Message { file: tidy_path(file), code, text: words.trim(), severity, line: line.trim() }
 }
 
-// Splits "error: text" into its label and its text.
+// Splits "error: text" into its label and its text, which may be empty.
 fn split_label(body: Str) -> (Label, Str)? {
   (head, text) = body.cut_text(": ")
+  if text is none { return (try parse_label(try body.strip_suffix(":")), "") }
   (try parse_label(head), try text)
 }
 
 // Reads "error", "fatal error", rustc's "error[E0308]" or MSVC's and tsc's "error C2065".
 fn parse_label(head: Str) -> Label? {
-  words = head.trim().trim_prefix("fatal ").trim_prefix("internal compiler ")
+  words =
+    head.trim().trim_prefix("fatal ").trim_prefix("internal compiler ").trim_prefix("Command line ")
   (kind, after) = words.cut_in(code_starts)
   code = (after else "").trim_suffix("]")
-  if code.has(' ') or (after is not none and code.find_in(digits) is none) { return none }
+  if code.has(' ') or code.find_in(separators) is not none { return none }
+  if after is not none and code.find_in(digits) is none { return none }
   match kind.lower_ascii()[..] {
     "error" => Label { severity: :error, code }
     "warning" => Label { severity: :warning, code }
