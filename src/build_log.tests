@@ -266,6 +266,13 @@ expect tidy_path("./src/net/../common.h") == "src/common.h"
 expect tidy_path("../../a.h") == "../../a.h"
 expect tidy_path("/usr/lib/../include/a.h") == "/usr/include/a.h"
 
+test "a path's dots are resolved past backslashes and doubled slashes too" {
+  expect tidy_path(`C:\p\a\src/../x.h`) == `C:\p\a\x.h`
+  expect tidy_path(`C:\p\src\..\y.h`) == `C:\p\y.h`
+  expect tidy_path(`.\app\m.py`) == `app\m.py`
+  expect tidy_path("src//../z.h") == "z.h"
+}
+
 test "colors and links are removed, and other controls can't reach the terminal" {
   link_end = each("\u{7}", "\u{1b}\\")
   place = "\u{1b}[01m\u{1b}[Ka.c:2:22:\u{1b}[m\u{1b}[K"
