@@ -273,6 +273,38 @@ test "a path's dots are resolved past backslashes and doubled slashes too" {
   expect tidy_path("src//../z.h") == "z.h"
 }
 
+// Ways to spell a path that end where they began.
+table Detour     | names: List<Text> {
+  stay           | ["."]
+  doubled        | [".", ""]
+  down_and_up    | ["x", ".."]
+  doubled_and_up | ["x", "", ".."]
+  twice          | ["x", "y", "..", ".", ".."]
+}
+
+type Name = a | b
+
+test "every spelling of a path gives its plainest one" (steps: List<(Detour?, Name, Bool)>) {
+  (root, separator) = each(
+    ("", "/"),
+    ("/", "/"),
+    ("../../", "/"),
+    ("C:/", "/"),
+    (`C:\`, `\`),
+    (`..\`, `\`),
+    (`\\server\`, `\`),
+  )
+  var spelled = "{root}", plainest = "{root}"
+  for (detour, name, has_slash) in steps {
+    after = if has_slash { "/" } else { separator }  // Windows takes either.
+    if detour is some(way) { spelled.add(way.names.join(after) + after) }
+    spelled.add("{name}{after}")
+    plainest.add("{name}{separator}")
+  }
+
+  expect tidy_path("{spelled}x.h") == "{plainest}x.h"
+}
+
 test "colors and links are removed, and other controls can't reach the terminal" {
   link_end = each("\u{7}", "\u{1b}\\")
   place = "\u{1b}[01m\u{1b}[Ka.c:2:22:\u{1b}[m\u{1b}[K"
