@@ -26,7 +26,9 @@ None.
   code, or has a line and a column in a `.go` file.
 - A message that names no source file is filed under its tool, as in `collect2`, or under no file.
   GNU ld's may be filed under an object, if that's given with a position or before a label.
-- `.` and `..` in a file's path are resolved by spelling. `-Werror=x` is the code `-Wx`.
+- `.`, `..` and doubled separators in a file's path are resolved by spelling. A path with any `\` is
+  taken for Windows's, and has `\` between all its names.
+- `-Werror=x` is the code `-Wx`.
 - Normalizing removes colors, evens out spacing and quotation marks, and replaces decimal and `0x`
   numbers.
 - Messages that differ only in a name are separate groups, so that one undefined symbol can be a

@@ -273,15 +273,18 @@ fn split_flag(text: Str) -> (Str, Text) {
 }
 
 // Resolves "." and "..", since a header is spelled differently from each folder that includes it.
+// A path with any backslash is from Windows, where either separator may be used.
 fn tidy_path(path: Str) -> Text {
+  spelled = path.trim()
+  root = spelled[..spelled.skip(0, separators)]
   var names = List<Str>()
-  for name in path.split('/') {
-    if name == ".." and names.last() is some(last) and last != ".." and last != "" {
+  for name in spelled.split_in(separators) {
+    if name == ".." and names.last() is some(last) and last != ".." {
       _ = names.pop()
-    } else if name != "." {
+    } else if name is not "." | "" {
       names.push(name)
     }
   }
 
-  names.join("/").trim()
+  (root + names.join(if spelled.has('\\') { `\` } else { "/" })).trim()
 }
