@@ -123,6 +123,19 @@ test "rustc's text can have several lines before its place" {
   ]
 }
 
+test "the lines of a change that rustc suggests aren't messages" {
+  log = """
+    help: consider removing the borrow
+       |
+    11 -     f(&1); // TODO: warning: slow
+    11 +     f(1); // TODO: warning: slow
+       |
+
+    error: aborting due to 1 previous error
+    """
+  expect found(log) == ["error|||aborting due to 1 previous error"]
+}
+
 test "MSVC and tsc put the code after the label" {
   log = """
     a.cpp(12,5): error C2065: 'x': undeclared identifier
