@@ -211,6 +211,11 @@ fn Sample.add_go(edit self, stem: Stem, finding: Finding) {
   @expected.push(Message { file: "{stem.file}.go", code: "", text, severity: :error, line })
 }
 
+// A change that rustc or Ruff suggests to the source.
+fn suggested(source: Str) -> List<Text> {
+  ["1 - {source}", "2 | {source}", "...", "8 ~ {source}", "  - {source}", "9 + {source}"]
+}
+
 // rustc lines up the rest of a text under its first line. Any of its lines may be blank.
 fn Sample.add_rustc(edit self, stem: Stem, finding: Finding, has_code: Bool, above: [Phrase?]) {
   (label, code) = if has_code { ("error[E0308]: ", "E0308") } else { ("error: ", "") }
@@ -222,7 +227,8 @@ fn Sample.add_rustc(edit self, stem: Stem, finding: Finding, has_code: Bool, abo
 
   text = parts.filter(part => not part.is_empty()).join(" ")
   place = "{stem.printed}.rs:{finding.position()}"
-  @lines += [" --> {place}", "  |", "1 | {text}", ""]
+  @lines += [" --> {place}", "  |", "1 | {text}", "help: change this", "  |"] + suggested(text)
+  @lines += ["  |", "", "For more information about this error, try `rustc --explain`."]
   line = "{place}: {label}{text}"
   @expected.push(Message { file: "{stem.file}.rs", code, text, severity: :error, line })
 }
@@ -243,7 +249,8 @@ fn Sample.add_eslint(edit self, stem: Stem, rows: [Row]) {
 fn Sample.add_ruff(edit self, lint: Lint) {
   text = lint.finding.text()
   @lines += [lint.headline(), " --> {lint.place()}", "  |", "1 | {text}", "  | ^^ {text}"]
-  @lines += ["help: {text}", "", "Found 1 error.", "[*] 1 fixable with the `--fix` option."]
+  @lines += ["help: {text}"] + suggested(text)
+  @lines += ["", "Found 1 error.", "[*] 1 fixable with the `--fix` option."]
   @expected.push(lint.message())
 }
 
