@@ -23,19 +23,27 @@ pub fn messages(log: Str) -> List<Message> {
   lines = plain_lines(log)
 
   // `heading` is the latest line that's neither blank nor indented.
-  var found = List<Message>(), heading: Str = ""
+  var found = List<Message>(), heading: Str = "", is_in_help = false
   for index, line in lines {
+    // Only the help above it tells a suggested line from a path such as "1 - intro/a.c".
+    is_in_help = line.starts_with("help: ") or (is_in_help and is_part_of_suggestion(line))
     place_below = if lines.get(index + 1) is some(below) { arrow_place(below) } else { none }
 
     // A linter's text can look like a compiler's message, so its forms are tried first.
     parsed = eslint_message(line, heading)
       else ruff_message(line, place_below)
       else parse_line(line, heading, place_below)
-    if parsed is some(each) { found.push(each) }
+    if parsed is some(each) and not is_in_help { found.push(each) }
     if not line.is_empty() and not line.starts_with(" ") { heading = line.trim() }
   }
 
   found
+}
+
+// The change that rustc or Ruff suggests has lines such as "  |", "11 - old", "  - old" and "...".
+fn is_part_of_suggestion(line: Str) -> Bool {
+  marked = line.trim().trim_start_chars(digits).trim()
+  marked.cut(' ').0 is "|" | "-" | "+" | "~" | "..." | "-->"
 }
 
 // rustc and Ruff print a message's place on a line of its own, below the text.
