@@ -282,6 +282,18 @@ test "on a terminal, a choice is made by its first letter or by the arrow keys" 
   })
 }
 
+test "if the output is piped, as to tee, the questions go with it and not to a menu"
+    with scenarios {
+  with_tool(() => {
+    run = start_command("log", has_piped_output: true, has_terminal: true)
+    press(run, "Group 1 of 3", "b\r")
+    press(run, "Group 2 of 3", "q\r")
+    expect run.wait_for_exit(1m) == 0
+    expect run.stdout() == answer("b q")
+    expect not run.terminal_output().contains("What now?")
+  })
+}
+
 test "quitting, Esc, Ctrl-C and Ctrl-D all keep the accepted rules" with scenarios {
   with_tool(() => {
     run = start_command("log", has_terminal: true)
