@@ -16,8 +16,9 @@ It reads the plain-text messages of GCC, Clang, GNU ld, lld, rustc, Go, MSVC and
 linters below. One log may mix them all. Your editor is the one in `VISUAL` or `EDITOR`. Rules are
 kept in `.triage-ignore`, or the file after `--rules`.
 
-On a terminal, choose with the arrow keys or a first letter, and then Enter. Otherwise each line of
-input is an answer, so this skips one group and marks the next:
+On a terminal, choose with the arrow keys or a first letter, and then Enter. If the input or the
+output is a pipe or a file, each line of input is an answer, so this skips one group and marks the
+next:
 
     printf 'skip\nblocker\n' | triage build.log
 

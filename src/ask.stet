@@ -36,8 +36,11 @@ pub fn choose(question: Str, choices: [Choice]) -> Size {
 fn from_menu(question: Str, choices: [Choice]) -> Size {
   require not choices.is_empty()
 
-  // Answers in a pipe or a file are for from_lines, even if there's a terminal to ask on.
-  if not Terminal.is_terminal(:input) { fail terminal.NoTerminal {} }
+  // If either stream is a pipe or a file, from_lines asks, even if there's a terminal for a menu.
+  if not Terminal.is_terminal(:input) or not Terminal.is_terminal(:output) {
+    fail terminal.NoTerminal {}
+  }
+
   var menu = prompt.Menu.new(question, choices.map(choice => "{choice.word}: {choice.meaning}"))
   picked = terminal.prompt(screen => with screen_io.ScreenIo = screen { menu.select() })
   picked else choices.size - 1
