@@ -14,11 +14,24 @@ test "$(cat code)" = 141
 test ! -s errors
 diff expected .triage-ignore
 
+# The output fills up at the summary, which lists the rule with its long pattern once more.
+awk 'BEGIN { printf "a.c:1: error: "; for (i = 0; i < 2000; i++) printf "x"; print "" }' > long.log
+printf 'rule\naccept\n' > accept
+"$PROGRAM" long.log --rules roomy < accept > out
+blocks=$(($(wc -c < out) / 512 - 1))
+code=0
+(trap '' XFSZ; ulimit -f "$blocks"; "$PROGRAM" long.log --rules cramped < accept > out 2> errors) \
+  || code=$?
+grep -q '^Summary' out
+test "$code" = 2
+test "$(grep -c '^triage: .*standard output' errors)" = 1
+diff roomy cramped
+
 # Nothing can be printed at all, so no rule is accepted without its preview.
 [ -w /dev/full ] || exit 0
 rm .triage-ignore
 code=0
 "$PROGRAM" build.log < answers > /dev/full 2> errors || code=$?
 test "$code" = 2
-grep -q '^triage: .*standard output' errors
+test "$(grep -c '^triage: .*standard output' errors)" = 1
 test ! -e .triage-ignore
