@@ -3,7 +3,9 @@ import cli
 import io
 import sockets
 import system
+import terminal
 import user
+import ./ask
 import ./build_log
 import ./groups
 import ./report
@@ -14,6 +16,9 @@ import ./walkthrough { Walkthrough }
 
 // Nothing is written but the accepted rules, and the editor's draft.
 claim never uses files except [files.read, rules_file.save, user.any_editor]
+
+// Apart from --help, nothing is printed by a call that can't tell us if the output was lost.
+claim never uses Console except [ask.show, terminal.prompt, cli.read, cli.report]
 
 // There's no session that isn't followed by a save.
 claim never uses session.run except [walk_and_save]
