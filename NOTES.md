@@ -44,7 +44,7 @@ None.
 - Quitting, Ctrl-C, a signal to stop (INT, TERM, HUP, QUIT or XCPU) and the end of input all print
   the summary and save the rules accepted so far. Any other fatal signal saves nothing.
 - If the output is closed or can't be written, the walkthrough stops there and saves the rules
-  accepted so far. A closed pipe then ends it quietly, with 141.
+  accepted so far. A closed pipe then ends it quietly, with 141, unless that save fails.
 - After a signal, a reader that has stalled holds up the summary for ten seconds at most. The rules
   are saved before that.
 - Esc quits at a group, and discards at a rule. Groups that weren't reached count as shown.

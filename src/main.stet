@@ -1,6 +1,7 @@
 // The command line, and the files that it names.
 import cli
 import io
+import screen_io
 import sockets
 import system
 import terminal
@@ -18,7 +19,13 @@ import ./walkthrough { Walkthrough }
 claim never uses files except [files.read, rules_file.save, user.any_editor]
 
 // Apart from --help, nothing is printed by a call that can't tell us if the output was lost.
-claim never uses Console except [ask.show, terminal.prompt, cli.read, cli.report]
+claim never uses Console except [
+  ask.show,
+  terminal.prompt,
+  screen_io.ScreenIo,
+  cli.read,
+  cli.report,
+]
 
 // There's no session that isn't followed by a save.
 claim never uses session.run except [walk_and_save]
@@ -35,6 +42,7 @@ type Unreadable { message: Text }
 
 const bad_input: u8 = 2
 const not_saved: u8 = 3
+const closed_pipe: u8 = 141
 
 fn report_error(exit_code: u8, message: Str) -> u8 {
   io.report(exit_code, "triage: {system.unquoted_line(message)}")
@@ -56,31 +64,42 @@ fn read_rules(path: Path) -> List<Rule> {
   }
 }
 
-fn run_session(edit walk: Walkthrough) -> u8 {
-  session.run(edit walk) catch e {
-    // These two come with a signal, which gives the exit code.
-    if e.reason is not :canceled | :closed { return report_error(bad_input, "{e}") }
-  }
-
-  0
+// Runs `work`, and returns its failure, if it has one.
+fn failure_of(work: fn() fails io.Error) -> io.Error? {
+  work() catch e { return e }
+  none
 }
 
-// The rules are saved first, so that a closed output can't lose them.
-fn finish(walk: Walkthrough, rules_path: Path) -> u8 {
-  claim before Console.print(_) { rules_file.save called }
+// Reports a failure to read an answer or to print, and returns its exit code.
+fn report_stream(failure: io.Error) -> u8 {
+  match failure.reason {
+    :canceled => 0  // This comes with a signal, which then ends the program.
+    :closed => closed_pipe
+    else => report_error(bad_input, "{failure}")
+  }
+}
 
-  rules_file.save(rules_path, walk) catch e {
-    Console.print(report.summary(walk))
+fn print_summary(walk: Walkthrough, rules_path: Path, is_saved: Bool) {
+  ask.show(report.summary(walk))
+  if is_saved and not walk.accepted.is_empty() {
+    ask.show("Saved {walk.accepted.size.with_noun("rule", "rules")} to {rules_path.display()}")
+  }
+}
+
+// `session_failure` is what cut the session short, if anything did.
+fn finish(walk: Walkthrough, rules_path: Path, session_failure: io.Error?) -> u8 {
+  // The rules are saved first, so that a stalled output can't lose them.
+  claim before ask.show(_) { rules_file.save called }
+
+  save_failure = failure_of(() => rules_file.save(rules_path, walk))
+  print_failure = failure_of(() => print_summary(walk, rules_path, save_failure is none))
+  exit_code = if (session_failure else print_failure) is some(e) { report_stream(e) } else { 0 }
+  if save_failure is some(e) {
     return report_error(not_saved, "the new rules may not have been saved: {e}")
   }
 
-  Console.print(report.summary(walk))
-  if not walk.accepted.is_empty() {
-    Console.print("Saved {walk.accepted.size.with_noun("rule", "rules")} to {rules_path.display()}")
-  }
-
   warn_of_conflicts(walk, rules_path)
-  0
+  exit_code
 }
 
 // Another run, or a person, may have added a rule without knowing of this run's blockers.
@@ -95,8 +114,8 @@ fn walk_and_save(edit walk: Walkthrough, rules_path: Path) -> u8 {
       and any rules_file.save(path, saved) failed _ { path == rules_path and saved == walk })
     or any rules_file.save(path, saved) returned _ { path == rules_path and saved == walk }
 
-  session_code = run_session(edit walk)
-  max(session_code, as_cleanup(() => finish(walk, rules_path)))
+  session_failure = failure_of(() => session.run(edit walk))
+  as_cleanup(() => finish(walk, rules_path, session_failure))
 }
 
 fn main() -> u8 {

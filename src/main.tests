@@ -354,6 +354,18 @@ test "closing the output in mid-run keeps the accepted rules" with scenarios {
   })
 }
 
+test "a failed save gives 3 even if the output was closed" with scenarios {
+  with_tool(() => {
+    run = start_command("log --rules missing/mine")
+    press(run, "Group 1 of 3", "r\n")
+    press(run, "would hide 1 group", "a\n")
+    press(run, "Group 2 of 3", "")
+    run.close_output()
+    run.type_text(each("s\n", "q\n"))
+    expect run.wait_for_exit(1m) == 3 and run.stderr().contains("may not have been saved")
+  })
+}
+
 test "a warning is given if another run saves a rule that matches a blocker" with scenarios {
   with_tool(() => {
     run = start_command("log")
