@@ -122,6 +122,9 @@ fn main() -> u8 {
   // Rules are saved to the file that they were loaded from.
   claim before rules_file.save(path, _) { rules_file.load(path) returned _ }
 
+  // A failed save gives its own exit code.
+  claim if rules_file.save failed _ { result == not_saved }
+
   // A session starts with the groups of the log, and the rules that were loaded.
   claim before session.run(walk) {
     any rules_file.load(_) returned loaded { walk.earlier == loaded }

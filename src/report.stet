@@ -16,8 +16,8 @@ pub fn current_group(walk: Walkthrough) -> Text {
   // The count and the fields on screen are those that a rule is tested against.
   spec shown = walk.entries[walk.position].group
   claim result.contains(": " + counted(shown.count, shown.severity.name) + "\n")
-  claim result.contains("file:    " + shown.signature.file)
-  claim result.contains("code:    " + shown.signature.code)
+  claim result.contains("file:    " + or_none(shown.signature.file) + "\n")
+  claim result.contains("code:    " + or_none(shown.signature.code) + "\n")
   claim result.contains("message: " + shown.signature.message + "\n")
 
   group = walk.current()
@@ -164,6 +164,8 @@ spec fn counted(count: Int, noun: [u8]) -> [u8] {
 fn groups_text(count: Int) -> Text { count.with_noun("group", "groups") }
 
 fn or_none(field: Str) -> Str {
+  claim field.is_empty() or result == field
+
   if field.is_empty() { "(none)" } else { field }
 }
 

@@ -79,6 +79,11 @@ fn try_draft(walk: Walkthrough, draft: Str) -> Rule? {
   require not walk.is_finished()
   claim if succeeds and result is some(rule) { walk.allows(rule) and rule.can_be_written() }
 
+  // It isn't turned down for any other reason.
+  claim every rule: Rule {
+    if succeeds and rules.spells(draft, [rule]) and walk.allows(rule) { result == rule }
+  }
+
   written = rules.parse(draft) catch e {
     ask.show("Refused: {e.explanation()}")
     return none
