@@ -1,7 +1,16 @@
 # Notes
 
 ## Open questions
-None.
+- **Should a log in a form that isn't read get a warning?** A log in UTF-16, as Windows PowerShell
+  writes, or from `tsc --pretty`, gives "Found 0 groups", just as a clean build does. Ruff's `full`
+  findings in notebooks are dropped without a word too. The program could warn whenever a log that
+  isn't empty has no messages, or learn those forms.
+- **Should prefixes be removed?** A timestamp, or MSBuild's `2>`, becomes part of the file, so
+  repeats aren't merged and rules miss them. Removing one means guessing where a path begins.
+- **Should each rule be saved as it's accepted?** SPEC.md saves them at the end, so a kill, a power
+  cut or a signal such as USR1 loses all of a run's rules.
+- **Should make's own warnings be left out?** Those that have a compiler's form are shown, such as
+  `make: warning: …` and `rules.mk:1: *** missing separator`. They may be why the build failed.
 
 ## Rules that must always hold
 1. A group's count is the number of raw messages merged into it, and every message is in exactly
@@ -16,8 +25,9 @@ None.
    code, whatever other tools wrote to the same log.
 
 ## Other rules
-- A message is an error or a warning, with or without a place. Notes, source excerpts and make's own
-  lines aren't messages. A line with a source position but no label, as Go prints, is an error.
+- A message is an error or a warning, with or without a place. Notes, source excerpts and make's
+  reports of failed commands aren't messages. A line with a source position but no label, as Go
+  prints, is an error.
 - A message has to begin its line, so timestamps and other prefixes have to be removed from a log
   first. An indented line counts only if it has both a position and a label, as ESLint's rows do.
 - If rustc gives a text of several lines and then its place, the lines are joined by spaces. Of any
@@ -28,7 +38,7 @@ None.
   GNU ld's may be filed under an object, if that's given with a position or before a label.
 - `.`, `..` and doubled separators in a file's path are resolved by spelling. A path with any `\` is
   taken for Windows's, and has `\` between all its names.
-- `-Werror=x` is the code `-Wx`.
+- `-Werror=x` is the code `-Wx`. A warning that has no code gets the code `-Werror` under that flag.
 - Normalizing removes colors, evens out spacing and quotation marks, and replaces decimal and `0x`
   numbers.
 - Messages that differ only in a name are separate groups, so that one undefined symbol can be a

@@ -13,8 +13,9 @@ project's folder:
     triage build.log
 
 It reads the plain-text messages of GCC, Clang, GNU ld, lld, rustc, Go, MSVC and tsc, and of the
-linters below. One log may mix them all. Your editor is the one in `VISUAL` or `EDITOR`. Rules are
-kept in `.triage-ignore`, or the file after `--rules`.
+linters below. One log may mix them all. It can't read UTF-16 or `tsc --pretty`, and doesn't find
+the file in all of gold's messages. Your editor is the one in `VISUAL` or `EDITOR`. Rules are kept
+in `.triage-ignore`, or the file after `--rules`.
 
 On a terminal, choose with the arrow keys or a first letter, and then Enter. If the input or the
 output is a pipe or a file, each line of input is an answer, so this skips one group and marks the
@@ -79,8 +80,9 @@ memory, and a panic would lose that run's rules.
   `?` in it, even as `\?`, against a field that isn't ASCII. The next three points hold in that case
   too, but for whatever the matcher answers.
 - **Blockers.** An accepted rule matches the latest group that was printed. No accepted rule, and no
-  rule that was loaded at the start, matches a group marked as a blocker in that run. A rule that's
-  been read from the editor is refused only if it would break one of those.
+  rule that was loaded at the start, matches a group marked as a blocker in that run. A draft that
+  spells one rule is refused only if it would break one of those. That the menu then offers to
+  accept it is only tested.
 - **Hidden groups.** A group is hidden exactly when one of those rules matches it. The summary
   prints the true numbers of all, hidden and shown groups, and they add up.
 - **Previews.** A rule is accepted only if the latest preview that was printed is its own. That ends
@@ -100,13 +102,14 @@ memory, and a panic would lose that run's rules.
 - A `?` against text that isn't ASCII, which is compared with a plain matcher on all short patterns
   of a few characters, and on generated long ones.
 - That a suggested rule can be accepted, and is the one that the editor opens with.
-- That each linter finding is read once, with its own file and code, in a log that mixes tools. The
-  linters' formats, and MSVC's, tsc's, Clang's and lld's, are tested on hand-written and generated
-  lines only, and not on those tools' own output.
+- That each finding is read once, with its own file and code, in a log that mixes tools, and however
+  its path is spelled. The linters' formats, and MSVC's, tsc's, Clang's and lld's, are tested on
+  hand-written and generated lines only, and not on those tools' own output.
 - The menus, the editor and the rest of what's printed. Whole runs on generated answers are compared
   with a plain model: their previews, the saved file, and what the next run shows.
 - That accepted rules are saved after quitting, a signal or a closed output, and after a signal
   while nobody reads the output. That two runs keep each other's rules, and that a crash or a
   failing disk leaves the file whole.
-- Size: a million messages in 50,000 groups load in about a second, in under 400 MB. Source
-  excerpts add to that: a million in Ruff's `full` format take about two seconds and 650 MB.
+- Size: a million messages in 50,000 groups load in a second or two, in under 400 MB. Source
+  excerpts add to that: a million in Ruff's `full` format take about three seconds and 650 MB. Each
+  saved rule is tried on every group, so with that many groups 1,000 rules add about five seconds.
