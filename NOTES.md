@@ -49,8 +49,8 @@
   first. That rule's preview lists the group before the developer accepts it.
 - A hidden group isn't stepped through, so it can't be marked. A rule may hide a skipped group.
 - The suggested rule has `*` for each quoted name, unless that would hide a blocker.
-- With no editor set, the suggested rule is offered as it is. If the editor fails, the group is asked
-  about again.
+- With no editor set, the suggested rule is offered as it is. If the editor fails, the group is
+  asked about again.
 - Quitting, Ctrl-C, a signal to stop (INT, TERM, HUP, QUIT or XCPU) and the end of input all print
   the summary and save the rules accepted so far. Any other fatal signal saves nothing.
 - If the output is closed or can't be written, the walkthrough stops there and saves the rules
@@ -58,8 +58,8 @@
 - After a signal, a reader that has stalled holds up the summary for ten seconds at most. The rules
   are saved before that.
 - Esc quits at a group, and discards at a rule. Groups that weren't reached count as shown.
-- A rules file with a mistake in it stops the run before the first group. If no rule is accepted, the
-  file isn't made or changed.
+- A rules file with a mistake in it stops the run before the first group. If no rule is accepted,
+  the file isn't made or changed.
 - If a rule that's saved from elsewhere during a run matches one of its blockers, the run ends with a
   warning, and leaves that rule in the file.
 - If the rules file gets a mistake in it during a run, the accepted rules are still added to it, and

@@ -23,8 +23,8 @@ next:
 
     printf 'skip\nblocker\n' | triage build.log
 
-It exits with 0 even if there are blockers, with 2 if an option is wrong, an input can't be read or the
-walkthrough can't be printed, and with 3 if the rules can't be saved.
+It exits with 0 even if there are blockers, with 2 if an option is wrong, an input can't be read or
+the walkthrough can't be printed, and with 3 if the rules can't be saved.
 
 ## Linters
 **ESLint** is read in its default format, `stylish`:

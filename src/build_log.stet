@@ -161,8 +161,7 @@ fn parse_line(line: Str, heading: Str, place_below: Str?) -> Message? {
 
   if split_linker(line) is some((linker, said)) { return linker_message(line, linker, said) }
 
-  // GNU ld leaves its name off the line under a function's heading, and old versions off most
-  // lines.
+  // GNU ld leaves its name off the line under a function's heading. Old versions seldom give it.
   is_from_linker = is_function_heading(heading) or head.contains("+0x")
   if has_position and not is_indented and is_from_linker {
     return linker_message(line, "", line.trim())
@@ -176,7 +175,8 @@ fn parse_line(line: Str, heading: Str, place_below: Str?) -> Message? {
   if split_label(body) is some((label, text)) { return message(line, file, label, text) }
 
   // Go gives no label. GCC's "required from here" has none either, but more spaces come before it.
-  // A space is usually prose or a timestamp, so then it takes Go's own form, with a column.
+  // A space before the position usually means prose or a timestamp, so then it needs a Go file and
+  // a column.
   is_go_place = file.ends_with(".go") and head[file.size..].count(":") == 2
   names_source = has_position and file.has('.') and (is_go_place or not file.has(' '))
   if is_indented or not names_source or body.starts_with(" ") { return none }
