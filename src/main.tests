@@ -728,3 +728,148 @@ test "a word that only looks like a linter's code stays in the message" with sce
       """
   })
 }
+
+test "repeats merge whatever time is before them, and a rule hides them" with scenarios {
+  with_tool(() => {
+    write_file(
+      "log",
+      """
+        \u{feff}2027-01-07T15:07:00.0047514Z h.h:2:31: warning: unused variable 'z' [-Wunused-variable]
+        2027-01-07T15:07:00.0047600Z     2 | int z; // a.c:1: error: no
+        [2027-01-07T15:07:01.009Z] h.h:2:31: warning: unused variable 'z' [-Wunused-variable]
+        2027-01-07T15:07:02Z h.h:2:31: warning: unused variable 'z' [-Wunused-variable]
+        h.h:2:31: warning: unused variable 'z' [-Wunused-variable]
+        \u{1b}[90m2027-01-07T15:07:03.5Z\u{1b}[0m vendor/v.c:9:1: warning: unused variable 'q' [-Wunused-variable]
+        2027-01-07T15:07:04.1Z /usr/bin/ld: main.o: in function `main':
+        2027-01-07T15:07:04.2Z main.c:(.text+0x5): undefined reference to `g'
+
+        """,
+    )
+    write_file(".triage-ignore", "file: vendor/*\ncode: *\nmessage: *\n")
+    expect answer("b s") == """
+      Found 3 groups (6 messages). Saved rules hide 1 group (1 message).
+
+      Group 1 of 3: 1 error
+        file:    main.c
+        code:    (none)
+        message: undefined reference to 'g'
+        first:   main.c:(.text+0x5): undefined reference to `g'
+      What now? [s]kip, [b]locker, [r]ule, [q]uit
+
+      Group 2 of 3: 4 warnings
+        file:    h.h
+        code:    -Wunused-variable
+        message: unused variable 'z'
+        first:   h.h:2:31: warning: unused variable 'z' [-Wunused-variable]
+      What now? [s]kip, [b]locker, [r]ule, [q]uit
+
+      Summary: 3 groups = 1 hidden + 2 shown
+      Shown: 1 blocker, 1 skipped, 0 not reached
+      Blockers:
+        1 x main.c: error: undefined reference to 'g'
+
+      """
+  })
+}
+
+test "messages of several lines are read behind CI's times and marks" with scenarios {
+  with_tool(() => {
+    write_file(
+      "log",
+      """
+        2027-01-07T15:08:00.1234567Z /p/src/app.js\r
+        2027-01-07T15:08:00.1234567Z ##[warning]  3:1  warning  Unexpected console statement  no-console\r
+        2027-01-07T15:08:00.1234567Z\r
+        2027-01-07T15:08:00.1234567Z ##[error]  9:1  warning  Unexpected console statement  no-console\r
+        2027-01-07T15:08:00.1234567Z \r
+        2027-01-07T15:08:00.1234567Z error[E0308]: mismatched types\r
+        2027-01-07T15:08:00.1234567Z \r
+        2027-01-07T15:08:00.1234567Z  --> src/main.rs:2:18\r
+        2027-01-07T15:08:00.1234567Z   |\r
+        ##[error]./main.go:3:6: undefined: run\r
+        2027-01-07T15:08:00.1234567Z ##[error]Process completed with exit code 1.\r
+
+        """,
+    )
+    expect answer("s b s") == """
+      Found 3 groups (4 messages).
+
+      Group 1 of 3: 1 error
+        file:    src/main.rs
+        code:    E0308
+        message: mismatched types
+        first:   src/main.rs:2:18: error[E0308]: mismatched types
+      What now? [s]kip, [b]locker, [r]ule, [q]uit
+
+      Group 2 of 3: 1 error
+        file:    main.go
+        code:    (none)
+        message: undefined: run
+        first:   ./main.go:3:6: undefined: run
+      What now? [s]kip, [b]locker, [r]ule, [q]uit
+
+      Group 3 of 3: 2 warnings
+        file:    /p/src/app.js
+        code:    no-console
+        message: Unexpected console statement
+        first:   /p/src/app.js:3:1  warning  Unexpected console statement  no-console
+      What now? [s]kip, [b]locker, [r]ule, [q]uit
+
+      Summary: 3 groups = 0 hidden + 3 shown
+      Shown: 1 blocker, 2 skipped, 0 not reached
+      Blockers:
+        1 x main.go: error: undefined: run
+
+      """
+  })
+}
+
+test "what only looks like a prefix or a project is kept" with scenarios {
+  with_tool(() => {
+    write_file(
+      "log",
+      """
+        2027-01-07T15:07:00Z.c:1:1: error: expected ';'
+        15:07:00 a.c:1:1: error: expected ';'
+        a.c:4:2: error: saw ##[error] and x> in [a.vcxproj] here
+        1>2>a.c:1:1: error: expected ';'
+
+        """,
+    )
+    expect answer("s s s s") == """
+      Found 4 groups (4 messages).
+
+      Group 1 of 4: 1 error
+        file:    2027-01-07T15:07:00Z.c
+        code:    (none)
+        message: expected ';'
+        first:   2027-01-07T15:07:00Z.c:1:1: error: expected ';'
+      What now? [s]kip, [b]locker, [r]ule, [q]uit
+
+      Group 2 of 4: 1 error
+        file:    15:07:00 a.c
+        code:    (none)
+        message: expected ';'
+        first:   15:07:00 a.c:1:1: error: expected ';'
+      What now? [s]kip, [b]locker, [r]ule, [q]uit
+
+      Group 3 of 4: 1 error
+        file:    a.c
+        code:    (none)
+        message: saw ##[error] and x> in [a.vcxproj] here
+        first:   a.c:4:2: error: saw ##[error] and x> in [a.vcxproj] here
+      What now? [s]kip, [b]locker, [r]ule, [q]uit
+
+      Group 4 of 4: 1 error
+        file:    2>a.c
+        code:    (none)
+        message: expected ';'
+        first:   2>a.c:1:1: error: expected ';'
+      What now? [s]kip, [b]locker, [r]ule, [q]uit
+
+      Summary: 4 groups = 0 hidden + 4 shown
+      Shown: 0 blockers, 4 skipped, 0 not reached
+
+      """
+  })
+}
