@@ -260,8 +260,31 @@ fn Sample.add_one_line(edit self, lint: Lint) {
   @expected.push(lint.message())
 }
 
+table Time  | text: Str {
+  seconds   | "2027-01-07T15:07:02Z"
+  fraction  | "2027-01-07T15:07:00.0047514Z"
+  bracketed | "[1999-12-31T23:59:59Z]"
+  tenths    | "[2027-01-07T15:07:01.5Z]"
+}
+
+table ProjectNumber | text: Str {
+  plain             | "1>"
+  padded            | "    120>"
+}
+
+// What CI and MSBuild put before a line. A time that ends its line may have its space trimmed.
+data Prefix { time: Time?, mark: Severity?, number: ProjectNumber?, is_trimmed: Bool }
+
+fn Prefix.before(self, line: Str) -> Text {
+  mark = if @mark is some(severity) { "##[{severity.name}]" } else { "" }
+  rest = "{mark}{@number?.text else ""}{line}"
+  time = @time else return rest
+  if rest.is_empty() and @is_trimmed { time.text } else { "{time.text} {rest}" }
+}
+
 test "every finding is read once, with its own file and code, whatever tools share the log" (
   outputs: List<Output>,
+  prefixes: [Prefix; 3],
   has_colors: Bool,
   has_crlf: Bool,
 ) {
@@ -279,7 +302,36 @@ test "every finding is read once, with its own file and code, whatever tools sha
     }
   }
 
+  for index, edit line in sample.lines { line = prefixes[index % prefixes.size].before(line) }
+
   color = if has_colors { "\u{1b}[0m" } else { "" }
   lines = sample.lines.map(line => color + line.replace(" ", "{color} ") + color)
   expect build_log.messages(lines.join(if has_crlf { "\r\n" } else { "\n" })) == sample.expected
+}
+
+// Lines whose meaning depends on their neighbors, or on how they begin.
+table Fragment | line: Str {
+  empty        | ""
+  space        | " "
+  only_colors  | "\u{1b}[0m"
+  path         | "/p/app.js"
+  row          | "\t3:1  warning  Unexpected console  no-console"
+  label        | "error[E0308]: mismatched types"
+  continued    | "       a.rs:1:2: error: more text"
+  lint         | "F401 [*] `os` imported but unused"
+  arrow        | " --> a.py:1:8"
+  help         | "help: change this"
+  numbered     | "1 - intro/a.c:1:2: error: no"
+  excerpt      | "    2 | a.c:1: error: no"
+  function     | "ld: a.o: in function `main':"
+  unlabeled    | "my a.c:7: undefined reference to `f'"
+  indented     | " a.go:3:6: undefined: run"
+}
+
+test "prefixes change nothing, whatever lines they're put before" (
+  lines: List<(Prefix, Fragment)>,
+) {
+  plain = lines.map(((_, fragment)) => fragment.line)
+  prefixed = lines.map(((prefix, fragment)) => prefix.before(fragment.line))
+  expect build_log.messages(prefixed.join("\n")) == build_log.messages(plain.join("\n"))
 }
