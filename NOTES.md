@@ -5,8 +5,6 @@
   writes, or from `tsc --pretty`, gives "Found 0 groups", just as a clean build does. Ruff's `full`
   findings in notebooks are dropped without a word too. The program could warn whenever a log that
   isn't empty has no messages, or learn those forms.
-- **Should prefixes be removed?** A timestamp, or MSBuild's `2>`, becomes part of the file, so
-  repeats aren't merged and rules miss them. Removing one means guessing where a path begins.
 - **Should each rule be saved as it's accepted?** SPEC.md saves them at the end, so a kill, a power
   cut or a signal such as USR1 loses all of a run's rules.
 - **Should make's own warnings be left out?** Those that have a compiler's form are shown, such as
@@ -23,13 +21,16 @@
 6. I don't lose rules. Those that I accepted are saved, and the rest of the file stays as it was.
 7. Every finding in a form that README.md lists is counted exactly once, under its own file and
    code, whatever other tools wrote to the same log.
+8. Adding the prefixes that README.md lists to any lines of a log that has none changes nothing that
+   I see.
 
 ## Other rules
 - A message is an error or a warning, with or without a place. Notes, source excerpts and make's
   reports of failed commands aren't messages. A line with a source position but no label, as Go
   prints, is an error.
-- A message has to begin its line, so timestamps and other prefixes have to be removed from a log
-  first. An indented line counts only if it has both a position and a label, as ESLint's rows do.
+- A message has to begin what's left of its line after the prefixes. An indented line counts only if
+  it has both a position and a label, as ESLint's rows do.
+- A time is known by its shape, so its date needn't exist. A tab isn't a space in a prefix.
 - If rustc gives a text of several lines and then its place, the lines are joined by spaces. Of any
   other text, only the first line is read.
 - An unlabeled line whose path has a space is a message only if it's GNU ld's, has a Python linter's

@@ -26,6 +26,18 @@ next:
 It exits with 0 even if there are blockers, with 2 if an option is wrong, an input can't be read or
 the walkthrough can't be printed, and with 3 if the rules can't be saved.
 
+## Logs from CI and Windows
+After a line's colors, these prefixes are removed from its start, in this order, each at most once.
+What's left is read as the whole line, and is what `first:` shows. Any other prefix stays, and may
+become part of the file.
+
+1. A time such as `2027-01-07T15:07:00Z` or `2027-01-07T15:07:00.0047514Z`, bare or in square
+   brackets. It has to end the line or be followed by a space, and that one space goes with it.
+2. `##[error]` or `##[warning]`, which changes no severity and makes no line a message.
+3. MSBuild's project number, such as `2>`, with any spaces before it.
+
+An old rule that spelled a prefix may stop matching, so that its groups are shown again.
+
 ## Linters
 **ESLint** is read in its default format, `stylish`:
 

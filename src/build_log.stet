@@ -1,5 +1,6 @@
 // Finds the compiler, linker and linter messages in a build's output.
 import printf
+import ./prefixes
 
 pub type Severity = error | warning
 
@@ -53,13 +54,19 @@ fn arrow_place(line: Str) -> Str? { line.trim().strip_prefix("--> ") }
 fn plain_lines(log: Str) -> List<Text> {
   var lines = List<Text>()
   for raw in log.split_in(line_breaks) {
-    if raw.is_empty() { continue }
     line = plain_text(raw)
+    if line.is_empty() and not is_only_colors(raw) { continue }
     if arrow_place(line) is not none and not continues_text(line) { join_last_text(edit lines) }
     lines.push(line)
   }
 
   lines
+}
+
+// Such a line separates its neighbors, with or without a prefix. An empty one is left out.
+fn is_only_colors(raw: Str) -> Bool {
+  own = prefixes.strip(raw)
+  not own.is_empty() and without_colors(own).is_empty()
 }
 
 // rustc indents the rest of a text by the width of its label, of which "error: " is the shortest.
@@ -75,14 +82,19 @@ fn join_last_text(edit lines: List<Text>) {
   lines.push(parts.map(part => part.trim()).filter(part => not part.is_empty()).join(" "))
 }
 
-// Removes the colors and links that a compiler writes for a terminal, and any other controls.
+// Returns what the tool itself wrote, with no colors, prefixes or controls.
 fn plain_text(line: Str) -> Text {
+  printf.replace_control_chars(prefixes.strip(without_colors(line)).replace("\t", " "))
+}
+
+// Removes the colors and links that a compiler writes for a terminal.
+fn without_colors(line: Str) -> Text {
   var plain = ""
   for index, piece in line.split('\u{1b}').list() {
     plain.add(if index == 0 { piece } else { after_escape(piece) })
   }
 
-  printf.replace_control_chars(plain.replace("\t", " "))
+  plain
 }
 
 // `piece` follows an ESC. Returns what's left of it after the escape sequence.

@@ -338,3 +338,20 @@ test "whatever a line holds, its message is safe to print" (file: Text, text: Te
     }
   }
 }
+
+test "a line that's only a prefix is as an empty one, which doesn't part a text from its place" {
+  blank = each(
+    "",
+    "2027-01-07T15:07:00Z",
+    "2027-01-07T15:07:00Z ",
+    "\u{1b}[90m2027-01-07T15:07:00Z\u{1b}[0m ",
+    "##[error]",
+    "  1>",
+  )
+  expect found("F401 unused\n{blank}\n --> a.py:1:1") == ["error|a.py|F401|unused"]
+}
+
+test "a line of only colors ends a suggested change, with or without a prefix" {
+  prefix = each("", "2027-01-07T15:07:00Z ", "##[error]", "  1>")
+  expect found("help: this\n{prefix}\u{1b}[0m\n1 - a.c:1: error: no") == ["error|1 - a.c||no"]
+}
