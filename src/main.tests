@@ -873,3 +873,42 @@ test "what only looks like a prefix or a project is kept" with scenarios {
       """
   })
 }
+
+test "a header's warnings merge across MSBuild's projects" with scenarios {
+  with_tool(() => {
+    write_file(
+      "log",
+      """
+        1>------ Build started: Project: a, Configuration: Debug x64 ------\r
+             1>C:\\p\\x.h(3,9): warning C4244: 'return': conversion from 'double' to 'int', possible loss of data [C:\\p\\a.vcxproj]\r
+        12>C:\\p\\x.h(3,9): warning C4244: 'return': conversion from 'double' to 'int', possible loss of data\r
+        2027-01-07T15:08:00.1234567Z      3>C:\\p\\x.h(3,9): warning C4244: 'return': conversion from 'double' to 'int', possible loss of data [C:\\p\\lib\\c.vcxproj]\r
+             2>LINK : fatal error LNK1181: cannot open input file 'z.lib' [C:\\p\\my app.vcxproj]\r
+
+        """,
+    )
+    expect answer("b s") == """
+      Found 2 groups (4 messages).
+
+      Group 1 of 2: 1 error
+        file:    LINK
+        code:    LNK1181
+        message: cannot open input file 'z.lib'
+        first:   LINK : fatal error LNK1181: cannot open input file 'z.lib' [C:\\p\\my app.vcxproj]
+      What now? [s]kip, [b]locker, [r]ule, [q]uit
+
+      Group 2 of 2: 3 warnings
+        file:    C:\\p\\x.h
+        code:    C4244
+        message: 'return': conversion from 'double' to 'int', possible loss of data
+        first:   C:\\p\\x.h(3,9): warning C4244: 'return': conversion from 'double' to 'int', possible loss of data [C:\\p\\a.vcxproj]
+      What now? [s]kip, [b]locker, [r]ule, [q]uit
+
+      Summary: 2 groups = 0 hidden + 2 shown
+      Shown: 1 blocker, 1 skipped, 0 not reached
+      Blockers:
+        1 x LINK: error: cannot open input file 'z.lib' [LNK1181]
+
+      """
+  })
+}
