@@ -335,3 +335,29 @@ test "prefixes change nothing, whatever lines they're put before" (
   prefixed = lines.map(((prefix, fragment)) => prefix.before(fragment.line))
   expect build_log.messages(prefixed.join("\n")) == build_log.messages(plain.join("\n"))
 }
+
+table Project | ending: Str {
+  absolute    | ` [C:\p\app.vcxproj]`
+  spaced      | `  [C:\p\my app.vcxproj]`
+  like_a_flag | " [app.vcxproj]"
+}
+
+test "a project after any tool's message changes only the line that's shown for it" (
+  finding: Finding,
+  project: Project,
+) {
+  text = finding.text()
+  (line, below) = each(
+    ("a.cpp(3,9): warning C4244: {text}", ""),
+    ("a.c:3:9: warning: {text} [-Wx]", ""),
+    ("a.go:3:9: undefined {text}", ""),
+    ("ld: a.c:3: cannot use {text}", ""),
+    ("a.py:3:9: E501 {text}", ""),
+    ("E501 {text}", " --> a.py:3:9"),
+    ("error[E0308]: {text}", " --> a.rs:3:9"),
+    ("  3:9  error  {text}  semi", ""),
+  )
+  [plain] = build_log.messages("{line}\n{below}") else panic("the line is one message")
+  expect build_log.messages("{line}{project.ending}\n{below}")
+    == [Message { ..plain, line: plain.line + project.ending }]
+}
