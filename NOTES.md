@@ -31,6 +31,7 @@
 - A message has to begin what's left of its line after the prefixes. An indented line counts only if
   it has both a position and a label, as ESLint's rows do.
 - A time is known by its shape, so its date needn't exist. A tab isn't a space in a prefix.
+- MSBuild's project is dropped from any tool's message, before a code is looked for at its end.
 - If rustc gives a text of several lines and then its place, the lines are joined by spaces. Of any
   other text, only the first line is read.
 - An unlabeled line whose path has a space is a message only if it's GNU ld's, has a Python linter's

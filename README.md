@@ -36,7 +36,10 @@ become part of the file.
 2. `##[error]` or `##[warning]`, which changes no severity and makes no line a message.
 3. MSBuild's project number, such as `2>`, with any spaces before it.
 
-An old rule that spelled a prefix may stop matching, so that its groups are shown again.
+MSBuild also ends a message with its project, as in ` [C:\p\app.vcxproj]`. A text that ends in
+`.vcxproj]` is dropped from its last ` [`, though `first:` keeps that part.
+
+An old rule that spelled a prefix or a project may stop matching, so that its groups are shown again.
 
 ## Linters
 **ESLint** is read in its default format, `stylish`:

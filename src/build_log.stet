@@ -114,8 +114,9 @@ fn eslint_message(line: Str, heading: Str) -> Message? {
   (line_number, column_number) = position.cut(':')
   if not is_number(line_number) or not is_number(try column_number) { return none }
 
-  (kind, said) = try split_column(rest)
+  (kind, after_kind) = try split_column(rest)
   severity = try Severity.from_name(kind)
+  said = without_project(after_kind)
   (text, code) = if said.cut_last_text("  ") is (words, some(last)) and not last.has(' ') {
     (words.trim(), last)
   } else {
@@ -243,8 +244,14 @@ fn split_linker_place(body: Str) -> (Str, Str)? {
 
 fn message(line: Str, file: Str, label: Label, text: Str) -> Message? {
   severity = try label.severity
-  (words, code) = if label.code.is_empty() { split_flag(text) } else { (text, "{label.code}") }
+  said = without_project(text)
+  (words, code) = if label.code.is_empty() { split_flag(said) } else { (said, "{label.code}") }
   Message { file: tidy_path(file), code, text: words.trim(), severity, line: line.trim() }
+}
+
+// MSBuild ends a message with its project, as in " [app.vcxproj]". That comes after any code.
+fn without_project(text: Str) -> Str {
+  if text.ends_with(".vcxproj]") { text.cut_last_text(" [").0.trim() } else { text }
 }
 
 // Splits "error: text" into its label and its text, which may be empty.

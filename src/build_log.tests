@@ -355,3 +355,9 @@ test "a line of only colors ends a suggested change, with or without a prefix" {
   prefix = each("", "2027-01-07T15:07:00Z ", "##[error]", "  1>")
   expect found("help: this\n{prefix}\u{1b}[0m\n1 - a.c:1: error: no") == ["error|1 - a.c||no"]
 }
+
+test "a project is dropped only from the end of a text, and only after a space" {
+  expect found("a.c:1: error C1: x [y] [a.vcxproj]") == ["error|a.c|C1|x [y]"]
+  text = each("[a.vcxproj]", "x[a.vcxproj]", "x a.vcxproj]", "x [a.vcxproj] y", "x [a.csproj]")
+  expect found("a.c:1: error C1: {text}") == ["error|a.c|C1|{text}"]
+}
