@@ -912,3 +912,39 @@ test "a header's warnings merge across MSBuild's projects" with scenarios {
       """
   })
 }
+
+type ByteOrder = little | big
+
+// Returns a file that has a byte order mark, and then the units.
+fn utf16_file(units: [u16], order: ByteOrder) -> List<u8> {
+  var bytes = List<u8>()
+  for unit in [u16(0xfeff)] + units {
+    if order is :big { bytes.put_be16(unit) } else { bytes.put_le16(unit) }
+  }
+
+  bytes
+}
+
+test "a log in UTF-16 is read, in either byte order" with scenarios {
+  with_tool(() => {
+    in_utf8 = answer("b s s")
+    write_file("log", utf16_file(log.replace("\n", "\r\n").to_utf16(), each(ByteOrder.all)))
+    expect answer("b s s") == in_utf8
+  })
+}
+
+test "in UTF-16, an unpaired surrogate or an odd last byte becomes U+FFFD" with scenarios {
+  units = "a.c:1: error: ".to_utf16() + [0xd83d, 'x', 0xde00, 0xd83d, 0xde00, 0xd83d]
+  (odd_byte, ending) = each(("", ""), ("y", "\u{fffd}"))
+  with_tool(() => {
+    write_file("log", concat([utf16_file(units, each(ByteOrder.all)), odd_byte]))
+    expect answer("b").ends_with("a.c: error: \u{fffd}x\u{fffd}\u{1f600}\u{fffd}{ending}\n")
+  })
+}
+
+test "without its byte order mark, a log isn't taken for UTF-16" with scenarios {
+  with_tool(() => {
+    write_file("log", utf16_file(log.to_utf16(), each(ByteOrder.all))[2..])
+    expect run_command("log").stdout.starts_with("Found 0 groups")
+  })
+}
