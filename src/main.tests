@@ -948,3 +948,18 @@ test "without its byte order mark, a log isn't taken for UTF-16" with scenarios 
     expect run_command("log").stdout.starts_with("Found 0 groups")
   })
 }
+
+test "any log gives the same run in UTF-16 as in UTF-8" (
+  start: Text,
+  said: Text,
+  has_own_mark: Bool,
+  order: ByteOrder,
+) with scenarios {
+  text = "{if has_own_mark { "\u{feff}" } else { "" }}{start}a.c:1: error: {said}"
+  with_tool(() => {
+    write_file("log", text)
+    in_utf8 = run_command("log", input: "b\n")
+    write_file("log", utf16_file(text.to_utf16(), order))
+    expect run_command("log", input: "b\n") == in_utf8
+  })
+}
