@@ -1,8 +1,8 @@
 # Notes
 
 ## Open questions
-- **Should a log in a form that isn't read get a warning?** A log in UTF-16, as Windows PowerShell
-  writes, or from `tsc --pretty`, gives "Found 0 groups", just as a clean build does. Ruff's `full`
+- **Should a log in a form that isn't read get a warning?** A log from `tsc --pretty`
+  gives "Found 0 groups", just as a clean build does. Ruff's `full`
   findings in notebooks are dropped without a word too. The program could warn whenever a log that
   isn't empty has no messages, or learn those forms.
 - **Should each rule be saved as it's accepted?** SPEC.md saves them at the end, so a kill, a power
@@ -21,8 +21,8 @@
 6. I don't lose rules. Those that I accepted are saved, and the rest of the file stays as it was.
 7. Every finding in a form that README.md lists is counted exactly once, under its own file and
    code, whatever other tools wrote to the same log.
-8. Adding the prefixes that README.md lists to any lines of a log that has none changes nothing that
-   I see.
+8. Adding the prefixes that README.md lists to any lines of a log that has none, or saving it as
+   UTF-16, changes nothing that I see.
 
 ## Other rules
 - A message is an error or a warning, with or without a place. Notes, source excerpts and make's

@@ -13,7 +13,7 @@ project's folder:
     triage build.log
 
 It reads the plain-text messages of GCC, Clang, GNU ld, lld, rustc, Go, MSVC and tsc, and of the
-linters below. One log may mix them all. It can't read UTF-16 or `tsc --pretty`, and doesn't find
+linters below. One log may mix them all. It can't read `tsc --pretty`, and doesn't find
 the file in all of gold's messages. Your editor is the one in `VISUAL` or `EDITOR`. Rules are kept
 in `.triage-ignore`, or the file after `--rules`.
 
@@ -27,6 +27,9 @@ It exits with 0 even if there are blockers, with 2 if an option is wrong, an inp
 the walkthrough can't be printed, and with 3 if the rules can't be saved.
 
 ## Logs from CI and Windows
+A log that begins with a UTF-16 byte order mark, in either byte order, is read as UTF-16, which is
+what Windows PowerShell writes. Any other is read as UTF-8. What isn't valid becomes U+FFFD.
+
 After a line's colors, these prefixes are removed from its start, in this order, each at most once.
 What's left is read as the whole line, and is what `first:` shows. Any other prefix stays, and may
 become part of the file.

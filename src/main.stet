@@ -8,6 +8,7 @@ import terminal
 import user
 import ./ask
 import ./build_log
+import ./encodings
 import ./groups
 import ./report
 import ./rules { Rule }
@@ -48,9 +49,9 @@ fn report_error(exit_code: u8, message: Str) -> u8 {
   io.report(exit_code, "triage: {system.unquoted_line(message)}")
 }
 
-// A compiler quotes source code in whatever encoding it has, so a log needn't be valid UTF-8.
 fn read_log(path: Path) -> List<build_log.Message> {
-  build_log.messages(io.read(path).utf8_lossy().trim_prefix("\u{feff}"))
+  text = encodings.decode(io.read(path))
+  build_log.messages(text.trim_prefix("\u{feff}"))
 }
 
 fn read_rules(path: Path) -> List<Rule> {
