@@ -100,12 +100,49 @@ test "an unknown or blank answer is asked for again, and the end of input quits"
   })
 }
 
-test "a log needn't be UTF-8, or have any messages" with scenarios {
+test "a log needn't be UTF-8" with scenarios {
   with_tool(() => {
     write_file("log", concat(["\u{feff}a.c:1: error: caf", [0xe9]]))
     expect answer("b").contains("  1 x a.c: error: caf\u{fffd}\n")
-    write_file("log", "")
-    expect answer("").contains("Summary: 0 groups = 0 hidden + 0 shown")
+  })
+}
+
+fn no_messages_warning(name: Str) -> Text {
+  "triage: warning: no messages found in {name}: it may lack standard error, "
+    + "or be in a form that isn't read\n"
+}
+
+test "a log with no messages gets a warning, under the name that it was given by" with scenarios {
+  pretty_tsc = """
+    src/a.ts:3:7 - error TS2322: Type 'string' is not assignable to type 'number'.
+
+    Found 1 error in src/a.ts:3
+
+    """
+  name = each("build.log", "./my build.log")
+  with_tool(() => {
+    write_file(name.trim_prefix("./"), each("", pretty_tsc))
+    expect run_command("'{name}'") == CommandResult {
+      exit_code: 0,
+      stdout: """
+        Found 0 groups (0 messages).
+
+        Summary: 0 groups = 0 hidden + 0 shown
+        Shown: 0 blockers, 0 skipped, 0 not reached
+
+        """,
+      stderr: no_messages_warning(name),
+    }
+  })
+}
+
+test "a log with no messages gets its warning even if the rules can't be read" with scenarios {
+  with_tool(() => {
+    write_file("empty", "")
+    expect run_command("empty --rules log") == CommandResult {
+      exit_code: 2,
+      stderr: no_messages_warning("empty") + "triage: log: line 1: expected \"file:\"\n",
+    }
   })
 }
 
