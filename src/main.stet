@@ -134,6 +134,15 @@ fn main() -> u8 {
       }
   }
 
+  // A log with no messages is warned of, whatever happens next.
+  claim after read_log(_) returned messages {
+    if messages.is_empty() {
+      any io.print_error(text) returned _ {
+        text.starts_with("triage: warning: no messages found in ")
+      }
+    }
+  }
+
   options = cli.read<Options>("triage") catch e { return cli.report(e) }
   rules_path: Path = if options.rules is some(file) { file.path() } else { ".triage-ignore" }
   messages = read_log(options.log.path()) catch e { return report_error(bad_input, "{e}") }
