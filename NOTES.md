@@ -1,10 +1,6 @@
 # Notes
 
 ## Open questions
-- **Should a log in a form that isn't read get a warning?** A log from `tsc --pretty`
-  gives "Found 0 groups", just as a clean build does. Ruff's `full`
-  findings in notebooks are dropped without a word too. The program could warn whenever a log that
-  isn't empty has no messages, or learn those forms.
 - **Should each rule be saved as it's accepted?** SPEC.md saves them at the end, so a kill, a power
   cut or a signal such as USR1 loses all of a run's rules.
 - **Should make's own warnings be left out?** Those that have a compiler's form are shown, such as
@@ -23,6 +19,7 @@
    code, whatever other tools wrote to the same log.
 8. Adding the prefixes that README.md lists to any lines of a log that has none, or saving it as
    UTF-16, changes nothing that I see.
+9. A log with no messages always gets a warning that says so, and no other log does.
 
 ## Other rules
 - A message is an error or a warning, with or without a place. Notes, source excerpts and make's
@@ -60,6 +57,8 @@
 - After a signal, a reader that has stalled holds up the summary for ten seconds at most. The rules
   are saved before that.
 - Esc quits at a group, and discards at a rule. Groups that weren't reached count as shown.
+- The warning about a log with no messages comes first, so it's given even if the rules can't be
+  read.
 - A rules file with a mistake in it stops the run before the first group. If no rule is accepted,
   the file isn't made or changed.
 - If a rule that's saved from elsewhere during a run matches one of its blockers, the run ends with a

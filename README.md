@@ -17,6 +17,9 @@ linters below. One log may mix them all. It can't read `tsc --pretty`, and doesn
 the file in all of gold's messages. Your editor is the one in `VISUAL` or `EDITOR`. Rules are kept
 in `.triage-ignore`, or the file after `--rules`.
 
+If a log has no messages, as after a clean build or without `2>&1`, a warning on standard error says
+so. That doesn't change the exit code.
+
 On a terminal, choose with the arrow keys or a first letter, and then Enter. If the input or the
 output is a pipe or a file, each line of input is an answer, so this skips one group and marks the
 next:
@@ -115,6 +118,8 @@ memory, and a panic would lose that run's rules.
 - **Saving.** However a walkthrough returns, its rules are then passed on to be saved in the file
   that they were loaded from. If that fails, the exit code is 3, unless a signal ends the program.
   Reading and writing the file itself, and getting that far after a signal, is only tested.
+- **The warning.** If no messages were found in a log, the warning about that is printed, and
+  otherwise it isn't. The rest of its wording, with the log's name, is only tested.
 
 ## What's only tested
 - A `?` against text that isn't ASCII, which is compared with a plain matcher on all short patterns

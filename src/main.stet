@@ -54,6 +54,12 @@ fn read_log(path: Path) -> List<build_log.Message> {
   build_log.messages(text.trim_prefix("\u{feff}"))
 }
 
+// Without this, a log that wasn't understood would look like a clean build's.
+fn warn_of_no_messages(log: cli.File) {
+  advice = "it may lack standard error, or be in a form that isn't read"
+  io.print_error("triage: warning: no messages found in {log.text()}: {advice}")
+}
+
 fn read_rules(path: Path) -> List<Rule> {
   rules_file.load(path) catch e {
     message = match e {
@@ -143,9 +149,15 @@ fn main() -> u8 {
     }
   }
 
+  // No other log gets that warning, even if rules hide all of its groups.
+  claim before warn_of_no_messages(_) {
+    any read_log(_) returned messages { messages.is_empty() }
+  }
+
   options = cli.read<Options>("triage") catch e { return cli.report(e) }
   rules_path: Path = if options.rules is some(file) { file.path() } else { ".triage-ignore" }
   messages = read_log(options.log.path()) catch e { return report_error(bad_input, "{e}") }
+  if messages.is_empty() { warn_of_no_messages(options.log) }
   earlier = read_rules(rules_path) catch e { return report_error(bad_input, e.message) }
 
   var walk = Walkthrough(groups.merge(messages), earlier)
