@@ -82,6 +82,50 @@ test "a place in a section is ld's, even with no heading above it" {
     == ["error|my a.c||undefined reference"]
 }
 
+// These are from the gold of binutils 2.40, with shorter paths.
+test "gold's messages belong to their source, whatever the symbol is called" {
+  log = """
+    cc1.o:m x.cc:function ns::A::operator|(int): error: undefined reference to 'k(int)'
+    cc1.o:m x.cc:function ns::operator"" _km(long double): error: undefined reference to 'k(int)'
+    cc1.o:m x.cc:ns::a: error: undefined reference to 'vtable for ns::A'
+    cc2.o:o.cc:function s[abi:cxx11](): error: undefined reference to 'k(int)'
+    cc3.o:w.c:function main: warning: the `gets' function is dangerous
+    cc4.ltrans0.ltrans.o:<artificial>:p: error: undefined reference to 'g'
+    """
+  expect found(log) == [
+    "error|m x.cc||undefined reference to 'k(int)'",
+    "error|m x.cc||undefined reference to 'k(int)'",
+    "error|m x.cc||undefined reference to 'vtable for ns::A'",
+    "error|o.cc||undefined reference to 'k(int)'",
+    "warning|w.c||the `gets' function is dangerous",
+    "error|<artificial>||undefined reference to 'g'",
+  ]
+}
+
+test "a place that isn't an object, a source and a name stays whole" {
+  place = each(
+    "a.o:function _start",
+    "a.o:function ns::f(int)",
+    "a.o:function s[abi:cxx11]()",
+    `a.o:C:\p\l.c`,
+    "a.o::p",
+    "a.obj:l.c:p",
+    "a.so:l.c:p",
+  )
+  expect found("{place}: error: no") == ["error|{place}||no"]
+}
+
+test "gold's place makes no message of an excerpt, a note or a line with no label" {
+  line = each(
+    "12345 | a.o:l.c:p: error: no",
+    "puts(\"a.o:l.c:p: error: no\");",
+    "  a.o:l.c:p: error: no",
+    "a.o:l.c:p: note: no",
+    "a.o:l.c:p: no",
+  )
+  expect found(line) == []
+}
+
 test "rustc's place is on the next line" {
   log = """
     error[E0308]: mismatched types

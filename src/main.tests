@@ -1000,3 +1000,51 @@ test "any log gives the same run in UTF-16 as in UTF-8" (
     expect run_command("log", input: "b\n") == in_utf8
   })
 }
+
+test "gold's messages merge under their source, whichever object and symbol they name"
+    with scenarios {
+  with_tool(() => {
+    write_file(
+      "log",
+      """
+        /tmp/ccxeVSU2.o:l.c:function h: error: undefined reference to 'g'
+        /tmp/ccxeVSU2.o:l.c:p: error: undefined reference to 'g'
+        x.o:l.c:function main: error: undefined reference to 'g'
+        libm2.a(m.o):m.cc:function ns::A::operator()(std::vector<int, std::allocator<int> >): error: undefined reference to 'k(int)'
+        libm2.a(m.o):m.cc:function ns::f(int): error: undefined reference to 'k(int)'
+        collect2: error: ld returned 1 exit status
+
+        """,
+    )
+    expect answer("b s s") == """
+      Found 3 groups (6 messages).
+
+      Group 1 of 3: 3 errors
+        file:    l.c
+        code:    (none)
+        message: undefined reference to 'g'
+        first:   /tmp/ccxeVSU2.o:l.c:function h: error: undefined reference to 'g'
+      What now? [s]kip, [b]locker, [r]ule, [q]uit
+
+      Group 2 of 3: 2 errors
+        file:    m.cc
+        code:    (none)
+        message: undefined reference to 'k(int)'
+        first:   libm2.a(m.o):m.cc:function ns::A::operator()(std::vector<int, std::allocator<int> >): error: undefined reference to 'k(int)'
+      What now? [s]kip, [b]locker, [r]ule, [q]uit
+
+      Group 3 of 3: 1 error
+        file:    collect2
+        code:    (none)
+        message: ld returned <n> exit status
+        first:   collect2: error: ld returned 1 exit status
+      What now? [s]kip, [b]locker, [r]ule, [q]uit
+
+      Summary: 3 groups = 0 hidden + 3 shown
+      Shown: 1 blocker, 2 skipped, 0 not reached
+      Blockers:
+        3 x l.c: error: undefined reference to 'g'
+
+      """
+  })
+}
