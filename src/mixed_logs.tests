@@ -120,6 +120,25 @@ type LinkSite =
   | script
   | nowhere
 
+table GoldObject | name: Str {
+  temporary      | "/tmp/ccxeVSU2.o"
+  archived       | "my libs/libx.a(a.o)"
+  windows        | `C:\p\a.o`
+}
+
+table Symbol    | name: Str {
+  variable      | "p"
+  function      | "function main"
+  member        | "function ns::A::operator()(std::vector<int, std::allocator<int> >) const"
+  tagged        | "ns::s[abi:cxx11]"
+  like_a_gutter | "function A::operator|(int)"
+  like_a_string | "function operator\"\" _km(long double)"
+  with_offset   | "function main:(.text+0x1f)"
+}
+
+// Where gold says that a finding is, if the object has no debugging information.
+data GoldSite { linker: Linker?, object: GoldObject, stem: Stem, symbol: Symbol }
+
 // The words before a text in MSVC's and tsc's form, and what they mean.
 table CodedLabel | words: Str                   | severity: Severity? | code: Str {
   error          | "error C2065"                | :error              | "C2065"
@@ -148,6 +167,7 @@ data Coded {
 type Output =
   | gcc(Stem, Finding, Severity)
   | ld(Linker, LinkSite, Finding, Severity)
+  | gold(GoldSite, Finding, Severity)
   | msvc(Coded)
   | go(Stem, Finding)
   | rustc(Stem, Finding, Bool, List<Phrase?>)
@@ -186,6 +206,15 @@ fn Sample.add_ld(edit self, linker: Linker, site: LinkSite, finding: Finding, se
   line = "{start}: {if severity is :warning { "warning: " } else { "" }}{text}"
   @lines.push(line)
   @expected.push(Message { file, code: "", text, severity, line })
+}
+
+fn Sample.add_gold(edit self, site: GoldSite, finding: Finding, severity: Severity) {
+  GoldSite { linker, object, stem, symbol } = site
+  start = if linker is some(named) { "{named.program}: " } else { "" }
+  text = "cannot use '{finding.text()}'"
+  line = "{start}{object.name}:{stem.printed}.cc:{symbol.name}: {severity.name}: {text}"
+  @lines.push(line)
+  @expected.push(Message { file: "{stem.file}.cc", code: "", text, severity, line })
 }
 
 fn Sample.add_msvc(edit self, coded: Coded) {
@@ -293,6 +322,7 @@ test "every finding is read once, with its own file and code, whatever tools sha
     match output {
       :gcc(stem, finding, severity) => sample.add_gcc(stem, finding, severity)
       :ld(linker, site, finding, severity) => sample.add_ld(linker, site, finding, severity)
+      :gold(site, finding, severity) => sample.add_gold(site, finding, severity)
       :msvc(coded) => sample.add_msvc(coded)
       :go(stem, finding) => sample.add_go(stem, finding)
       :rustc(stem, finding, has_code, above) => sample.add_rustc(stem, finding, has_code, above)
