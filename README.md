@@ -12,10 +12,9 @@ project's folder:
     make -k > build.log 2>&1
     triage build.log
 
-It reads the plain-text messages of GCC, Clang, GNU ld, lld, rustc, Go, MSVC and tsc, and of the
-linters below. One log may mix them all. It can't read `tsc --pretty`, and doesn't find
-the file in all of gold's messages. Your editor is the one in `VISUAL` or `EDITOR`. Rules are kept
-in `.triage-ignore`, or the file after `--rules`.
+It reads the plain-text messages of GCC, Clang, GNU ld, gold, lld, rustc, Go, MSVC and tsc, and of
+the linters below. One log may mix them all. It can't read `tsc --pretty`. Your editor is the one in
+`VISUAL` or `EDITOR`. Rules are kept in `.triage-ignore`, or the file after `--rules`.
 
 If a log has no messages, as after a clean build or without `2>&1`, a warning on standard error says
 so. That doesn't change the exit code.
@@ -45,7 +44,13 @@ become part of the file.
 MSBuild also ends a message with its project, as in ` [C:\p\app.vcxproj]`. A text that ends in
 `.vcxproj]` is dropped from its last ` [`, though `first:` keeps that part.
 
-An old rule that spelled a prefix or a project may stop matching, so that its groups are shown again.
+## gold
+Where a label follows OBJECT:SOURCE:NAME, and OBJECT ends in `.o` or `.o)`, the file is SOURCE:
+
+    /tmp/ccxeVSU2.o:l.c:function h: error: undefined reference to 'g'
+
+If gold names no source, as for a stripped object, the file is all that it gives, such as
+`l.o:function h`.
 
 ## Linters
 **ESLint** is read in its default format, `stylish`:
@@ -87,6 +92,9 @@ matches any text, including `/`. `?` matches one character, and `\` makes the ne
 `message` is matched against the group's message, in which each number is `<n>`. A line that begins
 with `#` is a comment. Blank lines, and spaces around a line or a pattern, don't count. To see a
 group again, delete its rule from the file.
+
+An old rule that spelled a prefix, MSBuild's project or gold's object may stop matching, so its
+groups are shown again. Take that part out of the rule.
 
 ## What's proved
 Each of these is about the calls that return. Nothing is proved about panics or running out of

@@ -163,9 +163,10 @@ fn parse_line(line: Str, heading: Str, place_below: Str?) -> Message? {
   body = try rest
 
   // An excerpt of source code can look like a message, but it's indented or has a gutter.
-  (file, has_position) = split_position(head.trim())
+  (place, has_position) = split_position(head.trim())
+  file = gold_source(place, body) else place
   is_indented = line.starts_with(" ")
-  if file.has('|') or file.has('"') or (is_indented and not has_position) { return none }
+  if is_excerpt(file) or (is_indented and not has_position) { return none }
 
   // A code shows that the line is a linter's, even if its path has spaces.
   if has_position and not is_indented and split_python_code(file, body) is some((label, text)) {
@@ -195,6 +196,8 @@ fn parse_line(line: Str, heading: Str, place_below: Str?) -> Message? {
   if is_indented or not names_source or body.starts_with(" ") { return none }
   message(line, file, unlabeled, body)
 }
+
+fn is_excerpt(place: Str) -> Bool { place.has('|') or place.has('"') }
 
 // The line begins with its label. If it's from rustc, the next line has its place.
 fn unplaced_message(line: Str, label: Label, text: Str, place_below: Str?) -> Message? {
@@ -234,12 +237,29 @@ fn split_linker_place(body: Str) -> (Str, Str)? {
   comes_before_label = parse_label(head) is none and split_label(said) is not none
   if not has_position and not comes_before_label { return none }
 
+  if gold_source(file, said) is some(source) { return (source, said) }
+
   // The object, which may be a temporary file, comes before the source that it was built from.
   for ending in [".o:", ".o):", ".obj:", ".obj):"] {
     if file.cut_text(ending).1 is some(source) { return (source, said) }
   }
 
   (file, said)
+}
+
+// Returns the source of gold's "a.o:a.c:function f", if what's `said` of that place has a label.
+fn gold_source(place: Str, said: Str) -> Str? {
+  (object, after_object) = place.cut_text(if place.contains(".o):") { ".o):" } else { ".o:" })
+  rest = try after_object
+  after_drive = if rest.slice(1, 3) is some(":/" | `:\`) { 2 } else { 0 }
+  end = after_drive + try rest[after_drive..].find(':')
+  (source, symbol) = (rest[..end], rest[end + 1..])
+
+  // With no source, the first colon may be the symbol's own, as in "ns::f" or "f[abi:cxx11]".
+  is_in_symbol = symbol.starts_with(":") or source.ends_with("[abi")
+  if is_in_symbol or source.is_empty() or symbol.is_empty() { return none }
+  if is_excerpt(object) or split_label(said) is none { return none }
+  source
 }
 
 fn message(line: Str, file: Str, label: Label, text: Str) -> Message? {
