@@ -54,6 +54,7 @@ fn arrow_place(line: Str) -> Str? { line.trim().strip_prefix("--> ") }
 fn plain_lines(log: Str) -> List<Text> {
   var lines = List<Text>()
   for raw in log.split_in(line_breaks) {
+    if raw.is_empty() { continue }  // This is for speed, since each CR LF gives one.
     line = plain_text(raw)
     if line.is_empty() and not is_only_colors(raw) { continue }
     if arrow_place(line) is not none and not continues_text(line) { join_last_text(edit lines) }
