@@ -136,11 +136,14 @@ memory, and a panic would lose that run's rules.
 - That each finding is read once, with its own file and code, in a log that mixes tools, and however
   its path is spelled. The linters' formats, and MSVC's, tsc's, Clang's and lld's, are tested on
   hand-written and generated lines only, and not on those tools' own output.
+- That prefixes and UTF-16 change nothing that you see, and that a project changes only `first:`.
+  The lines from CI and MSBuild are hand-written and generated too.
 - The menus, the editor and the rest of what's printed. Whole runs on generated answers are compared
   with a plain model: their previews, the saved file, and what the next run shows.
 - That accepted rules are saved after quitting, a signal or a closed output, and after a signal
   while nobody reads the output. That two runs keep each other's rules, and that a crash or a
   failing disk leaves the file whole.
 - Size: a million messages in 50,000 groups load in a second or two, in under 400 MB. Source
-  excerpts add to that: a million in Ruff's `full` format take about three seconds and 650 MB. Each
-  saved rule is tried on every group, so with that many groups 1,000 rules add about five seconds.
+  excerpts add to that: a million in Ruff's `full` format take about three seconds and 650 MB. With
+  prefixes and projects, in UTF-16, a million take about 550 MB. Each saved rule is tried on every
+  group, so with that many groups 1,000 rules add about five seconds.
