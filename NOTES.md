@@ -1,10 +1,9 @@
 # Notes
 
 ## Open questions
-- **Should each rule be saved as it's accepted?** SPEC.md saves them at the end, so a kill, a power
-  cut or a signal such as USR1 loses all of a run's rules.
-- **Should make's own warnings be left out?** Those that have a compiler's form are shown, such as
-  `make: warning: …` and `rules.mk:1: *** missing separator`. They may be why the build failed.
+- **What file should gold's message get if it names no source?** `x.o:function h: error: …`, as for
+  a stripped object, is filed under `x.o:function h`, so repeats in other functions don't merge. It
+  could be filed under the object alone, but that may be a temporary file too.
 
 ## Rules that must always hold
 1. A group's count is the number of raw messages merged into it, and every message is in exactly
@@ -25,6 +24,8 @@
 - A message is an error or a warning, with or without a place. Notes, source excerpts and make's
   reports of failed commands aren't messages. A line with a source position but no label, as Go
   prints, is an error.
+- make's own warnings and errors are shown if they have a compiler's form, as `make: warning: …` and
+  `rules.mk:1: *** missing separator` do.
 - A message has to begin what's left of its line after the prefixes. An indented line counts only if
   it has both a position and a label, as ESLint's rows do.
 - A time is known by its shape, so its date needn't exist. A tab isn't a space in a prefix.
