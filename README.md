@@ -126,8 +126,8 @@ memory, and a panic would lose that run's rules.
 - **Saving.** However a walkthrough returns, its rules are then passed on to be saved in the file
   that they were loaded from. If that fails, the exit code is 3, unless a signal ends the program.
   Reading and writing the file itself, and getting that far after a signal, is only tested.
-- **The warning.** If no messages were found in a log, the warning about that is printed, and
-  otherwise it isn't. The rest of its wording, with the log's name, is only tested.
+- **The warning.** The warning about a log with no messages is given exactly when none were found in
+  it. Its words after "no messages found in", and that no other warning has them, are only tested.
 
 ## What's only tested
 - A `?` against text that isn't ASCII, which is compared with a plain matcher on all short patterns

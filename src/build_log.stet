@@ -64,7 +64,7 @@ fn plain_lines(log: Str) -> List<Text> {
   lines
 }
 
-// Such a line separates its neighbors, with or without a prefix. An empty one is left out.
+// Unlike an empty line, one of only colors separates its neighbors, with or without a prefix.
 fn is_only_colors(raw: Str) -> Bool {
   own = prefixes.strip(raw)
   not own.is_empty() and without_colors(own).is_empty()
