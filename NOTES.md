@@ -1,24 +1,27 @@
 # Notes
 
 ## Open questions
-- **What file should gold's message get if it names no source?** `x.o:function h: error: …`, as for
-  a stripped object, is filed under `x.o:function h`, so repeats in other functions don't merge. It
-  could be filed under the object alone, but that may be a temporary file too.
+- **Should a walkthrough notice a blocker that's saved from elsewhere while it's open?** It goes by
+  the blockers that the file had when it began, so it can accept a rule that matches a newer one.
+  Both are kept, the run ends with the warning, and the blocker wins in every later run.
 
 ## Rules that must always hold
 1. A group's count is the number of raw messages merged into it, and every message is in exactly
    one group.
 2. A rule that I save matches the group that was on screen when I wrote it.
-3. No rule that a walkthrough loads or accepts matches a group that I marked as a blocker in it.
+3. A blocker that I marked stays one in every later run, until I delete it. No rule hides it, and no
+   rule that matches it is accepted.
 4. The hidden groups and the groups still shown add up to all the groups.
 5. A group is hidden only if a rule matches it, and a new rule hides just what I was shown that it
    would.
-6. I don't lose rules. Those that I accepted are saved, and the rest of the file stays as it was.
+6. The rules that I accepted and the blockers that I marked are saved. Saving loses no rule or
+   blocker, even another run's, and changes nothing already in the file.
 7. Every finding in a form that README.md lists is counted exactly once, under its own file and
    code, whatever other tools wrote to the same log.
 8. Adding the prefixes that README.md lists to any lines of a log that has none, or saving it as
    UTF-16, changes nothing that I see.
 9. A log with no messages always gets a warning that says so, and no other log does.
+10. A check changes nothing, and passes only if rules hide every group.
 
 ## Other rules
 - A message is an error or a warning, with or without a place. Notes, source excerpts and make's
@@ -45,24 +48,26 @@
   blocker while another is ignored. One rule can still cover them all.
 - An error and a warning can share a group, which then counts as an error. A rule hides both.
 - Groups with errors come first, and otherwise they're in the log's order.
-- A blocker lasts for one run. A later run can accept a rule that hides it, unless it's marked again
-  first. That rule's preview lists the group before the developer accepts it.
 - A hidden group isn't stepped through, so it can't be marked. A rule may hide a skipped group.
 - The suggested rule has `*` for each quoted name, unless that would hide a blocker.
 - With no editor set, the suggested rule is offered as it is. If the editor fails, the group is
   asked about again.
 - Quitting, Ctrl-C, a signal to stop (INT, TERM, HUP, QUIT or XCPU) and the end of input all print
-  the summary and save the rules accepted so far. Any other fatal signal saves nothing.
-- If the output is closed or can't be written, the walkthrough stops there and saves the rules
-  accepted so far. A closed pipe then ends it quietly, with 141, unless that save fails.
-- After a signal, a reader that has stalled holds up the summary for ten seconds at most. The rules
-  are saved before that.
+  the summary and save the rules and blockers so far. Any other fatal signal saves nothing. A check
+  has nothing to save, so a signal ends it at once.
+- If the output is closed or can't be written, the walkthrough stops there and saves the rules and
+  blockers so far. A closed pipe then ends it quietly, with 141, unless that save fails.
+- After a signal, a reader that has stalled holds up the summary for ten seconds at most. The file
+  is saved before that.
 - Esc quits at a group, and discards at a rule. Groups that weren't reached count as shown.
 - The warning about a log with no messages comes first, so it's given even if the rules can't be
   read.
-- A rules file with a mistake in it stops the run before the first group. If no rule is accepted,
-  the file isn't made or changed.
-- If a rule that's saved from elsewhere during a run matches one of its blockers, the run ends with a
-  warning, and leaves that rule in the file.
-- If the rules file gets a mistake in it during a run, the accepted rules are still added to it, and
-  the run ends with a warning that names the line.
+- A rules file with a mistake in it stops the run before the first group. If no rule is accepted and
+  no blocker is marked, the file isn't made or changed.
+- A blocker's line in the editor's draft is a mistake, like any other line that isn't a rule's.
+- If two runs at once mark the same group, each saves it. Releasing it takes deleting both copies.
+- The warning that a rule matches blockers comes once, after the summary. It lists those in this log
+  in the groups' order, and then the others in the file's. A walkthrough goes by the file as it is
+  after saving, or as it was at the start if it can't be saved or read again.
+- If the rules file gets a mistake in it during a run, the new rules and blockers are still added to
+  it, and the run ends with a warning that names the line.
