@@ -16,6 +16,7 @@ const log = """
 const everything = "file: *\ncode: *\nmessage: *"
 const any_undeclared = "file: a.c\ncode:\nmessage: '*' undeclared\n"
 const any_unused = "file: a.c\ncode: -Wunused\nmessage: unused variable '*'\n"
+const blocker_n = "blocker-file: a.c\nblocker-code:\nblocker-message: 'n' undeclared\n"
 const unused_y = "file: a.c\ncode: -Wunused\nmessage: *'y'"
 
 // The editor copies each draft to "opened", and then saves the next of the texts in "edits". With
@@ -184,6 +185,8 @@ test "a bad rule is refused, and can't be accepted" with scenarios {
     (everything, "it would hide these blockers:\n  1 x a.c: error: 'n' undeclared"),
     (unused_y, "it doesn't match the group on screen."),
     ("file: *\nmessage: *", "line 2: expected \"code:\""),
+    (blocker_n, "line 1: expected \"file:\""),
+    (any_unused + blocker_n, "line 4: expected \"file:\""),
     ("# nothing", "expected one rule, but found 0."),
     ("{everything}\n{everything}", "expected one rule, but found 2."),
   )

@@ -1,4 +1,4 @@
-// Ignore rules: what they match, and how they're written in the editor and in the rules file.
+// What ignore rules match, and how they and blockers are written in the editor and the rules file.
 import ./groups { Signature }
 import ./patterns { escape, fits, is_covered }
 
@@ -7,12 +7,16 @@ part proofs/rules
 // Three patterns, in which * matches any text, ? one character, and \ makes the next one literal.
 pub data Rule { file: Text, code: Text, message: Text }
 
-// A rule's next line should have begun with `field`.
+// What three lines of the rules file spell. A blocker is one group's exact fields.
+pub type Item = rule(Rule) | blocker(Signature)
+
+// The next line should have begun with `field`.
 pub data SyntaxError { line_number: Int, field: Text }
 
 pub fn SyntaxError.explanation(self) -> Text { "line {@line_number}: expected \"{@field}:\"" }
 
-const fields = ["file", "code", "message"]
+const rule_fields = ["file", "code", "message"]
+const blocker_fields = ["blocker-file", "blocker-code", "blocker-message"]
 
 // Each pattern has to fit all of its own field.
 pub spec fn Rule.describes(self, signature: Signature) -> Bool {
@@ -67,8 +71,8 @@ pub fn Rule.lines(self) -> List<Text> {
   ["file: {@file}", "code: {@code}".trim_end(), "message: {@message}"]
 }
 
-// The text has just these rules, in this order, as README.md defines the format.
-pub spec fn spells(text: [u8], rules: [Rule]) -> Bool { are_lines_of(content_of(text), rules) }
+// The text has just these items, in this order, as README.md defines the format.
+pub spec fn spells(text: [u8], items: [Item]) -> Bool { are_lines_of(content_of(text), items) }
 
 // The lines that aren't blank or comments. A byte-order mark may come first, or two of them.
 pub spec fn content_of(text: [u8]) -> [[u8]] {
@@ -87,11 +91,20 @@ pub spec fn is_content(line: [u8]) -> Bool {
   not line.starts_with("#") and not every char in utf8_chars(line) { is_blank_char(char) }
 }
 
-pub spec fn are_lines_of(lines: [[u8]], rules: [Rule]) -> Bool {
-  lines.size == 3 * rules.size and every index, rule in rules {
-    gives(lines[3 * index], "file:", rule.file)
-      and gives(lines[3 * index + 1], "code:", rule.code)
-      and gives(lines[3 * index + 2], "message:", rule.message)
+pub spec fn are_lines_of(lines: [[u8]], items: [Item]) -> Bool {
+  lines.size == 3 * items.size and every index, item in items {
+    item.is_given_by(lines[3 * index], lines[3 * index + 1], lines[3 * index + 2])
+  }
+}
+
+pub spec fn Item.is_given_by(self, first: [u8], second: [u8], third: [u8]) -> Bool {
+  match self {
+    :rule(rule) => gives(first, "file:", rule.file)
+      and gives(second, "code:", rule.code)
+      and gives(third, "message:", rule.message)
+    :blocker(blocker) => gives(first, "blocker-file:", blocker.file)
+      and gives(second, "blocker-code:", blocker.code)
+      and gives(third, "blocker-message:", blocker.message)
   }
 }
 
@@ -104,27 +117,39 @@ pub spec fn Rule.can_be_written(self) -> Bool {
   is_one_line(@file) and is_one_line(@code) and is_one_line(@message)
 }
 
+pub spec fn Item.can_be_written(self) -> Bool {
+  match self {
+    :rule(rule) => rule.can_be_written()
+    :blocker(blocker) =>
+      is_one_line(blocker.file) and is_one_line(blocker.code) and is_one_line(blocker.message)
+  }
+}
+
 pub spec fn is_one_line(pattern: [u8]) -> Bool {
   not pattern.has('\n') and pattern.trim() == pattern
 }
 
-// Reads any number of rules. All three fields are required, so that deleting a line by mistake
-// can't widen a rule. Blank lines and lines that begin with # are skipped.
-pub fn parse(text: Str) -> List<Rule> {
+// Reads any number of rules and blockers. All three fields are required, so that deleting a line by
+// mistake can't widen a rule. Blank lines and lines that begin with # are skipped.
+pub fn parse(text: Str, takes_blockers: Bool = true) -> List<Item> {
   claim if succeeds {
-    spells(text, result) and every rule in result { rule.can_be_written() }
+    spells(text, result) and every item in result {
+      item.can_be_written() and (takes_blockers or item is :rule(_))
+    }
   }
 
-  claim every rules: List<Rule> {
-    if spells(text, rules) { succeeds and result == rules }
+  claim every items: List<Item> {
+    if spells(text, items) and (takes_blockers or every item in items { item is :rule(_) }) {
+      succeeds and result == items
+    }
   }
 
-  var found = List<Rule>(), values = List<Text>()
+  var found = List<Item>(), values = List<Text>(), is_blocker = false
   lines = text.trim_prefix("\u{feff}").lines()
   proof lines_drop_mark(text.trim_prefix("\u{feff}"))
   prove without_comments(lines) == content_of(text)
   for index, untrimmed in lines {
-    invariant is_partly_read(without_comments(lines[..index]), found, values)
+    invariant is_partly_read(without_comments(lines[..index]), found, is_blocker, values)
     invariant every value in values { is_one_line(value) }
 
     line = untrimmed.trim()
@@ -132,62 +157,89 @@ pub fn parse(text: Str) -> List<Rule> {
     proof one_more_line(lines, index)
     prove is_content(line) == not (line.is_blank() or line.starts_with("#"))
     if line.is_blank() or line.starts_with("#") { continue }
-    field = fields[values.size]
-    prove "{field}:" == label_at(values.size)
+    if values.is_empty() { is_blocker = takes_blockers and line.starts_with("blocker-") }
+    field = field_at(is_blocker, values.size)
+    prove "{field}:" == label_at(is_blocker, values.size)
     proof labels_take_turns(content_of(text), before.size)
     prove before.size % 3 == values.size
-    pattern = line.strip_prefix("{field}:") else fail SyntaxError { line_number: index + 1, field }
-    proof trimmed_is_one_line(pattern)
-    prove gives(line, label_at(values.size), pattern.trim())
-    values.push(pattern.trim())
+    value = line.strip_prefix("{field}:") else fail SyntaxError { line_number: index + 1, field }
+    proof trimmed_is_one_line(value)
+    prove gives(line, label_at(is_blocker, values.size), value.trim())
+    values.push(value.trim())
     if values is [file, code, message] {
-      found.push(Rule { file, code, message })
+      found.push(
+        if is_blocker {
+          :blocker(Signature { file, code, message })
+        } else {
+          :rule(Rule { file, code, message })
+        }
+      )
+
       values.clear()
     }
   }
 
   if not values.is_empty() {
-    fail SyntaxError { line_number: lines.size + 1, field: fields[values.size] }
+    fail SyntaxError { line_number: lines.size + 1, field: field_at(is_blocker, values.size) }
   }
 
   found
 }
 
-// Returns the contents of a rules file, with more rules at its end.
-pub fn append(contents: [u8], added: [Rule]) -> List<u8> {
-  proved require every rule in added { rule.can_be_written() }
+fn field_at(is_blocker: Bool, place: Size) -> Str {
+  if is_blocker { blocker_fields[place] } else { rule_fields[place] }
+}
+
+// Returns the contents of a rules file, with more items at its end.
+pub fn append(contents: [u8], added: [Item]) -> List<u8> {
   claim result.starts_with(contents)
 
-  // The file reads back as the rules that it had, and then the added ones.
+  // The file reads back as the items that it had, and then the added ones.
+  spec is_writable = every item in added { item.can_be_written() }
   claim if is_utf8(contents) { is_utf8(result) }
-  claim every had: List<Rule> {
-    if spells(contents, had) { spells(result, had + added) }
+  claim every had: List<Item> {
+    if is_writable and spells(contents, had) { spells(result, had + added) }
   }
 
-  // A blank line comes before each rule, and the file's last line may be unfinished.
+  // A blank line comes before each item, and the file's last line may be unfinished.
   gap = if contents.is_empty() { "" } else if contents.ends_with("\n") { "\n" } else { "\n\n" }
-  paragraphs = added.map(rule => rule.paragraph())
+  paragraphs = added.map(item => item.paragraph())
   addition = paragraphs.join("\n")
-  proof paragraphs_read_back(paragraphs, added)
-  proof addition_follows(contents, gap, addition)
-  prove every had: List<Rule> {
-    if spells(contents, had) { spells(contents + gap + addition, had + added) }
+  proof if is_writable {
+    paragraphs_read_back(paragraphs, added)
+    addition_follows(contents, gap, addition)
+  }
+
+  prove every had: List<Item> {
+    if is_writable and spells(contents, had) { spells(contents + gap + addition, had + added) }
   }
 
   contents + concat([gap, addition])
 }
 
-fn Rule.paragraph(self) -> Text {
+fn Item.paragraph(self) -> Text {
   claim if @can_be_written() { is_paragraph_of(result, self) }
 
-  lines = @lines()
-  proof if @can_be_written() { rule_reads_back(self, lines[0], lines[1], lines[2]) }
+  lines = match self {
+    :rule(rule) => rule.lines()
+    :blocker(blocker) => [
+      labeled("blocker-file:", blocker.file),
+      labeled("blocker-code:", blocker.code),
+      labeled("blocker-message:", blocker.message),
+    ]
+  }
+
+  proof if @can_be_written() { item_reads_back(self, lines[0], lines[1], lines[2]) }
   "{lines.join("\n")}\n"
 }
 
-// The next run loads the rules that the file had, and then exactly the ones that were added.
-pub proof fn added_rules_read_back(text: Str, added: [Rule]) {
-  require every rule in added { rule.can_be_written() }
+fn labeled(label: Str, value: Str) -> Text {
+  if value.is_empty() { label } else { "{label} {value}" }
+}
+
+// The next run loads the items that the file had, and then exactly the ones that were added.
+pub proof fn added_items_read_back(text: Str, added: [Item]) {
+  require every item in added { item.can_be_written() }
   claim if parse(text) returns had {
     append(text, added).utf8() is some(saved) and parse(saved) == had + added
   }

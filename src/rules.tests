@@ -17,8 +17,8 @@ expect exact(Signature { file: `a\b.c`, code: "", message: "int *p[]?" }).lines(
 test "comments, blank lines and spacing are skipped" {
   text = "\u{feff}# old\r\nfile: a #1.c \r\n\n  code:\nmessage:x: y\nfile: *\ncode: *\nmessage: *"
   expect parse(text) == [
-    Rule { file: "a #1.c", code: "", message: "x: y" },
-    Rule { file: "*", code: "*", message: "*" },
+    :rule(Rule { file: "a #1.c", code: "", message: "x: y" }),
+    :rule(Rule { file: "*", code: "*", message: "*" }),
   ]
 }
 
@@ -26,6 +26,36 @@ expect parse("") == []
 expect parse("file: a\nmessage: b") fails SyntaxError { line_number: 2, field: "code" }
 expect parse("file: a\ncode: b\n") fails SyntaxError { line_number: 3, field: "message" }
 expect parse("# hello\nhello") fails SyntaxError { line_number: 2, field: "file" }
+
+const blocker_text = "blocker-file: src/a.c\nblocker-code: -Wunused\nblocker-message: unused 'x'\n"
+
+test "blockers and rules come in any order, with comments and spacing" {
+  odd = "  blocker-file:\n\n# why\nblocker-code:?\r\nblocker-message:  int *p\\ \n"
+  expect parse("{blocker_text}file: *\ncode:\nmessage: *\n{odd}") == [
+    :blocker(unused),
+    :rule(Rule { file: "*", code: "", message: "*" }),
+    :blocker(Signature { file: "", code: "?", message: `int *p\` }),
+  ]
+}
+
+test "a blocker's missing or misplaced line is a mistake" {
+  (text, line_number, field) = each(
+    ("blocker-code:\nblocker-message: m", 1, "blocker-file"),
+    ("blocker-file: a\ncode:\nblocker-message: m", 2, "blocker-code"),
+    ("blocker-file: a\nblocker-message: m\nblocker-code:", 2, "blocker-code"),
+    ("blocker-file: a\nblocker-code:\nmessage: m", 3, "blocker-message"),
+    ("blocker-file: a\nblocker-code:\n", 3, "blocker-message"),
+    ("file: a\nblocker-code:\nmessage: m", 2, "code"),
+    ("file: a\ncode:\n{blocker_text}", 3, "message"),
+  )
+  expect parse(text) fails SyntaxError(mistake) and mistake == SyntaxError { line_number, field }
+}
+
+test "a blocker is written as its exact fields, with nothing after an empty one's label" {
+  odd = Signature { file: "", code: "", message: `*?\` }
+  expect append("", [:blocker(unused), :blocker(odd)]).utf8()
+    == "{blocker_text}\nblocker-file:\nblocker-code:\nblocker-message: *?\\\n"
+}
 
 // The characters that mean something in a pattern, in a log or in the rules file.
 table Piece | text: Str {
@@ -53,7 +83,7 @@ test "a suggested rule matches its group, and reads back the same" (
   signature = signature_from(file, message)
   for rule in [exact(signature), for_any_name(signature)] {
     expect rule.matches(signature)
-    expect parse(rule.lines().join("\n")) == [rule]
+    expect parse(rule.lines().join("\n")) == [:rule(rule)]
   }
 }
 
@@ -64,17 +94,18 @@ test "an exact rule matches no other group" (a: List<Piece>, b: List<Piece>) {
 
 test "any rule that can be typed reads back the same" (file: Text, code: Text, message: Text) {
   typed = parse("file:{file}\ncode:{code}\nmessage:{message}") catch _ { return }
-  for rule in typed { expect parse(rule.lines().join("\n")) == [rule] }
+  for item in typed { expect parse(item.paragraph()) == [item] }
 }
 
-test "added rules read back after the old ones, however the file ends" (
+test "added rules and blockers read back after the old ones, however the file ends" (
   file: List<Piece>,
   message: List<Piece>,
 ) {
   signature = signature_from(file, message)
-  added = [exact(signature), for_any_name(signature)]
+  both_rules: List<Item> = [:rule(exact(signature)), :rule(for_any_name(signature))]
+  added = each(both_rules, both_rules + [:blocker(signature)], [:blocker(signature)])
   text = each("", "\u{feff}")
-    + each("", "# note", "file: a\r\ncode:\r\nmessage: b\\")
+    + each("", "# note", "file: a\r\ncode:\r\nmessage: b\\", blocker_text.trim())
     + each("", "\r", "\n", "\r\n")
   expect append(text, added).utf8() is some(saved) and parse(saved) == parse(text) + added
 }

@@ -1,10 +1,11 @@
 // The file of saved rules. People edit it too, so it's only ever added to.
 import io
-import ./rules { Rule }
+import ./rules { Item, Rule }
 import ./walkthrough { Walkthrough }
 
 pub fn load(path: Path) -> List<Rule> {
-  rules.parse(io.read_text(path) catch io.Error { reason: :missing, .. } { "" })
+  items = rules.parse(io.read_text(path) catch io.Error { reason: :missing, .. } { "" })
+  items.filter_map(item => if item is :rule(rule) { rule } else { none })
 }
 
 // Takes the walkthrough and not a list of rules, since its type vouches for those that it accepted.
@@ -21,11 +22,11 @@ pub fn save(path: Path, walk: Walkthrough) {
 fn with_accepted(contents: [u8], walk: Walkthrough) -> List<u8> {
   // The new file has all that the old one had, and then the accepted rules and no others.
   claim result.starts_with(contents)
-  claim every had: List<Rule> {
+  claim every had: List<Item> {
     if rules.spells(contents, had) {
-      rules.spells(result, had + walk.accepted.map(each => each.rule))
+      rules.spells(result, had + walk.accepted.map(each => Item.rule(each.rule)))
     }
   }
 
-  rules.append(contents, walk.accepted.map(each => each.rule))
+  rules.append(contents, walk.accepted.map(each => Item.rule(each.rule)))
 }

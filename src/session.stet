@@ -81,15 +81,15 @@ fn try_draft(walk: Walkthrough, draft: Str) -> Rule? {
 
   // It isn't turned down for any other reason.
   claim every rule: Rule {
-    if succeeds and rules.spells(draft, [rule]) and walk.allows(rule) { result == rule }
+    if succeeds and rules.spells(draft, [:rule(rule)]) and walk.allows(rule) { result == rule }
   }
 
-  written = rules.parse(draft) catch e {
+  written = rules.parse(draft, takes_blockers: false) catch e {
     ask.show("Refused: {e.explanation()}")
     return none
   }
 
-  [rule] = written else {
+  [:rule(rule)] = written else {
     ask.show("Refused: expected one rule, but found {written.size}.")
     return none
   }

@@ -3,17 +3,27 @@ part of rules
 
 // ## Reading
 
-spec fn label_at(place: Int) -> [u8] {
-  if place == 0 { "file:" } else if place == 1 { "code:" } else { "message:" }
+spec fn label_at(is_blocker: Bool, place: Int) -> [u8] {
+  if is_blocker {
+    if place == 0 {
+      "blocker-file:"
+    } else if place == 1 {
+      "blocker-code:"
+    } else {
+      "blocker-message:"
+    }
+  } else {
+    if place == 0 { "file:" } else if place == 1 { "code:" } else { "message:" }
+  }
 }
 
-// The lines so far are those of the rules that were found, and the start of one more.
-spec fn is_partly_read(lines: [[u8]], found: [Rule], values: [Text]) -> Bool {
+// The lines so far are those of the items that were found, and the start of one more.
+spec fn is_partly_read(lines: [[u8]], found: [Item], is_blocker: Bool, values: [Text]) -> Bool {
   values.size < 3
     and lines.size == 3 * found.size + values.size
     and are_lines_of(lines[..3 * found.size], found)
     and every place, value in values {
-      gives(lines[3 * found.size + place], label_at(place), value)
+      gives(lines[3 * found.size + place], label_at(is_blocker, place), value)
     }
 }
 
@@ -33,8 +43,10 @@ proof fn one_more_line(lines: [[u8]], index: Int) {
 
 proof fn labels_take_turns(lines: [[u8]], at: Int) {
   require 0 <= at < lines.size
-  claim every rules: List<Rule> {
-    if are_lines_of(lines, rules) { lines[at].starts_with(label_at(at % 3)) }
+  claim every items: List<Item> {
+    if are_lines_of(lines, items) {
+      lines[at].starts_with(label_at(items[at / 3] is :blocker(_), at % 3))
+    }
   }
 }
 
@@ -48,9 +60,12 @@ proof fn trimmed_is_one_line(text: [u8]) {
 // Like content_of, for text that isn't at the start of a file.
 spec fn content_in(text: [u8]) -> [[u8]] { without_comments(text.line_list()) }
 
-// Beginning with the f of "file" means that it can't be taken for a byte-order mark.
-spec fn is_paragraph_of(text: [u8], rule: Rule) -> Bool {
-  text.size > 0 and text[0] == 'f' and are_lines_of(content_in(text), [rule])
+// Beginning with the f of "file" or the b of "blocker" means that it can't be taken for a
+// byte-order mark.
+spec fn begins_item(text: [u8]) -> Bool { text.size > 0 and (text[0] == 'f' or text[0] == 'b') }
+
+spec fn is_paragraph_of(text: [u8], item: Item) -> Bool {
+  begins_item(text) and are_lines_of(content_in(text), [item])
 }
 
 proof fn trim_drops_return(line: [u8]) {
@@ -86,12 +101,17 @@ proof fn content_of_both(first: [u8], second: [u8]) {
   }
 }
 
-// The line is a label and a pattern. With an empty pattern, the space between them may be left out.
-proof fn line_reads_back(line: [u8], label: [u8], pattern: [u8]) {
-  require label == "file:" or label == "code:" or label == "message:"
-  require is_one_line(pattern)
-  require line == label + " " + pattern or (pattern.size == 0 and line == label)
-  claim content_in(line) == [line.trim()] and gives(line.trim(), label, pattern)
+// With an empty value, the space after the label may be left out.
+spec fn is_labeled(line: [u8], label: [u8], value: [u8]) -> Bool {
+  line == label + " " + value or (value.size == 0 and line == label)
+}
+
+proof fn line_reads_back(line: [u8], is_blocker: Bool, place: Int, value: [u8]) {
+  spec label = label_at(is_blocker, place)
+
+  require is_one_line(value), is_labeled(line, label, value)
+
+  claim content_in(line) == [line.trim()] and gives(line.trim(), label, value)
 
   prove line.trim()[0] == label[0]
   prove is_content(line.trim())
@@ -99,32 +119,55 @@ proof fn line_reads_back(line: [u8], label: [u8], pattern: [u8]) {
   content_of_first_line(line, [])
 }
 
-proof fn rule_reads_back(rule: Rule, file: [u8], code: [u8], message: [u8]) {
-  require rule.can_be_written()
-  require file == "file: " + rule.file, message == "message: " + rule.message
-  require code == if rule.code.size == 0 { "code:" } else { "code: " + rule.code }
-  claim is_paragraph_of(file + "\n" + code + "\n" + message + "\n", rule)
+spec fn value_at(item: Item, place: Int) -> [u8] {
+  match item {
+    :rule(rule) => if place == 0 {
+      rule.file
+    } else if place == 1 {
+      rule.code
+    } else {
+      rule.message
+    }
+    :blocker(blocker) => if place == 0 {
+      blocker.file
+    } else if place == 1 {
+      blocker.code
+    } else {
+      blocker.message
+    }
+  }
+}
 
-  line_reads_back(file, "file:", rule.file)
-  line_reads_back(code, "code:", rule.code)
-  line_reads_back(message, "message:", rule.message)
+proof fn item_reads_back(item: Item, file: [u8], code: [u8], message: [u8]) {
+  spec is_blocker = item is :blocker(_)
+
+  require item.can_be_written()
+  require is_labeled(file, label_at(is_blocker, 0), value_at(item, 0))
+  require is_labeled(code, label_at(is_blocker, 1), value_at(item, 1))
+  require is_labeled(message, label_at(is_blocker, 2), value_at(item, 2))
+
+  claim is_paragraph_of(file + "\n" + code + "\n" + message + "\n", item)
+
+  line_reads_back(file, is_blocker, 0, value_at(item, 0))
+  line_reads_back(code, is_blocker, 1, value_at(item, 1))
+  line_reads_back(message, is_blocker, 2, value_at(item, 2))
   content_of_both(file, code)
   content_of_both(file + "\n" + code, message)
   content_of_both(file + "\n" + code + "\n" + message, [])
 }
 
-proof fn paragraphs_read_back(paragraphs: [[u8]], rules: [Rule]) {
-  require paragraphs.size == rules.size
-  require every index, rule in rules { is_paragraph_of(paragraphs[index], rule) }
+proof fn paragraphs_read_back(paragraphs: [[u8]], items: [Item]) {
+  require paragraphs.size == items.size
+  require every index, item in items { is_paragraph_of(paragraphs[index], item) }
 
   spec text = paragraphs.join("\n")
-  claim are_lines_of(content_in(text), rules)
-  claim if rules.size > 0 { text.size > 0 and text[0] == 'f' } else { text.size == 0 }
+  claim are_lines_of(content_in(text), items)
+  claim if items.size > 0 { begins_item(text) } else { text.size == 0 }
 
-  last = rules.size - 1
+  last = items.size - 1
   if last > 0 {
     earlier = paragraphs[..last].join("\n")
-    paragraphs_read_back(paragraphs[..last], rules[..last])
+    paragraphs_read_back(paragraphs[..last], items[..last])
     content_of_both(earlier, paragraphs[last])
   }
 }
@@ -136,7 +179,7 @@ proof fn mark_is_before_break(text: [u8], rest: [u8]) {
 // What's added can't change the file's last line, or be changed by it.
 proof fn addition_follows(contents: [u8], gap: [u8], addition: [u8]) {
   require gap == "\n" or gap == "\n\n" or (gap == "" and contents == "")
-  require addition.size == 0 or addition[0] == 'f'
+  require addition.size == 0 or begins_item(addition)
   claim content_of(contents + gap + addition) == content_of(contents) + content_in(addition)
 
   if gap.size > 0 {
