@@ -11,7 +11,7 @@ import ./build_log
 import ./encodings
 import ./groups
 import ./report
-import ./rules { Rule }
+import ./rules { Saved }
 import ./rules_file
 import ./session
 import ./walkthrough { Walkthrough }
@@ -60,7 +60,7 @@ fn warn_of_no_messages(log: cli.File) {
   io.print_error("triage: warning: no messages found in {log.text()}: {advice}")
 }
 
-fn read_rules(path: Path) -> List<Rule> {
+fn read_rules(path: Path) -> Saved {
   rules_file.load(path) catch e {
     message = match e {
       rules.SyntaxError(mistake) => "{path.display()}: {mistake.explanation()}"
@@ -111,7 +111,7 @@ fn finish(walk: Walkthrough, rules_path: Path, session_failure: io.Error?) -> u8
 
 // Another run, or a person, may have added a rule without knowing of this run's blockers.
 fn warn_of_conflicts(walk: Walkthrough, rules_path: Path) {
-  warning = report.conflicts(walk, read_rules(rules_path)) catch e { e.message }
+  warning = report.conflicts(walk, read_rules(rules_path).rules) catch e { e.message }
   if warning is some(text) { io.print_error("triage: warning: {text}") }
 }
 
@@ -132,7 +132,7 @@ fn main() -> u8 {
   // A failed save gives its own exit code.
   claim if rules_file.save failed _ { result == not_saved }
 
-  // A session starts with the groups of the log, and the rules that were loaded.
+  // A session starts with the groups of the log, and the rules and blockers that were loaded.
   claim before session.run(walk) {
     any rules_file.load(_) returned loaded { walk.earlier == loaded }
       and any read_log(_) returned messages {

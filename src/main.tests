@@ -430,6 +430,56 @@ test "rules are still saved, with a warning, if the file is spoiled during the r
   })
 }
 
+test "saved blockers keep their numbers, and are listed with the newly marked" with scenarios {
+  with_tool(() => {
+    write_file(
+      ".triage-ignore",
+      """
+        blocker-file: z.c
+        blocker-code: -Wgone
+        blocker-message: clear \u{1b}[2J
+        blocker-file: a.c
+        blocker-code: -Wunused
+        blocker-message: unused variable 'x'
+        blocker-file: a.c
+        blocker-code:
+        blocker-message: '?' *
+        blocker-file: z.c
+        blocker-code: -Wgone
+        blocker-message: clear \u{1b}[2J
+        """,
+    )
+    expect answer("b s") == """
+      Found 3 groups (4 messages).
+      Saved blockers: 1 in this log, 2 not in this log.
+
+      Group 1 of 3: 1 error
+        file:    a.c
+        code:    (none)
+        message: 'n' undeclared
+        first:   a.c:1:5: error: ‘n’ undeclared
+      What now? [s]kip, [b]locker, [r]ule, [q]uit
+
+      Group 3 of 3: 1 warning
+        file:    a.c
+        code:    -Wunused
+        message: unused variable 'y'
+        first:   a.c:9:9: warning: unused variable ‘y’ [-Wunused]
+      What now? [s]kip, [b]locker, [r]ule, [q]uit
+
+      Summary: 3 groups = 0 hidden + 3 shown
+      Shown: 2 blockers, 1 skipped, 0 not reached
+      Blockers:
+        1 x a.c: error: 'n' undeclared
+        2 x a.c: warning: unused variable 'x' [-Wunused]
+      Not in this log:
+        z.c: clear \u{fffd}[2J [-Wgone]
+        a.c: '?' *
+
+      """
+  })
+}
+
 // Four groups, about two names in two places. The second place is no file at all.
 const grid_log = """
   a.c:1: error: 'x' is wrong

@@ -1,13 +1,22 @@
 // What the developer reads. This module uses no ports.
 import printf
-import ./groups { Group }
+import ./groups { Group, Signature }
 import ./rules { Rule }
 import ./walkthrough { Entry, Walkthrough }
 
 pub fn introduction(walk: Walkthrough) -> Text {
-  found = "Found {amount(walk.entries)}."
-  if walk.earlier.is_empty() { return found }
-  "{found} Saved rules hide {amount(walk.entries.filter(entry => entry.status is :hidden))}."
+  var text = "Found {amount(walk.entries)}."
+  if not walk.earlier.rules.is_empty() {
+    text += " Saved rules hide {amount(walk.entries.filter(entry => entry.status is :hidden))}."
+  }
+
+  if not walk.earlier.blockers.is_empty() {
+    absent = walk.absent(walk.earlier.blockers).size
+    here = (walk.earlier.blockers.size - absent).with_commas()
+    text += "\nSaved blockers: {here} in this log, {absent.with_commas()} not in this log."
+  }
+
+  text
 }
 
 pub fn current_group(walk: Walkthrough) -> Text {
@@ -95,6 +104,8 @@ pub fn summary(walk: Walkthrough) -> Text {
   ]
   blockers = walk.entries.filter(entry => entry.status is :blocker)
   if not blockers.is_empty() { lines += ["Blockers:"] + listing(blockers) }
+  absent = walk.absent(walk.earlier.blockers)
+  if not absent.is_empty() { lines += ["Not in this log:"] + absent_listing(absent) }
   for each in walk.accepted {
     invariant lines.size > 2 and lines[0] == "" and lines[1] == equation
 
@@ -136,14 +147,22 @@ fn listing(entries: [Entry]) -> List<Text> {
   entries.map(entry => "  {one_line(entry.group)}")
 }
 
+// Unlike a log's messages, what's read from the rules file may still have control characters.
+fn absent_listing(blockers: [Signature]) -> List<Text> {
+  blockers.map(blocker => "  {printf.replace_control_chars(described(blocker, label: ""))}")
+}
+
 fn one_line(group: Group) -> Text {
   claim result.starts_with(decimal_with_commas(group.count) + " x " + group.signature.file)
   claim result.contains(group.signature.message) and result.contains(group.signature.code)
 
-  signature = group.signature
+  "{group.count.with_commas()} x {described(group.signature, label: "{group.severity.name}: ")}"
+}
+
+fn described(signature: Signature, label: Str) -> Text {
   file = if signature.file.is_empty() { "" } else { "{signature.file}: " }
   code = if signature.code.is_empty() { "" } else { " [{signature.code}]" }
-  "{group.count.with_commas()} x {file}{group.severity.name}: {signature.message}{code}"
+  "{file}{label}{signature.message}{code}"
 }
 
 fn amount(entries: [Entry]) -> Text {

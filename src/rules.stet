@@ -10,6 +10,27 @@ pub data Rule { file: Text, code: Text, message: Text }
 // What three lines of the rules file spell. A blocker is one group's exact fields.
 pub type Item = rule(Rule) | blocker(Signature)
 
+// What the rules file holds, in its order.
+pub data Saved { rules: List<Rule> = [], blockers: List<Signature> = [] }
+
+// A repeated blocker counts once.
+pub fn Saved.of(items: [Item]) -> Saved {
+  claim every rule: Rule { result.rules.has(rule) == items.has(:rule(rule)) }
+  claim every blocker: Signature {
+    result.blockers.count(each => each == blocker) == Int(items.has(:blocker(blocker)))
+  }
+
+  var rules = List<Rule>(), blockers = Set<Signature>()
+  for item in items {
+    match item {
+      :rule(rule) => rules.push(rule)
+      :blocker(blocker) => blockers.add(blocker)
+    }
+  }
+
+  Saved { rules, blockers: blockers.into_list() }
+}
+
 // The next line should have begun with `field`.
 pub data SyntaxError { line_number: Int, field: Text }
 

@@ -1,11 +1,10 @@
-// The file of saved rules. People edit it too, so it's only ever added to.
+// The file of saved rules and blockers. People edit it too, so it's only ever added to.
 import io
-import ./rules { Item, Rule }
+import ./rules { Item, Saved }
 import ./walkthrough { Walkthrough }
 
-pub fn load(path: Path) -> List<Rule> {
-  items = rules.parse(io.read_text(path) catch io.Error { reason: :missing, .. } { "" })
-  items.filter_map(item => if item is :rule(rule) { rule } else { none })
+pub fn load(path: Path) -> Saved {
+  Saved.of(rules.parse(io.read_text(path) catch io.Error { reason: :missing, .. } { "" }))
 }
 
 // Takes the walkthrough and not a list of rules, since its type vouches for those that it accepted.

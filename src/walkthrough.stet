@@ -1,6 +1,6 @@
 // The state of a walkthrough, and the decisions that change it. This module uses no ports.
 import ./groups { Group, Signature }
-import ./rules { Rule }
+import ./rules { Rule, Saved }
 
 pub type Status = waiting | skipped | blocker | hidden
 pub data Entry { group: Group, status: Status }
@@ -10,10 +10,10 @@ pub data Accepted { rule: Rule, written_for: Signature }
 
 pub type Refusal = misses_current | hides_blocker
 
-// `earlier` has the rules of earlier runs. `position` is the entry that's on screen.
+// `earlier` has the rules and blockers of earlier runs. `position` is the entry that's on screen.
 pub type Walkthrough {
   pub readonly entries: List<Entry>,
-  pub readonly earlier: List<Rule>,
+  pub readonly earlier: Saved,
   pub readonly accepted: List<Accepted>,
   pub readonly position: Size,
 }
@@ -25,11 +25,18 @@ pub type Walkthrough {
   claim every each in @accepted { each.rule.matches(each.written_for) }
   claim every each in @accepted { each.rule.can_be_written() }
 
-  // A group is hidden exactly when a rule matches it, so no rule matches a blocker.
+  // A group that's a saved blocker is a blocker in this run too.
+  claim every entry in @entries {
+    if @earlier.blockers.has(entry.group.signature) { entry.status is :blocker }
+  }
+
+  // A group is hidden exactly when a rule matches it, unless it's a saved blocker. So no rule
+  // matches a group that's marked in this run.
   claim every entry in @entries {
     (entry.status is :hidden)
-      == (@earlier.any(rule => rule.matches(entry.group.signature))
-        or @accepted.any(each => each.rule.matches(entry.group.signature)))
+      == (not @earlier.blockers.has(entry.group.signature)
+        and (@earlier.rules.any(rule => rule.matches(entry.group.signature))
+          or @accepted.any(each => each.rule.matches(entry.group.signature))))
   }
 
   // No decision loses a group, changes its count or takes away a blocker's mark.
@@ -40,19 +47,29 @@ pub type Walkthrough {
     }
   }
 
-  // No decision drops or changes a rule.
+  // No decision drops or changes a rule or a saved blocker.
   claim every method {
     @earlier == old @earlier and (old @accepted).is_prefix_of(@accepted)
   }
 
-pub fn Walkthrough.new(all: [Group], earlier: [Rule]) -> Walkthrough {
+pub fn Walkthrough.new(all: [Group], earlier: Saved) -> Walkthrough {
   claim result.entries.map(entry => entry.group) == all
   claim result.earlier == earlier and result.accepted.is_empty()
-  claim every entry in result.entries { entry.status is :waiting | :hidden }
+  claim every entry in result.entries {
+    earlier.blockers.has(entry.group.signature) or entry.status is :waiting | :hidden
+  }
 
+  blockers = Set.of(earlier.blockers)
   entries = all.map(group => {
-    is_hidden = earlier.any(rule => rule.matches(group.signature))
-    Entry { group, status: if is_hidden { :hidden } else { :waiting } }
+    status: Status = if blockers.has(group.signature) {
+      :blocker
+    } else if earlier.rules.any(rule => rule.matches(group.signature)) {
+      :hidden
+    } else {
+      :waiting
+    }
+
+    Entry { group, status }
   })
 
   Walkthrough { position: next_waiting(entries, 0), entries, earlier, accepted: [] }
@@ -70,6 +87,18 @@ pub fn Walkthrough.current(self) -> read Group {
   require not @is_finished()
 
   @entries[@position].group
+}
+
+// Returns those of the blockers that aren't in this log, in the same order.
+pub fn Walkthrough.absent(self, blockers: [Signature]) -> List<Signature> {
+  claim every blocker: Signature {
+    result.has(blocker)
+      == (blockers.has(blocker) and every entry in @entries { entry.group.signature != blocker })
+  }
+
+  if blockers.is_empty() { return [] }  // This spares most runs from making the set.
+  present = Set.of(@entries.map(entry => entry.group.signature))
+  blockers.filter(blocker => not present.has(blocker))
 }
 
 // The group that was on screen has this status, and the other groups and the rules are unchanged.

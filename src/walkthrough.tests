@@ -7,7 +7,7 @@ const log = """
   b.c:2: error: 'y' is wrong
   """
 
-fn start(earlier: [Rule] = []) -> Walkthrough {
+fn start(earlier: Saved = Saved {}) -> Walkthrough {
   Walkthrough(groups.merge(build_log.messages(log)), earlier)
 }
 
@@ -15,12 +15,24 @@ fn Walkthrough.statuses(self) -> List<Status> { @entries.map(entry => entry.stat
 
 fn rule_for(file: Str, name: Str) -> Rule { Rule { file, code: "", message: "'{name}' is wrong" } }
 
-expect Walkthrough([], []).is_finished()
+fn blocker_for(file: Str, name: Str) -> Signature {
+  Signature { file, code: "", message: "'{name}' is wrong" }
+}
+
+expect Walkthrough([], Saved {}).is_finished()
 
 test "an earlier run's rule hides groups before they can be marked" {
-  walk = start(earlier: [rule_for("a.c", "*")])
+  walk = start(Saved { rules: [rule_for("a.c", "*")] })
   expect walk.statuses() == [:hidden, :hidden, :waiting, :waiting]
   expect walk.current().signature.file == "b.c"
+}
+
+test "a saved blocker isn't asked about, and wins over a rule, which still hides other groups" {
+  blockers = [blocker_for("c.c", "x"), blocker_for("a.c", "x"), blocker_for("b.c", "?")]
+  walk = start(Saved { rules: [rule_for("a.c", "*")], blockers })
+  expect walk.statuses() == [:blocker, :hidden, :waiting, :waiting]
+  expect walk.position == 2
+  expect walk.absent(blockers) == [blockers[0], blockers[2]]
 }
 
 test "a rule hides skipped groups as well as later ones" {
