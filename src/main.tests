@@ -480,6 +480,31 @@ test "saved blockers keep their numbers, and are listed with the newly marked" w
   })
 }
 
+test "a rule that matches saved blockers is refused, and the absent ones are listed last"
+    with scenarios {
+  saved = """
+    blocker-file: b.c
+    blocker-code: -Wunused
+    blocker-message: unused variable 'n'
+    blocker-file: b.c
+    blocker-code:
+    blocker-message: another
+    blocker-file: a.c
+    blocker-code: -Wunused
+    blocker-message: unused variable 'y'
+    """
+  here = "  1 x a.c: warning: unused variable 'y' [-Wunused]\n"
+  absent = "  b.c: unused variable 'n' [-Wunused]\n"
+  (pattern, listed) = each(("*", here + absent), ("*'y'", here), ("*'n'", absent))
+  with_tool(() => {
+    write_file(".triage-ignore", saved)
+    plan_edits(["file: *\ncode: -W*\nmessage: {pattern}"])
+    expect answer("s r accept d q")
+      .contains("Refused: it would hide these blockers:\n{listed}And this rule? [r]evise, [d]")
+    expect read_file(".triage-ignore") == saved
+  })
+}
+
 // Four groups, about two names in two places. The second place is no file at all.
 const grid_log = """
   a.c:1: error: 'x' is wrong

@@ -73,6 +73,7 @@ pub fn trial(walk: Walkthrough, rule: Rule) -> Text {
     some(:hides_blocker) => {
       lines.push("Refused: it would hide these blockers:")
       lines += listing(hidden.filter(entry => entry.status is :blocker))
+      lines += absent_listing(walk.absent(walk.earlier.blockers.filter(each => rule.matches(each))))
     }
     none => {}
   }

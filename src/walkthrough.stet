@@ -25,6 +25,11 @@ pub type Walkthrough {
   claim every each in @accepted { each.rule.matches(each.written_for) }
   claim every each in @accepted { each.rule.can_be_written() }
 
+  // No accepted rule matches a saved blocker, in this log or not.
+  claim every each in @accepted {
+    every blocker in @earlier.blockers { not each.rule.matches(blocker) }
+  }
+
   // A group that's a saved blocker is a blocker in this run too.
   claim every entry in @entries {
     if @earlier.blockers.has(entry.group.signature) { entry.status is :blocker }
@@ -134,20 +139,22 @@ pub fn Walkthrough.would_hide(self, rule: Rule) -> List<Entry> {
   @entries.filter(entry => entry.status is not :hidden and rule.matches(entry.group.signature))
 }
 
-// A rule has to match the group on screen, and no blocker.
+// A rule has to match the group on screen, and no blocker, in this log or not.
 pub spec fn Walkthrough.allows(self, rule: Rule) -> Bool {
   @position < @entries.size
     and rule.matches(@entries[@position].group.signature)
     and every entry in @entries {
       if entry.status is :blocker { not rule.matches(entry.group.signature) }
     }
+    and every blocker in @earlier.blockers { not rule.matches(blocker) }
 }
 
 pub fn Walkthrough.refusal(self, rule: Rule) -> Refusal? {
   require not @is_finished()
   claim (result is none) == @allows(rule)
 
-  if @entries.any(entry => entry.status is :blocker and rule.matches(entry.group.signature)) {
+  if @entries.any(entry => entry.status is :blocker and rule.matches(entry.group.signature))
+      or @earlier.blockers.any(blocker => rule.matches(blocker)) {
     return :hides_blocker
   }
 

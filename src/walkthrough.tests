@@ -53,14 +53,26 @@ test "the suggestion is narrowed if it would hide a blocker" {
   expect walk.suggestion() == rule_for("a.c", "y")
 }
 
+test "a saved blocker narrows the suggestion too, in this log or not" {
+  walk = start(Saved { blockers: [blocker_for("a.c", each("y", "gone"))] })
+  expect walk.refusal(rule_for("a.c", "*")) == :hides_blocker
+  expect walk.suggestion() == rule_for("a.c", "x")
+}
+
 type Pick = first | second | both
 type Step = skip | blocker | write(Pick, Pick)
 
 fn Pick.covers(self, index: Int) -> Bool { self is :both or Int(self) == index }
 
+// This group is in a.c, but about a name that the log doesn't have.
+const gone = blocker_for("a.c", "gone")
+
 // The model knows which groups a rule covers from how it was picked, and not by matching.
-test "any decisions end as a plain model says" (steps: List<Step>) {
-  var walk = start(), model = List.filled(4, Status.waiting)
+test "any decisions end as a plain model says" (steps: List<Step>, is_saved: [Bool; 5]) {
+  known = start().entries.map(entry => entry.group.signature) + [gone]
+  blockers = [0, 1, 2, 3, 4].filter(index => is_saved[index]).map(index => known[index])
+  var walk = start(Saved { blockers })
+  var model = List.filled_by(4, index => if is_saved[index] { Status.blocker } else { :waiting })
   for step in steps {
     at = model.find(:waiting) else break
     match step {
@@ -75,7 +87,9 @@ test "any decisions end as a plain model says" (steps: List<Step>) {
       :write(file, name) => {
         rule = rule_for(["a.c", "b.c", "*"][Int(file)], ["x", "y", "*"][Int(name)])
         covered = [0, 1, 2, 3].filter(index => file.covers(index / 2) and name.covers(index % 2))
-        is_allowed = covered.has(at) and covered.all(index => model[index] != :blocker)
+        hides_blocker = covered.any(index => model[index] == :blocker)
+          or (is_saved[4] and file.covers(0) and name is :both)
+        is_allowed = covered.has(at) and not hides_blocker
         expect (walk.refusal(rule) is none) == is_allowed
         expect walk.refusal(walk.suggestion()) is none
         if is_allowed {
