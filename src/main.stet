@@ -16,7 +16,7 @@ import ./rules_file
 import ./session
 import ./walkthrough { Walkthrough }
 
-// Nothing is written but the accepted rules, and the editor's draft.
+// Nothing is written but the rules file, and the editor's draft.
 claim never uses files except [files.read, rules_file.save, user.any_editor]
 
 // Apart from --help, nothing is printed by a call that can't tell us if the output was lost.
@@ -31,10 +31,10 @@ claim never uses Console except [
 // There's no session that isn't followed by a save.
 claim never uses session.run except [walk_and_save]
 
-// Steps through a build's errors, and saves rules for the ones to ignore.
+// Steps through a build's errors, and saves its blockers, and rules for the ones to ignore.
 data Options {
   log: cli.File,     // the build's output
-  rules: cli.File?,  // the project's rules (default: .triage-ignore)
+  rules: cli.File?,  // the project's rules and blockers (default: .triage-ignore)
 }
 
 Options is cli.Cli { log as "LOG", rules as "--rules FILE" }
@@ -88,21 +88,29 @@ fn report_stream(failure: io.Error) -> u8 {
 
 fn print_summary(walk: Walkthrough, rules_path: Path, is_saved: Bool) {
   ask.show(report.summary(walk))
-  if is_saved and not walk.accepted.is_empty() {
-    ask.show("Saved {walk.accepted.size.with_noun("rule", "rules")} to {rules_path.display()}")
+  if is_saved {
+    print_saved(walk.accepted.size, "rule", rules_path)
+    print_saved(walk.marked().size, "blocker", rules_path)
+  }
+}
+
+fn print_saved(count: Int, noun: Str, rules_path: Path) {
+  if count > 0 {
+    ask.show("Saved {count.with_noun(noun, "{noun}s")} to {rules_path.display()}")
   }
 }
 
 // `session_failure` is what cut the session short, if anything did.
 fn finish(walk: Walkthrough, rules_path: Path, session_failure: io.Error?) -> u8 {
-  // The rules are saved first, so that a stalled output can't lose them.
+  // The file is saved first, so that a stalled output can't lose a rule or a blocker.
   claim before ask.show(_) { rules_file.save called }
 
   save_failure = failure_of(() => rules_file.save(rules_path, walk))
   print_failure = failure_of(() => print_summary(walk, rules_path, save_failure is none))
   exit_code = if (session_failure else print_failure) is some(e) { report_stream(e) } else { 0 }
   if save_failure is some(e) {
-    return report_error(not_saved, "the new rules may not have been saved: {e}")
+    lost = if walk.marked().is_empty() { "rules" } else { "rules and blockers" }
+    return report_error(not_saved, "the new {lost} may not have been saved: {e}")
   }
 
   warn_of_conflicts(walk, rules_path)
@@ -116,7 +124,7 @@ fn warn_of_conflicts(walk: Walkthrough, rules_path: Path) {
 }
 
 fn walk_and_save(edit walk: Walkthrough, rules_path: Path) -> u8 {
-  // However the session ends, the rules that it ended with are saved, or the exit code says so.
+  // However the session ends, what it ended with is saved, or the exit code says so.
   claim (result == not_saved
       and any rules_file.save(path, saved) failed _ { path == rules_path and saved == walk })
     or any rules_file.save(path, saved) returned _ { path == rules_path and saved == walk }

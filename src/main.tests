@@ -2,8 +2,8 @@
 import tasks
 import unix
 import server/scenarios {
-  CommandResult, HostProcess, check_all_or_nothing, becomes_true, read_file, run_command,
-  start_command, write_file,
+  CommandResult, HostProcess, check_all_or_nothing, check_concurrent, becomes_true, read_file,
+  run_command, start_command, write_file,
 }
 
 const log = """
@@ -58,6 +58,9 @@ fn answer(words: Str) -> Text {
   result.stdout
 }
 
+// The next run starts with no saved rules or blockers.
+fn empty_rules_file() { write_file(".triage-ignore", "") }
+
 test "steps through the groups, and prints a summary" with scenarios {
   with_tool(() => {
     expect answer("b SKIP q") == """
@@ -88,6 +91,7 @@ test "steps through the groups, and prints a summary" with scenarios {
       Shown: 1 blocker, 1 skipped, 1 not reached
       Blockers:
         1 x a.c: error: 'n' undeclared
+      Saved 1 blocker to .triage-ignore
 
       """
   })
@@ -195,7 +199,7 @@ test "a bad rule is refused, and can't be accepted" with scenarios {
     printed = answer("b r accept d s s")
     expect printed.contains("Refused: {reason}\nAnd this rule? [r]evise, [d]iscard\n")
     expect printed.contains("0 hidden + 3 shown\nShown: 1 blocker, 2 skipped, 0 not reached")
-    expect read_file(".triage-ignore") is none
+    expect read_file(".triage-ignore") == blocker_n
   })
 }
 
@@ -318,7 +322,7 @@ test "on a terminal, a choice is made by its first letter or by the arrow keys" 
     press(run, "would hide 2 groups", accept)
     expect run.wait_for_exit(1m) == 0
     expect run.terminal_output().contains("Shown: 1 blocker, 0 skipped, 0 not reached")
-    expect read_file(".triage-ignore") == any_unused
+    expect read_file(".triage-ignore") == "{any_unused}\n{blocker_n}"
   })
 }
 
@@ -329,6 +333,7 @@ test "if the output is piped, as to tee, the questions go with it and not to a m
     press(run, "Group 1 of 3", "b\r")
     press(run, "Group 2 of 3", "q\r")
     expect run.wait_for_exit(1m) == 0
+    empty_rules_file()
     expect run.stdout() == answer("b q")
     expect not run.terminal_output().contains("What now?")
   })
@@ -475,6 +480,7 @@ test "saved blockers keep their numbers, and are listed with the newly marked" w
       Not in this log:
         z.c: clear \u{fffd}[2J [-Wgone]
         a.c: '?' *
+      Saved 1 blocker to .triage-ignore
 
       """
   })
@@ -505,6 +511,77 @@ test "a rule that matches saved blockers is refused, and the absent ones are lis
   })
 }
 
+const blocker_x =
+  "blocker-file: a.c\nblocker-code: -Wunused\nblocker-message: unused variable 'x'\n"
+
+test "blockers are saved after the run's rules, in the order marked, and only once" with scenarios {
+  with_tool(() => {
+    write_file(".triage-ignore", "# ours")
+    plan_edits([unused_y])
+    expect answer("b b r a")
+      .ends_with("\nSaved 1 rule to .triage-ignore\nSaved 2 blockers to .triage-ignore\n")
+    saved = "# ours\n\n{unused_y}\n\n{blocker_n}\n{blocker_x}"
+    expect read_file(".triage-ignore") == saved
+    expect answer("b b").ends_with("unused variable 'x' [-Wunused]\n")
+    expect read_file(".triage-ignore") == saved
+  })
+}
+
+test "deleting a blocker's lines releases it, even during a run" with scenarios {
+  with_tool(() => {
+    write_file(".triage-ignore", blocker_n)
+    run = start_command("log")
+    press(run, "Group 2 of 3", "b\n")
+    empty_rules_file()
+    press(run, "Group 3 of 3", "q\n")
+    expect run.wait_for_exit(1m) == 0
+    expect read_file(".triage-ignore") == blocker_x
+    expect answer("r a q").contains("1 hidden + 2 shown\nShown: 1 blocker")
+  })
+}
+
+test "a signal or a closed output keeps the marked blockers" with scenarios {
+  (signal, exit_code) = each((some(unix.SignalKind.int), 130), (some(:hup), 129), (none, 141))
+  with_tool(() => {
+    run = start_command("log")
+    press(run, "Group 1 of 3", "b\n")
+    press(run, "Group 2 of 3", "")
+    if signal is some(kind) {
+      run.signal(kind)
+    } else {
+      run.close_output()
+      run.type_text("s\n")
+    }
+
+    expect run.wait_for_exit(1m) == exit_code
+    expect read_file(".triage-ignore") == blocker_n
+  })
+}
+
+test "blockers that can't be saved give 3, and aren't said to be saved" with scenarios {
+  with_tool(() => {
+    result = run_command("log --rules missing/mine", input: "b\n")
+    expect result.exit_code == 3 and result.stderr.contains("blockers may not have been saved")
+    expect result.stdout.ends_with("Blockers:\n  1 x a.c: error: 'n' undeclared\n")
+  })
+}
+
+test "whatever fails, the file keeps what it had, with or without the whole new blocker"
+    with scenarios {
+  with_tool(() => {
+    // This leaves one decision, since a run whose input fails between two rightly saves the first.
+    write_file(".triage-ignore", "{blocker_x}{unused_y}")
+    check_all_or_nothing("log", input: "b\n", second_run_lasts: false)
+  })
+}
+
+test "two runs that save at the same moment keep each other's blockers and rules" with scenarios {
+  with_tool(() => {
+    write_file("other", "b.c:1: error: one\nb.c:2: error: two\n")
+    check_concurrent("log", "EDITOR= other", first_input: "b\n", second_input: "b\nr\na\n")
+  })
+}
+
 // Four groups, about two names in two places. The second place is no file at all.
 const grid_log = """
   a.c:1: error: 'x' is wrong
@@ -519,6 +596,13 @@ const grid_lines: List<Text> = [
   "  2 x a.c: error: 'y' is wrong\n",
   "  1 x error: 'x' is wrong\n",
   "  1 x error: 'y' is wrong\n",
+]
+
+const grid_blockers: List<Text> = [
+  "blocker-file: a.c\nblocker-code:\nblocker-message: 'x' is wrong\n",
+  "blocker-file: a.c\nblocker-code:\nblocker-message: 'y' is wrong\n",
+  "blocker-file:\nblocker-code:\nblocker-message: 'x' is wrong\n",
+  "blocker-file:\nblocker-code:\nblocker-message: 'y' is wrong\n",
 ]
 
 type Pick = first | second | both
@@ -541,7 +625,8 @@ test "any answers give the previews, the file and the next run that a plain mode
   moves: Moves,
 ) with scenarios {
   var statuses = List.filled(4, walkthrough.Status.waiting)
-  var answers = "", edits = List<Text>(), previews = List<Text>(), saved = List<Text>()
+  var answers = "", edits = List<Text>(), previews = List<Text>()
+  var saved = List<Text>(), marked = List<Text>()
   for move in moves {
     at = statuses.find(:waiting) else break
     match move {
@@ -552,6 +637,7 @@ test "any answers give the previews, the file and the next run that a plain mode
       :blocker => {
         answers.add("b ")
         statuses[at] = :blocker
+        marked.push(grid_blockers[at])
       }
       :write(place, name, is_wanted) => {
         file = ["a.c", "", "*"][Int(place)]
@@ -574,6 +660,7 @@ test "any answers give the previews, the file and the next run that a plain mode
     }
   }
 
+  saved += marked
   hidden = statuses.count(status => status is :hidden)
   totals = "Summary: 4 groups = {hidden} hidden + {4 - hidden} shown\n"
   with_tool(() => {
@@ -585,7 +672,14 @@ test "any answers give the previews, the file and the next run that a plain mode
 
     // Marking all that the next run shows has its summary list them.
     shown = [0, 1, 2, 3].filter(index => statuses[index] != :hidden).map(index => grid_lines[index])
-    expect (answer("b b b b").cut_text("Blockers:\n").1 else "") == shown.join("")
+    asked = shown.size - marked.size
+    ending = if asked == 0 {
+      ""
+    } else {
+      "Saved {asked.with_noun("blocker", "blockers")} to .triage-ignore\n"
+    }
+
+    expect (answer("b b b b").cut_text("Blockers:\n").1 else "") == shown.join("") + ending
   })
 }
 
@@ -639,6 +733,7 @@ test "ESLint's rows are grouped under the file above them" with scenarios {
       Shown: 1 blocker, 2 skipped, 0 not reached
       Blockers:
         1 x /p/src/my page.js: error: Parsing error: Unexpected token )
+      Saved 1 blocker to .triage-ignore
 
       """
   })
@@ -682,6 +777,7 @@ test "a rule can hide ESLint's code, in a log that has colors and a compiler too
       Shown: 1 blocker, 1 skipped, 0 not reached
       Blockers:
         1 x /p/a.ts: error: Expected indentation of <n> spaces [indent]
+      Saved 1 blocker to .triage-ignore
 
       """
   })
@@ -734,6 +830,7 @@ test "Ruff's full form has its place on the next line" with scenarios {
       Shown: 1 blocker, 1 skipped, 0 not reached
       Blockers:
         1 x app/bad.py: error: Expected an expression [invalid-syntax]
+      Saved 1 blocker to .triage-ignore
 
       """
   })
@@ -882,6 +979,7 @@ test "repeats merge whatever time is before them, and a rule hides them" with sc
       Shown: 1 blocker, 1 skipped, 0 not reached
       Blockers:
         1 x main.c: error: undefined reference to 'g'
+      Saved 1 blocker to .triage-ignore
 
       """
   })
@@ -934,6 +1032,7 @@ test "messages of several lines are read behind CI's times and marks" with scena
       Shown: 1 blocker, 2 skipped, 0 not reached
       Blockers:
         1 x main.go: error: undefined: run
+      Saved 1 blocker to .triage-ignore
 
       """
   })
@@ -1023,6 +1122,7 @@ test "a header's warnings merge across MSBuild's projects" with scenarios {
       Shown: 1 blocker, 1 skipped, 0 not reached
       Blockers:
         1 x LINK: error: cannot open input file 'z.lib' [LNK1181]
+      Saved 1 blocker to .triage-ignore
 
       """
   })
@@ -1043,6 +1143,7 @@ fn utf16_file(units: [u16], order: ByteOrder) -> List<u8> {
 test "a log in UTF-16 is read, in either byte order" with scenarios {
   with_tool(() => {
     in_utf8 = answer("b s s")
+    empty_rules_file()
     write_file("log", utf16_file(log.replace("\n", "\r\n").to_utf16(), each(ByteOrder.all)))
     expect answer("b s s") == in_utf8
   })
@@ -1053,7 +1154,8 @@ test "in UTF-16, an unpaired surrogate or an odd last byte becomes U+FFFD" with 
   (odd_byte, ending) = each(("", ""), ("y", "\u{fffd}"))
   with_tool(() => {
     write_file("log", concat([utf16_file(units, each(ByteOrder.all)), odd_byte]))
-    expect answer("b").ends_with("a.c: error: \u{fffd}x\u{fffd}\u{1f600}\u{fffd}{ending}\n")
+    listed = "a.c: error: \u{fffd}x\u{fffd}\u{1f600}\u{fffd}{ending}\n"
+    expect answer("b").ends_with("{listed}Saved 1 blocker to .triage-ignore\n")
   })
 }
 
@@ -1074,6 +1176,7 @@ test "any log gives the same run in UTF-16 as in UTF-8" (
   with_tool(() => {
     write_file("log", text)
     in_utf8 = run_command("log", input: "b\n")
+    empty_rules_file()
     write_file("log", utf16_file(text.to_utf16(), order))
     expect run_command("log", input: "b\n") == in_utf8
   })
@@ -1122,6 +1225,7 @@ test "gold's messages merge under their source, whichever object and symbol they
       Shown: 1 blocker, 2 skipped, 0 not reached
       Blockers:
         3 x l.c: error: undefined reference to 'g'
+      Saved 1 blocker to .triage-ignore
 
       """
   })

@@ -109,3 +109,23 @@ test "added rules and blockers read back after the old ones, however the file en
     + each("", "\r", "\n", "\r\n")
   expect append(text, added).utf8() is some(saved) and parse(saved) == parse(text) + added
 }
+
+// Each form of message takes its file, code and text from its line in a different way.
+test "any group of any log reads back as the same blocker" (file: Text, code: Text, said: Text) {
+  pad = each("", " ", "\t\u{c}", "\u{a0}")
+  (place, flag, text) = (pad + file + pad, pad + code + pad, pad + said + pad)
+  log = """
+    {place}:1:2: error: {text} [-W{flag}]
+    {place}(1,2): warning C1{flag}: {text} [a.vcxproj]
+    {place}.py:1:2: E501 {text}
+    ld: a.o:{place}:(.text+0x1): {text}
+    a.o:{place}:f: error: {text}
+    error[E1{flag}]: {text}
+     --> {place}:1:2
+    {place}
+      1:2  error  {text}  {flag}
+    error:
+    """
+  blockers = groups.merge(build_log.messages(log)).map(group => Item.blocker(group.signature))
+  expect append("", blockers).utf8() is some(saved) and parse(saved) == blockers
+}

@@ -132,6 +132,20 @@ pub fn Walkthrough.mark_blocker(edit self) {
   @position = next_waiting(@entries, @position)
 }
 
+// Returns the blockers that were marked in this run. The groups' order is the order of marking.
+pub fn Walkthrough.marked(self) -> List<Signature> {
+  claim every blocker: Signature {
+    result.has(blocker)
+      == (not @earlier.blockers.has(blocker)
+        and @entries.any(entry => entry.status is :blocker and entry.group.signature == blocker))
+  }
+
+  saved = Set.of(@earlier.blockers)
+  @entries
+    .filter(entry => entry.status is :blocker and not saved.has(entry.group.signature))
+    .map(entry => entry.group.signature)
+}
+
 // Tests a rule against the whole build, and returns the groups that it would newly hide.
 pub fn Walkthrough.would_hide(self, rule: Rule) -> List<Entry> {
   claim every entry in result { @entries.has(entry) and entry.status is not :hidden }

@@ -24,8 +24,17 @@ export TMPDIR="$PWD/drafts" VISUAL='sh editor.sh'
 printf '%s\n' blocker rule revise accept | "$PROGRAM" build.log > out
 expect_line 'Refused: it would hide these blockers:'
 expect_line 'Summary: 3 groups = 2 hidden + 1 shown'
-printf 'file: vendor/*\ncode: *\nmessage: *\n' | diff - .triage-ignore
+diff - .triage-ignore <<'END'
+file: vendor/*
+code: *
+message: *
+
+blocker-file: src/net.c
+blocker-code:
+blocker-message: 'sock' undeclared
+END
 test -z "$(ls -A drafts)"
 
 "$PROGRAM" build.log < /dev/null > out
 expect_line 'Found 3 groups (4 messages). Saved rules hide 2 groups (3 messages).'
+expect_line 'Saved blockers: 1 in this log, 0 not in this log.'
