@@ -109,18 +109,23 @@ fn finish(walk: Walkthrough, rules_path: Path, session_failure: io.Error?) -> u8
   print_failure = failure_of(() => print_summary(walk, rules_path, save_failure is none))
   exit_code = if (session_failure else print_failure) is some(e) { report_stream(e) } else { 0 }
   if save_failure is some(e) {
+    warn_of_conflicts(walk, walk.earlier)
     lost = if walk.marked().is_empty() { "rules" } else { "rules and blockers" }
     return report_error(not_saved, "the new {lost} may not have been saved: {e}")
   }
 
-  warn_of_conflicts(walk, rules_path)
+  // Another run, or a person, may have changed the file since it was loaded.
+  saved = read_rules(rules_path) catch e {
+    io.print_error("triage: warning: {e.message}")
+    walk.earlier
+  }
+
+  warn_of_conflicts(walk, saved)
   exit_code
 }
 
-// Another run, or a person, may have added a rule without knowing of this run's blockers.
-fn warn_of_conflicts(walk: Walkthrough, rules_path: Path) {
-  warning = report.conflicts(walk, read_rules(rules_path).rules) catch e { e.message }
-  if warning is some(text) { io.print_error("triage: warning: {text}") }
+fn warn_of_conflicts(walk: Walkthrough, saved: Saved) {
+  if report.conflicts(walk, saved) is some(text) { io.print_error("triage: warning: {text}") }
 }
 
 fn walk_and_save(edit walk: Walkthrough, rules_path: Path) -> u8 {

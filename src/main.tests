@@ -411,6 +411,9 @@ test "a failed save gives 3 even if the output was closed" with scenarios {
   })
 }
 
+const conflict_warning = "triage: warning: a rule matches these blockers:\n"
+const conflict_with_n = conflict_warning + "  1 x a.c: error: 'n' undeclared\n"
+
 test "a warning is given if another run saves a rule that matches a blocker" with scenarios {
   with_tool(() => {
     run = start_command("log")
@@ -418,7 +421,89 @@ test "a warning is given if another run saves a rule that matches a blocker" wit
     _ = answer("r a q")
     press(run, "Group 2 of 3", "q\n")
     expect run.wait_for_exit(1m) == 0
-    expect run.stderr().ends_with("will hide these blockers:\n  1 x a.c: error: 'n' undeclared\n")
+    expect run.stderr() == conflict_with_n
+  })
+}
+
+test "a blocker that's saved during a run is kept, and wins over that run's rule" with scenarios {
+  with_tool(() => {
+    run = start_command("log")
+    press(run, "Group 1 of 3", "r\n")
+    _ = answer("b q")
+    press(run, "would hide 1 group", "a\n")
+    press(run, "Group 2 of 3", "q\n")
+    expect run.wait_for_exit(1m) == 0 and run.stderr() == conflict_with_n
+    expect read_file(".triage-ignore") == "{blocker_n}\n{any_undeclared}"
+
+    later = run_command("log")
+    expect later.stdout.contains("0 hidden + 3 shown\nShown: 1 blocker,")
+    expect later.stderr == conflict_with_n
+  })
+}
+
+test "a rule that matches a blocker is still warned of if the file is spoiled during the run"
+    with scenarios {
+  with_tool(() => {
+    write_file(".triage-ignore", any_undeclared + blocker_n + any_undeclared)
+    run = start_command("log")
+    press(run, "Group 2 of 3", "s\n")
+    write_file(".triage-ignore", "<<<<<<< HEAD")
+    press(run, "Group 3 of 3", "q\n")
+    expect run.wait_for_exit(1m) == 0
+    expect run.stderr()
+      == "triage: warning: .triage-ignore: line 1: expected \"file:\"\n{conflict_with_n}"
+  })
+}
+
+test "a blocker wins over a rule in the file, and each is warned of once" with scenarios {
+  with_tool(() => {
+    write_file(
+      "log",
+      """
+        a.c:1:1: error: can't convert 'int **'
+        a.c:2:1: error: can't convert 'int *'
+        b.c:1:1: warning: unused variable 'x' [-Wunused-variable]
+
+        """,
+    )
+    write_file(
+      "ci/rules.txt",
+      """
+        # Fix before the release
+          blocker-file:   a.c
+        blocker-code:
+
+        # seen twice
+        blocker-message: can't convert 'int *'\u{20}\u{20}
+        file: *
+        code: *
+        message: *
+        blocker-file:
+        blocker-code:
+        blocker-message: linking failed
+
+        blocker-file: a.c
+        blocker-code:
+        blocker-message: can't convert 'int *'
+
+        """,
+    )
+    expect run_command("log --rules ci/rules.txt", input: "s\n") == CommandResult {
+      exit_code: 0,
+      stdout: """
+        Found 3 groups (3 messages). Saved rules hide 2 groups (2 messages).
+        Saved blockers: 1 in this log, 1 not in this log.
+
+        Summary: 3 groups = 2 hidden + 1 shown
+        Shown: 1 blocker, 0 skipped, 0 not reached
+        Blockers:
+          1 x a.c: error: can't convert 'int *'
+        Not in this log:
+          linking failed
+
+        """,
+      stderr: conflict_warning + "  1 x a.c: error: can't convert 'int *'\n  linking failed\n",
+    }
   })
 }
 

@@ -1,7 +1,7 @@
 // What the developer reads. This module uses no ports.
 import printf
 import ./groups { Group, Signature }
-import ./rules { Rule }
+import ./rules { Rule, Saved }
 import ./walkthrough { Entry, Walkthrough }
 
 pub fn introduction(walk: Walkthrough) -> Text {
@@ -118,23 +118,19 @@ pub fn summary(walk: Walkthrough) -> Text {
   lines.join("\n")
 }
 
-// Returns a warning if any of the `saved` rules match this walkthrough's blockers.
-pub fn conflicts(walk: Walkthrough, saved: [Rule]) -> Text? {
-  claim (result is none) == every entry in walk.entries {
-    if entry.status is :blocker {
-      every rule in saved { not rule.matches(entry.group.signature) }
-    }
+// Returns a warning if any of the saved rules matches a saved blocker, in this log or not.
+pub fn conflicts(walk: Walkthrough, saved: Saved) -> Text? {
+  claim (result is none) == every blocker in saved.blockers {
+    every rule in saved.rules { not rule.matches(blocker) }
   }
 
-  at_risk = walk.entries.filter(entry => {
-    entry.status is :blocker and saved.any(rule => rule.matches(entry.group.signature))
-  })
+  matched = saved.blockers.filter(blocker => saved.rules.any(rule => rule.matches(blocker)))
+  if matched.is_empty() { return none }
 
-  if at_risk.is_empty() { return none }
-  """
-    rules that were saved from elsewhere during this run will hide these blockers:
-    {listing(at_risk).join("\n")}
-    """
+  signatures = Set.of(matched)
+  here = walk.entries.filter(entry => signatures.has(entry.group.signature))
+  lines = listing(here) + absent_listing(walk.absent(matched))
+  "a rule matches these blockers:\n{lines.join("\n")}"
 }
 
 fn rule_listing(rule: Rule) -> List<Text> {
