@@ -35,12 +35,14 @@ claim never uses session.run except [walk_and_save]
 data Options {
   log: cli.File,     // the build's output
   rules: cli.File?,  // the project's rules and blockers (default: .triage-ignore)
+  check: Bool,       // ask and save nothing, and exit with 1 if any group is shown
 }
 
 Options is cli.Cli { log as "LOG", rules as "--rules FILE" }
 
 type Unreadable { message: Text }
 
+const groups_shown: u8 = 1
 const bad_input: u8 = 2
 const not_saved: u8 = 3
 const closed_pipe: u8 = 141
@@ -138,6 +140,28 @@ fn walk_and_save(edit walk: Walkthrough, rules_path: Path) -> u8 {
   as_cleanup(() => finish(walk, rules_path, session_failure))
 }
 
+fn check(walk: Walkthrough) -> u8 {
+  claim never uses files
+  claim never uses programs
+  claim never uses Stdin
+
+  // It passes only if rules hide every group, and does pass then, unless its output is lost.
+  spec is_clean = every entry in walk.entries { entry.status is :hidden }
+  claim if result == 0 { is_clean }
+  claim if ask.show never failed {
+    result == if is_clean { 0 } else { groups_shown }
+  }
+
+  print_failure = failure_of(() => {
+    ask.show(report.introduction(walk))
+    ask.show(report.summary(walk, is_check: true))
+  })
+
+  warn_of_conflicts(walk, walk.earlier)
+  exit_code = if print_failure is some(e) { report_stream(e) } else { 0 }
+  if exit_code == 0 and walk.totals().shown > 0 { groups_shown } else { exit_code }
+}
+
 fn main() -> u8 {
   // Rules are saved to the file that they were loaded from.
   claim before rules_file.save(path, _) { rules_file.load(path) returned _ }
@@ -174,6 +198,7 @@ fn main() -> u8 {
   earlier = read_rules(rules_path) catch e { return report_error(bad_input, e.message) }
 
   var walk = Walkthrough(groups.merge(messages), earlier)
+  if options.check { return check(walk) }
 
   // A signal, such as from a closed window, ends the walkthrough as quitting does.
   (exit_code, received) = sockets.until_signal([:int, :term, :hup, :quit, :xcpu], 10s, () => {

@@ -81,7 +81,9 @@ pub fn trial(walk: Walkthrough, rule: Rule) -> Text {
   lines.join("\n")
 }
 
-pub fn summary(walk: Walkthrough) -> Text {
+// A check has printed no groups before this, so it lists all that are shown, with their first
+// lines.
+pub fn summary(walk: Walkthrough, is_check: Bool = false) -> Text {
   // The numbers that are printed add up.
   spec hidden_count = walk.entries.count(entry => entry.status is :hidden)
   spec shown_count = walk.entries.size - hidden_count
@@ -104,7 +106,13 @@ pub fn summary(walk: Walkthrough) -> Text {
     "Shown: {marked}, {skipped} skipped, {waiting} not reached",
   ]
   blockers = walk.entries.filter(entry => entry.status is :blocker)
-  if not blockers.is_empty() { lines += ["Blockers:"] + listing(blockers) }
+  if is_check {
+    lines += with_examples("Blockers:", blockers)
+    lines += with_examples("Not reached:", walk.entries.filter(entry => entry.status is :waiting))
+  } else if not blockers.is_empty() {
+    lines += ["Blockers:"] + listing(blockers)
+  }
+
   absent = walk.absent(walk.earlier.blockers)
   if not absent.is_empty() { lines += ["Not in this log:"] + absent_listing(absent) }
   for each in walk.accepted {
@@ -142,6 +150,12 @@ fn listing(entries: [Entry]) -> List<Text> {
   claim every index, entry in entries { result[index] == "  " + one_line(entry.group) }
 
   entries.map(entry => "  {one_line(entry.group)}")
+}
+
+// Returns no lines if there are no entries.
+fn with_examples(heading: Text, entries: [Entry]) -> List<Text> {
+  if entries.is_empty() { return [] }
+  [heading] + entries.map(entry => "  {one_line(entry.group)}\n    {entry.group.example}")
 }
 
 // Unlike a log's messages, what's read from the rules file may still have control characters.

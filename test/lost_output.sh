@@ -14,6 +14,11 @@ test "$(cat code)" = 141
 test ! -s errors
 diff expected .triage-ignore
 
+# It leaves a check too.
+{ "$PROGRAM" build.log --check 2> errors || echo $? > check_code; } | head -n 1 > out
+test "$(cat check_code)" = 141
+test ! -s errors
+
 # The output fills up at the summary, which lists the rule with its long pattern once more.
 awk 'BEGIN { printf "a.c:1: error: "; for (i = 0; i < 2000; i++) printf "x"; print "" }' > long.log
 printf 'rule\naccept\n' > accept
@@ -35,3 +40,10 @@ code=0
 test "$code" = 2
 test "$(grep -c '^triage: .*standard output' errors)" = 1
 test ! -e .triage-ignore
+
+# A check that can't print doesn't pass, even though a rule hides every group.
+printf 'file: *\ncode: *\nmessage: *\n' > everything
+code=0
+"$PROGRAM" build.log --check --rules everything > /dev/full 2> errors || code=$?
+test "$code" = 2
+test "$(grep -c '^triage: .*standard output' errors)" = 1
