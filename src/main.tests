@@ -749,6 +749,193 @@ test "a check gives 2 if an input can't be read" with scenarios {
   })
 }
 
+test "blockers are remembered over four builds, of which the last two are checked" with scenarios {
+  with_tool(() => {
+    write_file(
+      "one.log",
+      """
+        a.c:3:7: warning: unused variable 'lock' [-Wunused-variable]
+        a.c:9:5: error: 'len' undeclared
+        a.c:12:5: error: 'len' undeclared
+        vendor/z.c:1:5: warning: unused variable 'p' [-Wunused-variable]
+        vendor/z.c:2:5: warning: unused variable 'q' [-Wunused-variable]
+        b.c:4:1: warning: frame size of 2048 bytes is too large [-Wframe-larger-than=]
+
+        """,
+    )
+    expect run_command("EDITOR= one.log", input: "b\nb\nr\na\ns\n") == CommandResult {
+      exit_code: 0,
+      stdout: """
+        Found 5 groups (6 messages).
+
+        Group 1 of 5: 2 errors
+          file:    a.c
+          code:    (none)
+          message: 'len' undeclared
+          first:   a.c:9:5: error: 'len' undeclared
+        What now? [s]kip, [b]locker, [r]ule, [q]uit
+
+        Group 2 of 5: 1 warning
+          file:    a.c
+          code:    -Wunused-variable
+          message: unused variable 'lock'
+          first:   a.c:3:7: warning: unused variable 'lock' [-Wunused-variable]
+        What now? [s]kip, [b]locker, [r]ule, [q]uit
+
+        Group 3 of 5: 1 warning
+          file:    vendor/z.c
+          code:    -Wunused-variable
+          message: unused variable 'p'
+          first:   vendor/z.c:1:5: warning: unused variable 'p' [-Wunused-variable]
+        What now? [s]kip, [b]locker, [r]ule, [q]uit
+        Set VISUAL or EDITOR to edit rules. This is the suggested one.
+
+        The rule
+          file: vendor/z.c
+          code: -Wunused-variable
+          message: unused variable '*'
+        would hide 2 groups (2 messages):
+          1 x vendor/z.c: warning: unused variable 'p' [-Wunused-variable]
+          1 x vendor/z.c: warning: unused variable 'q' [-Wunused-variable]
+        And this rule? [a]ccept, [r]evise, [d]iscard
+
+        Group 5 of 5: 1 warning
+          file:    b.c
+          code:    -Wframe-larger-than=
+          message: frame size of <n> bytes is too large
+          first:   b.c:4:1: warning: frame size of 2048 bytes is too large [-Wframe-larger-than=]
+        What now? [s]kip, [b]locker, [r]ule, [q]uit
+
+        Summary: 5 groups = 2 hidden + 3 shown
+        Shown: 2 blockers, 1 skipped, 0 not reached
+        Blockers:
+          2 x a.c: error: 'len' undeclared
+          1 x a.c: warning: unused variable 'lock' [-Wunused-variable]
+        New rule:
+          file: vendor/z.c
+          code: -Wunused-variable
+          message: unused variable '*'
+        Saved 1 rule to .triage-ignore
+        Saved 2 blockers to .triage-ignore
+
+        """,
+    }
+
+    write_file(
+      "two.log",
+      """
+        b.c:4:1: error: frame size of 4096 bytes is too large [-Wframe-larger-than=]
+        a.c:5:7: warning: unused variable 'tmp' [-Wunused-variable]
+        a.c:14:5: error: 'len' undeclared
+        vendor/z.c:8:5: warning: unused variable 'r' [-Wunused-variable]
+
+        """,
+    )
+    expect run_command("EDITOR= two.log", input: "b\nr\na\n") == CommandResult {
+      exit_code: 0,
+      stdout: """
+        Found 4 groups (4 messages). Saved rules hide 1 group (1 message).
+        Saved blockers: 1 in this log, 1 not in this log.
+
+        Group 1 of 4: 1 error
+          file:    b.c
+          code:    -Wframe-larger-than=
+          message: frame size of <n> bytes is too large
+          first:   b.c:4:1: error: frame size of 4096 bytes is too large [-Wframe-larger-than=]
+        What now? [s]kip, [b]locker, [r]ule, [q]uit
+
+        Group 3 of 4: 1 warning
+          file:    a.c
+          code:    -Wunused-variable
+          message: unused variable 'tmp'
+          first:   a.c:5:7: warning: unused variable 'tmp' [-Wunused-variable]
+        What now? [s]kip, [b]locker, [r]ule, [q]uit
+        Set VISUAL or EDITOR to edit rules. This is the suggested one.
+
+        The rule
+          file: a.c
+          code: -Wunused-variable
+          message: unused variable 'tmp'
+        would hide 1 group (1 message):
+          1 x a.c: warning: unused variable 'tmp' [-Wunused-variable]
+        And this rule? [a]ccept, [r]evise, [d]iscard
+
+        Summary: 4 groups = 2 hidden + 2 shown
+        Shown: 2 blockers, 0 skipped, 0 not reached
+        Blockers:
+          1 x b.c: error: frame size of <n> bytes is too large [-Wframe-larger-than=]
+          1 x a.c: error: 'len' undeclared
+        Not in this log:
+          a.c: unused variable 'lock' [-Wunused-variable]
+        New rule:
+          file: a.c
+          code: -Wunused-variable
+          message: unused variable 'tmp'
+        Saved 1 rule to .triage-ignore
+        Saved 1 blocker to .triage-ignore
+
+        """,
+    }
+
+    write_file(
+      "three.log",
+      """
+        a.c:3:7: error: unused variable 'lock' [-Wunused-variable]
+        a.c:5:7: warning: unused variable 'tmp' [-Wunused-variable]
+        c.c:2:9: warning: unused variable 'n' [-Wunused-variable]
+        c.c:7:9: warning: unused variable 'n' [-Wunused-variable]
+        b.c:6:1: warning: frame size of 512 bytes is too large [-Wframe-larger-than=]
+
+        """,
+    )
+    expect run_command("three.log --check", input: "b\n") == CommandResult {
+      exit_code: 1,
+      stdout: """
+        Found 4 groups (5 messages). Saved rules hide 1 group (1 message).
+        Saved blockers: 2 in this log, 1 not in this log.
+
+        Summary: 4 groups = 1 hidden + 3 shown
+        Shown: 2 blockers, 0 skipped, 1 not reached
+        Blockers:
+          1 x a.c: error: unused variable 'lock' [-Wunused-variable]
+            a.c:3:7: error: unused variable 'lock' [-Wunused-variable]
+          1 x b.c: warning: frame size of <n> bytes is too large [-Wframe-larger-than=]
+            b.c:6:1: warning: frame size of 512 bytes is too large [-Wframe-larger-than=]
+        Not reached:
+          2 x c.c: warning: unused variable 'n' [-Wunused-variable]
+            c.c:2:9: warning: unused variable 'n' [-Wunused-variable]
+        Not in this log:
+          a.c: 'len' undeclared
+
+        """,
+    }
+
+    write_file(
+      "four.log",
+      """
+        a.c:5:7: warning: unused variable 'tmp' [-Wunused-variable]
+        vendor/z.c:8:5: warning: unused variable 'r' [-Wunused-variable]
+
+        """,
+    )
+    expect run_command("--check four.log") == CommandResult {
+      exit_code: 0,
+      stdout: """
+        Found 2 groups (2 messages). Saved rules hide 2 groups (2 messages).
+        Saved blockers: 0 in this log, 3 not in this log.
+
+        Summary: 2 groups = 2 hidden + 0 shown
+        Shown: 0 blockers, 0 skipped, 0 not reached
+        Not in this log:
+          a.c: 'len' undeclared
+          a.c: unused variable 'lock' [-Wunused-variable]
+          b.c: frame size of <n> bytes is too large [-Wframe-larger-than=]
+
+        """,
+    }
+  })
+}
+
 // Four groups, about two names in two places. The second place is no file at all.
 const grid_log = """
   a.c:1: error: 'x' is wrong
