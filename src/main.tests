@@ -1037,6 +1037,141 @@ test "any answers give the previews, the file and the next run that a plain mode
   })
 }
 
+// A rule for some of the grid's groups, which are numbered from 0 to 3.
+data GridRule { place: Pick, name: Pick }
+
+fn GridRule.covers(self, group: Int) -> Bool {
+  @place.covers(group / 2) and @name.covers(group % 2)
+}
+
+fn GridRule.text(self) -> Text {
+  "file: {["a.c", "", "*"][Int(@place)]}\ncode:\nmessage: '{["x", "y", "?"][Int(@name)]}' *\n"
+}
+
+fn grid_place(group: Int) -> Str {
+  if group < 2 { "a.c: " } else { "" }
+}
+
+fn grid_message(group: Int) -> Str {
+  if group % 2 == 0 { "'x' is wrong" } else { "'y' is wrong" }
+}
+
+fn grid_line(group: Int) -> Text { "{grid_place(group)}error: {grid_message(group)}\n" }
+
+// What the rules file should hold.
+type Project { rules: List<GridRule> = [], blockers: List<Int> = [], paragraphs: List<Text> = [] }
+
+fn Project.add_rule(edit self, rule: GridRule) {
+  @rules.push(rule)
+  @paragraphs.push(rule.text())
+}
+
+fn Project.is_matched(self, group: Int) -> Bool { @rules.any(rule => rule.covers(group)) }
+
+fn Project.is_open(self, group: Int) -> Bool { not @blockers.has(group) and not @is_matched(group) }
+
+// Returns the answers and the editor's texts that make the moves in a build with these groups.
+fn Project.walk(edit self, built: [Int], moves: [Move]) -> (Text, List<Text>) {
+  var answers = "", edits = List<Text>(), skipped = List<Int>(), marked = List<Text>()
+  for move in moves {
+    at = built.first_where(group => @is_open(group) and not skipped.has(group)) else break
+    match move {
+      :skip => {
+        answers.add("s\n")
+        skipped.push(at)
+      }
+      :blocker => {
+        answers.add("b\n")
+        @blockers.push(at)
+        marked.push(grid_blockers[at])
+      }
+      :write(place, name, is_wanted) => {
+        rule = GridRule { place, name }
+        edits.push(rule.text())
+        is_allowed = rule.covers(at) and not @blockers.any(group => rule.covers(group))
+        answers.add(
+          if not is_wanted { "r\nd\n" } else if is_allowed { "r\na\n" } else { "r\na\nd\n" }
+        )
+        if is_wanted and is_allowed { @add_rule(rule) }
+      }
+    }
+  }
+
+  @paragraphs += marked
+  (answers, edits)
+}
+
+fn absent_lines(absent: [Int]) -> Text {
+  absent.map(group => "  {grid_place(group)}{grid_message(group)}\n").join("")
+}
+
+fn Project.warning(self, built: [Int]) -> Text {
+  matched = @blockers.filter(group => @is_matched(group))
+  if matched.is_empty() { return "" }
+  conflict_warning
+    + built.filter(group => matched.has(group)).map(group => "  1 x {grid_line(group)}").join("")
+    + absent_lines(matched.filter(group => not built.has(group)))
+}
+
+// Returns a check's exit code, and what it prints after the word "Shown:".
+fn Project.verdict(self, built: [Int]) -> (Int, Text) {
+  blockers = built.filter(group => @blockers.has(group))
+  open = built.filter(group => @is_open(group))
+  var text =
+    " {blockers.size.with_noun("blocker", "blockers")}, 0 skipped, {open.size} not reached\n"
+  for (heading, listed) in [("Blockers:\n", blockers), ("Not reached:\n", open)] {
+    if not listed.is_empty() { text.add(heading) }
+    for group in listed { text.add("  1 x {grid_line(group)}    {grid_line(group)}") }
+  }
+
+  absent = @blockers.filter(group => not built.has(group))
+  if not absent.is_empty() { text.add("Not in this log:\n{absent_lines(absent)}") }
+  (if blockers.is_empty() and open.is_empty() { 0 } else { 1 }, text)
+}
+
+type GridGroup = Int where 0 <= it <= 3
+
+// Before a build's walkthrough, a merge may add a rule, and a blocker's lines may be deleted.
+data Build {
+  first: GridGroup,
+  others: List<GridGroup>,
+  merged: GridRule?,
+  released: GridGroup?,
+  moves: Moves,
+}
+
+type Builds = List<Build> where it.size <= 5
+
+test "any builds, answers and edits give the file and the check that a plain model says" (
+  builds: Builds,
+) with scenarios {
+  with_tool(() => {
+    var project = Project {}
+    for build in builds {
+      var built: List<Int> = [build.first]
+      for group in build.others { built.push_unique(group) }
+      write_file("log", built.map(grid_line).join(""))
+      if build.merged is some(rule) { project.add_rule(rule) }
+      if build.released is some(group) {
+        project.blockers.retain(each => each != group)
+        project.paragraphs.retain(each => each != grid_blockers[group])
+      }
+
+      write_file(".triage-ignore", project.paragraphs.join("\n"))
+      (answers, edits) = project.walk(built, build.moves)
+      plan_edits(edits)
+      walked = run_command("log", input: answers)
+      expect walked.exit_code == 0 and walked.stderr == project.warning(built)
+
+      checked = run_command("log --check", input: answers)
+      (exit_code, ending) = project.verdict(built)
+      expect checked.exit_code == exit_code and checked.stdout.cut_text("Shown:").1 == ending
+      expect checked.stderr == project.warning(built)
+      expect read_file(".triage-ignore") == project.paragraphs.join("\n")
+    }
+  })
+}
+
 test "ESLint's rows are grouped under the file above them" with scenarios {
   with_tool(() => {
     write_file(
