@@ -177,6 +177,24 @@ fn main() -> u8 {
       }
   }
 
+  // So does a check, with no decisions made.
+  claim before check(walk) {
+    walk.accepted.is_empty()
+      and any rules_file.load(_) returned loaded { walk.earlier == loaded }
+      and any read_log(_) returned messages {
+        walk.entries.map(entry => entry.group) == groups.merge(messages)
+      }
+  }
+
+  // With --check nothing is asked or saved, and only the check can give 0.
+  claim after cli.read<Options> returned options {
+    if options.check {
+      session.run never called
+        and rules_file.save never called
+        and (result == bad_input or any check(_) returned code { result == code })
+    }
+  }
+
   // A log with no messages is warned of, whatever happens next.
   claim after read_log(_) returned messages {
     if messages.is_empty() {

@@ -21,7 +21,11 @@ pub fn Saved.of(items: [Item]) -> Saved {
   }
 
   var rules = List<Rule>(), blockers = Set<Signature>()
-  for item in items {
+  for index, item in items {
+    invariant every blocker: Signature {
+      blockers.has(blocker) == items[..index].has(:blocker(blocker))
+    }
+
     match item {
       :rule(rule) => rules.push(rule)
       :blocker(blocker) => blockers.add(blocker)
@@ -172,6 +176,8 @@ pub fn parse(text: Str, takes_blockers: Bool = true) -> List<Item> {
   for index, untrimmed in lines {
     invariant is_partly_read(without_comments(lines[..index]), found, is_blocker, values)
     invariant every value in values { is_one_line(value) }
+    invariant values.is_empty()
+      or is_blocker == (takes_blockers and begins_blocker(content_of(text), 3 * found.size))
 
     line = untrimmed.trim()
     spec before = without_comments(lines[..index])
@@ -182,7 +188,8 @@ pub fn parse(text: Str, takes_blockers: Bool = true) -> List<Item> {
     field = field_at(is_blocker, values.size)
     prove "{field}:" == label_at(is_blocker, values.size)
     proof labels_take_turns(content_of(text), before.size)
-    prove before.size % 3 == values.size
+    prove before.size % 3 == values.size and before.size / 3 == found.size
+    prove is_blocker == (takes_blockers and begins_blocker(content_of(text), 3 * found.size))
     value = line.strip_prefix("{field}:") else fail SyntaxError { line_number: index + 1, field }
     proof trimmed_is_one_line(value)
     prove gives(line, label_at(is_blocker, values.size), value.trim())

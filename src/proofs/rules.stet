@@ -41,11 +41,16 @@ proof fn one_more_line(lines: [[u8]], index: Int) {
   }
 }
 
+spec fn begins_blocker(lines: [[u8]], at: Int) -> Bool {
+  0 <= at < lines.size and lines[at].starts_with("blocker-")
+}
+
 proof fn labels_take_turns(lines: [[u8]], at: Int) {
   require 0 <= at < lines.size
   claim every items: List<Item> {
     if are_lines_of(lines, items) {
-      lines[at].starts_with(label_at(items[at / 3] is :blocker(_), at % 3))
+      (items[at / 3] is :blocker(_)) == begins_blocker(lines, 3 * (at / 3))
+        and lines[at].starts_with(label_at(begins_blocker(lines, 3 * (at / 3)), at % 3))
     }
   }
 }
