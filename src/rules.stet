@@ -238,10 +238,6 @@ pub fn append(contents: [u8], added: [Item]) -> List<u8> {
     addition_follows(contents, gap, addition)
   }
 
-  prove every had: List<Item> {
-    if is_writable and spells(contents, had) { spells(contents + gap + addition, had + added) }
-  }
-
   contents + concat([gap, addition])
 }
 

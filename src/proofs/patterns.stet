@@ -35,6 +35,7 @@ proof fn replace_first_byte(first: u8, rest: [u8], part: [u8], by: [u8]) {
   whole = [first] + rest
   prove whole[1..] == rest
   if first == part[0] {
+    // The first match is at the very start.
     prove appears_at(whole, part, 0)
   } else if rest.find_bytes(part) is some(at) {
     // The first match is the one in `rest`, a byte further on.
