@@ -455,6 +455,16 @@ test "a rule that matches a blocker is still warned of if the file is spoiled du
   })
 }
 
+test "a rule that matches a blocker is still warned of if the save fails" with scenarios {
+  with_tool(() => {
+    write_file(".triage-ignore", any_undeclared + blocker_n)
+    scenarios.main_host().edit_disk(disk => { disk.free_bytes = 0 })
+    result = run_command("log", input: "b\n")
+    expect result.exit_code == 3 and result.stderr.starts_with(conflict_with_n)
+    expect read_file(".triage-ignore") == any_undeclared + blocker_n
+  })
+}
+
 test "a blocker wins over a rule in the file, and each is warned of once" with scenarios {
   with_tool(() => {
     write_file(
