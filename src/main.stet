@@ -186,12 +186,14 @@ fn main() -> u8 {
       }
   }
 
-  // With --check nothing is asked or saved, and only the check can give 0.
+  // With --check nothing is asked or saved, and the exit code is the check's unless an input
+  // can't be read.
   claim after cli.read<Options> returned options {
     if options.check {
       session.run never called
         and rules_file.save never called
-        and (result == bad_input or any check(_) returned code { result == code })
+        and ((result == bad_input and (read_log failed _ or read_rules failed _))
+          or any check(_) returned code { result == code })
     }
   }
 
