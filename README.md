@@ -3,7 +3,8 @@
 After a large build fails, `triage` merges its repeated compiler, linker and linter messages into
 groups, by file, code and normalized message, and steps through them. At each group you can **skip**
 it, mark it as a **blocker**, or write an ignore **rule** in your editor. You see what a rule would
-hide before you accept it. At the end you get a summary, and the rules are saved for the next build.
+hide before you accept it. At the end you get a summary, and the rules and blockers are saved for
+the next build. With `--check`, it tells CI whether a build is clean.
 
 ## Running it
 `stet build` writes the program to tmp/main. Put that on your PATH as `triage`. Then, in your
@@ -14,7 +15,7 @@ project's folder:
 
 It reads the plain-text messages of GCC, Clang, GNU ld, gold, lld, rustc, Go, MSVC and tsc, and of
 the linters below. One log may mix them all. It can't read `tsc --pretty`. Your editor is the one in
-`VISUAL` or `EDITOR`. Rules are kept in `.triage-ignore`, or the file after `--rules`.
+`VISUAL` or `EDITOR`. Rules and blockers are kept in `.triage-ignore`, or the file after `--rules`.
 
 If a log has no messages, as after a clean build or without `2>&1`, a warning on standard error says
 so. That doesn't change the exit code.
@@ -25,8 +26,23 @@ next:
 
     printf 'skip\nblocker\n' | triage build.log
 
-It exits with 0 even if there are blockers, with 2 if an option is wrong, an input can't be read or
-the walkthrough can't be printed, and with 3 if the rules can't be saved.
+A walkthrough exits with 0 even if there are blockers, with 2 if an option is wrong, an input can't
+be read or the output can't be printed, and with 3 if the rules or blockers can't be saved.
+
+## Checking a build
+    triage build.log --check
+
+A check asks nothing, reads no input and writes no file. It prints the opening lines and the
+summary, which lists the blockers and then the other groups that no rule hides, each with its first
+line:
+
+    Not reached:
+      2 x a.c: warning: unused variable 'x' [-Wunused-variable]
+        a.c:3:7: warning: unused variable 'x' [-Wunused-variable]
+
+It exits with 1 if any group is shown, and otherwise with 0. Its warnings and failures are a
+walkthrough's. So a log with no messages passes, with its warning, and CI should look at the build's
+own exit code too.
 
 ## Logs from CI and Windows
 A log that begins with a UTF-16 byte order mark, in either byte order, is read as UTF-16, which is
@@ -96,9 +112,30 @@ group again, delete its rule from the file.
 An old rule that spelled a prefix, MSBuild's project or gold's object may stop matching, so its
 groups are shown again. Take that part out of the rule.
 
+## Saved blockers
+The blockers that you mark are added to the rules file, after that run's rules:
+
+    blocker-file: src/a.c
+    blocker-code:
+    blocker-message: 'len' undeclared
+
+These three lines, in this order, are one group's exact fields, so `*`, `?` and `\` are plain
+characters. Blockers and rules may come in any order, with the same comments and spacing. A repeated
+blocker counts once. To release one, delete its lines. The editor's draft takes no blockers.
+
+- In a later run, a group that's a saved blocker isn't asked about, whatever its severity. The
+  summary counts and lists it with the newly marked.
+- A blocker that isn't in the log stays saved, since the build may be partial. It counts in no
+  total, and the summary lists it under `Not in this log:`.
+- A rule is refused if it matches any blocker, in the log or not, and the suggested rule avoids
+  them.
+- A merge, a hand edit or another run may leave a rule in the file that matches a blocker. Then the
+  blocker is still shown, and the rule still hides other groups. The run ends with the warning
+  `a rule matches these blockers` on standard error.
+
 ## What's proved
 Each of these is about the calls that return. Nothing is proved about panics or running out of
-memory, and a panic would lose that run's rules.
+memory, and a panic would lose that run's rules and blockers.
 
 - **Counts.** Each group's count is the number of messages with its file, code and normalized
   message, and every message is in exactly one group. The count, file, code and message that are
@@ -106,27 +143,34 @@ memory, and a panic would lose that run's rules.
   tested.
 - **Patterns.** A rule matches a group exactly when each pattern fits all of its own field, as
   [Rules](#rules) defines it. That leaves out one case, which is only tested: a pattern that has a
-  `?` in it, even as `\?`, against a field that isn't ASCII. The next three points hold in that case
+  `?` in it, even as `\?`, against a field that isn't ASCII. The points below hold in that case
   too, but for whatever the matcher answers.
-- **Blockers.** An accepted rule matches the latest group that was printed. No accepted rule, and no
-  rule that was loaded at the start, matches a group marked as a blocker in that run. A draft that
-  spells one rule is refused only if it would break one of those. That the menu then offers to
-  accept it is only tested.
-- **Hidden groups.** A group is hidden exactly when one of those rules matches it. The summary
-  prints the true numbers of all, hidden and shown groups, and they add up.
+- **Blockers.** A group that's a saved blocker is a blocker for the whole run, and is never hidden
+  or asked about. An accepted rule matches the latest group that was printed. It matches no blocker
+  that was loaded at the start, in the log or not. No accepted or loaded rule matches a group that's
+  marked in that run. A draft that spells one rule is refused only if it would break one of those.
+  That the menu then offers to accept it is only tested.
+- **Hidden groups.** A group is hidden exactly when an accepted or loaded rule matches it and it
+  isn't a saved blocker. The summary prints the true numbers of all, hidden and shown groups, and
+  they add up.
+- **Checks.** With `--check`, nothing is asked or saved, and the exit code is 0 only if every group
+  is hidden. If the inputs can be read and the output printed, it's 0 in just that case, and
+  otherwise 1. What a check lists is only tested.
 - **Previews.** A rule is accepted only if the latest preview that was printed is its own. That ends
   with the numbers of groups and messages that accepting it hides, and a line for each of those
   groups and for no other. Accepting it changes no other group. What a refused rule's preview says
   is only tested.
 - **Skipping and marking** change the latest group that was printed, and leave every other group and
   all the rules as they were. That your answer picks the right action is only tested.
-- **The rules file.** Its text is read as just the rules that it spells, and is refused only if it's
-  not in the format. Adding the accepted rules keeps every byte that it had. If it could be read
-  before, it then reads back as its old rules and exactly the accepted ones, in order.
-- **Saving.** However a walkthrough returns, its rules are then passed on to be saved in the file
-  that they were loaded from. If that fails, the exit code is 3, unless a signal ends the program.
+- **The rules file.** Its text is read as just the rules and blockers that it spells, and is refused
+  only if it's not in the format. Adding to it keeps every byte that it had. If it could be read
+  before, it then reads back as all that it had, exactly the accepted rules in order, and exactly
+  the marked blockers. That takes for granted that a marked group's fields have no line break, and
+  no space at either end, which is only tested.
+- **Saving.** However a walkthrough returns, its rules and blockers are then passed on to be saved
+  in the file that was loaded. If that fails, the exit code is 3, unless a signal ends the program.
   Reading and writing the file itself, and getting that far after a signal, is only tested.
-- **The warning.** The warning about a log with no messages is given exactly when none were found in
+- **No messages.** The warning about a log with no messages is given exactly when none were found in
   it. Its words after "no messages found in", and that no other warning has them, are only tested.
 
 ## What's only tested
@@ -139,11 +183,14 @@ memory, and a panic would lose that run's rules.
 - That prefixes and UTF-16 change nothing that you see, and that a project changes only `first:`.
   The lines from CI and MSBuild are hand-written and generated too.
 - The menus, the editor and the rest of what's printed. Whole runs on generated answers are compared
-  with a plain model: their previews, the saved file, and what the next run shows.
-- That accepted rules are saved after quitting, a signal or a closed output, and after a signal
-  while nobody reads the output. That two runs keep each other's rules, and that a crash or a
-  failing disk leaves the file whole.
+  with a plain model: their previews, the saved file, and what the next run shows. So are several
+  builds in a row, with merges and deleted blockers: the file, the check, and the warning that a
+  rule matches blockers.
+- That accepted rules and marked blockers are saved after quitting, a signal or a closed output, and
+  rules after a signal while nobody reads the output. That two runs keep each other's rules and
+  blockers, and that a crash or a failing disk leaves the file whole.
 - Size: a million messages in 50,000 groups load in a second or two, in under 400 MB. Source
   excerpts add to that: a million in Ruff's `full` format take about three seconds and 650 MB. With
   prefixes and projects, in UTF-16, a million take about 550 MB. Each saved rule is tried on every
-  group, so with that many groups 1,000 rules add about five seconds.
+  group, so with that many groups 1,000 rules add about five seconds. Each is also tried on every
+  saved blocker. A check against 50,000 blockers and 200 rules takes about three seconds.
