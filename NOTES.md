@@ -1,9 +1,10 @@
 # Notes
 
 ## Open questions
-- **Should a walkthrough notice a blocker that's saved from elsewhere while it's open?** It goes by
-  the blockers that the file had when it began, so it can accept a rule that matches a newer one.
-  Both are kept, the run ends with the warning, and the blocker wins in every later run.
+- **Should `everywhere` mark a group that a rule hides?** The ticket asks for all the log's groups
+  with that code and message, but SPEC.md says that a saved rule matches no group marked as a
+  blocker (rule 3). So a hidden group stays hidden, and isn't counted, listed or saved, whether its
+  rule was loaded or accepted in this run. Marking it would mean dropping or overriding that rule.
 
 ## Rules that must always hold
 1. A group's count is the number of raw messages merged into it, and every message is in exactly
@@ -22,6 +23,8 @@
    UTF-16, changes nothing that I see.
 9. A log with no messages always gets a warning that says so, and no other log does.
 10. A check changes nothing, and passes only if rules hide every group.
+11. `everywhere` never marks a group whose code or message differs from the one on screen.
+12. The groups that `everywhere` lists are exactly those that it marked, and each is saved once.
 
 ## Other rules
 - A message is an error or a warning, with or without a place. Notes, source excerpts and make's
@@ -48,7 +51,10 @@
   blocker while another is ignored. One rule can still cover them all.
 - An error and a warning can share a group, which then counts as an error. A rule hides both.
 - Groups with errors come first, and otherwise they're in the log's order.
-- A hidden group isn't stepped through, so it can't be marked. A rule may hide a skipped group.
+- A hidden group isn't stepped through, and no answer marks it. A rule may hide a skipped group, and
+  `everywhere` may mark one.
+- Blockers are saved in the order that they were marked, and those of one `everywhere` in the order
+  that it listed them. They're saved even if that list can't be printed.
 - The suggested rule has `*` for each quoted name, unless that would hide a blocker.
 - With no editor set, the suggested rule is offered as it is. If the editor fails, the group is
   asked about again.
@@ -65,6 +71,9 @@
 - A rules file with a mistake in it stops the run before the first group. If no rule is accepted and
   no blocker is marked, the file isn't made or changed.
 - A blocker's line in the editor's draft is a mistake, like any other line that isn't a rule's.
+- A walkthrough doesn't reread the rules file while it's open, so it can accept a rule that matches
+  a blocker that was saved meanwhile. Both are kept, the run ends with the warning, and the blocker
+  wins in every later run.
 - If two runs at once mark the same group, each saves it. Releasing it takes deleting both copies.
 - The warning that a rule matches blockers comes once, after the summary. It lists those in this log
   in the groups' order, and then the others in the file's. A walkthrough goes by the file as it is
