@@ -92,7 +92,7 @@ fn print_summary(walk: Walkthrough, rules_path: Path, is_saved: Bool) {
   ask.show(report.summary(walk))
   if is_saved {
     print_saved(walk.accepted.size, "rule", rules_path)
-    print_saved(walk.marked().size, "blocker", rules_path)
+    print_saved(walk.marked.size, "blocker", rules_path)
   }
 }
 
@@ -112,7 +112,7 @@ fn finish(walk: Walkthrough, rules_path: Path, session_failure: io.Error?) -> u8
   exit_code = if (session_failure else print_failure) is some(e) { report_stream(e) } else { 0 }
   if save_failure is some(e) {
     warn_of_conflicts(walk, walk.earlier)
-    lost = if walk.marked().is_empty() { "rules" } else { "rules and blockers" }
+    lost = if walk.marked.is_empty() { "rules" } else { "rules and blockers" }
     return report_error(not_saved, "the new {lost} may not have been saved: {e}")
   }
 

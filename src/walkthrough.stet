@@ -10,11 +10,13 @@ pub data Accepted { rule: Rule, written_for: Signature }
 
 pub type Refusal = misses_current | hides_blocker
 
-// `earlier` has the rules and blockers of earlier runs. `position` is the entry that's on screen.
+// `earlier` has the rules and blockers of earlier runs. `marked` has this run's blockers, in the
+// order of marking. `position` is the entry that's on screen.
 pub type Walkthrough {
   pub readonly entries: List<Entry>,
   pub readonly earlier: Saved,
   pub readonly accepted: List<Accepted>,
+  pub readonly marked: List<Signature>,
   pub readonly position: Size,
 }
   // The entry on screen is the first that's waiting for a decision.
@@ -35,6 +37,13 @@ pub type Walkthrough {
     if @earlier.blockers.has(entry.group.signature) { entry.status is :blocker }
   }
 
+  // The other groups that are blockers are just those that were marked in this run.
+  claim every blocker: Signature {
+    @marked.has(blocker)
+      == (not @earlier.blockers.has(blocker)
+        and @entries.any(entry => entry.status is :blocker and entry.group.signature == blocker))
+  }
+
   // A group is hidden exactly when a rule matches it, unless it's a saved blocker. So no rule
   // matches a group that's marked in this run.
   claim every entry in @entries {
@@ -52,9 +61,11 @@ pub type Walkthrough {
     }
   }
 
-  // No decision drops or changes a rule or a saved blocker.
+  // No decision drops or changes a rule or a blocker.
   claim every method {
-    @earlier == old @earlier and (old @accepted).is_prefix_of(@accepted)
+    @earlier == old @earlier
+      and (old @accepted).is_prefix_of(@accepted)
+      and (old @marked).is_prefix_of(@marked)
   }
 
 pub fn Walkthrough.new(all: [Group], earlier: Saved) -> Walkthrough {
@@ -77,7 +88,7 @@ pub fn Walkthrough.new(all: [Group], earlier: Saved) -> Walkthrough {
     Entry { group, status }
   })
 
-  Walkthrough { position: next_waiting(entries, 0), entries, earlier, accepted: [] }
+  Walkthrough { position: next_waiting(entries, 0), entries, earlier, accepted: [], marked: [] }
 }
 
 fn next_waiting(entries: [Entry], from: Size) -> Size {
@@ -127,23 +138,11 @@ pub fn Walkthrough.skip(edit self) {
 pub fn Walkthrough.mark_blocker(edit self) {
   require not @is_finished()
   claim @only_marked(old self, :blocker)
+  claim @marked == old @marked + [(old self).current().signature]
 
+  @marked.push(@entries[@position].group.signature)
   @entries[@position].status = :blocker
   @position = next_waiting(@entries, @position)
-}
-
-// Returns the blockers that were marked in this run. The groups' order is the order of marking.
-pub fn Walkthrough.marked(self) -> List<Signature> {
-  claim every blocker: Signature {
-    result.has(blocker)
-      == (not @earlier.blockers.has(blocker)
-        and @entries.any(entry => entry.status is :blocker and entry.group.signature == blocker))
-  }
-
-  saved = Set.of(@earlier.blockers)
-  @entries
-    .filter(entry => entry.status is :blocker and not saved.has(entry.group.signature))
-    .map(entry => entry.group.signature)
 }
 
 // Tests a rule against the whole build, and returns the groups that it would newly hide.

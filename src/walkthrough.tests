@@ -73,6 +73,7 @@ test "any decisions end as a plain model says" (steps: List<Step>, is_saved: [Bo
   blockers = [0, 1, 2, 3, 4].filter(index => is_saved[index]).map(index => known[index])
   var walk = start(Saved { blockers })
   var model = List.filled_by(4, index => if is_saved[index] { Status.blocker } else { :waiting })
+  var marked = List<Signature>()
   for step in steps {
     at = model.find(:waiting) else break
     match step {
@@ -83,6 +84,7 @@ test "any decisions end as a plain model says" (steps: List<Step>, is_saved: [Bo
       :blocker => {
         walk.mark_blocker()
         model[at] = :blocker
+        marked.push(known[at])
       }
       :write(file, name) => {
         rule = rule_for(["a.c", "b.c", "*"][Int(file)], ["x", "y", "*"][Int(name)])
@@ -99,7 +101,7 @@ test "any decisions end as a plain model says" (steps: List<Step>, is_saved: [Bo
       }
     }
 
-    expect walk.statuses() == model
+    expect walk.statuses() == model and walk.marked == marked
     expect walk.is_finished() == not model.has(:waiting)
   }
 }
