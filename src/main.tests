@@ -71,21 +71,21 @@ test "steps through the groups, and prints a summary" with scenarios {
         code:    (none)
         message: 'n' undeclared
         first:   a.c:1:5: error: ‘n’ undeclared
-      What now? [s]kip, [b]locker, [r]ule, [q]uit
+      What now? [s]kip, [b]locker, [e]verywhere, [r]ule, [q]uit
 
       Group 2 of 3: 2 warnings
         file:    a.c
         code:    -Wunused
         message: unused variable 'x'
         first:   a.c:3:9: warning: unused variable ‘x’ [-Wunused]
-      What now? [s]kip, [b]locker, [r]ule, [q]uit
+      What now? [s]kip, [b]locker, [e]verywhere, [r]ule, [q]uit
 
       Group 3 of 3: 1 warning
         file:    a.c
         code:    -Wunused
         message: unused variable 'y'
         first:   a.c:9:9: warning: unused variable ‘y’ [-Wunused]
-      What now? [s]kip, [b]locker, [r]ule, [q]uit
+      What now? [s]kip, [b]locker, [e]verywhere, [r]ule, [q]uit
 
       Summary: 3 groups = 0 hidden + 3 shown
       Shown: 1 blocker, 1 skipped, 1 not reached
@@ -101,6 +101,7 @@ test "an unknown or blank answer is asked for again, and the end of input quits"
   with_tool(() => {
     printed = answer("skipper  s")
     expect printed.count("  skip: leave it shown\n") == 2
+    expect printed.count("  everywhere: mark it as a blocker in every file\n") == 2
     expect printed.contains("0 blockers, 1 skipped, 2 not reached")
   })
 }
@@ -313,7 +314,7 @@ fn press(run: HostProcess, shown: Str, keys: Str) {
 
 test "on a terminal, a choice is made by its first letter or by the arrow keys" with scenarios {
   (blocker, skip, rule, accept) =
-    each(("b\r", "s\r", "r\r", "a\r"), ("\u{1b}[B\r", "\r", "\u{1b}[B\u{1b}[B\r", "\r"))
+    each(("b\r", "s\r", "r\r", "a\r"), ("\u{1b}[B\r", "\r", "\u{1b}[B\u{1b}[B\u{1b}[B\r", "\r"))
   with_tool(() => {
     run = start_command("log", has_terminal: true)
     press(run, "Group 1 of 3", blocker)
@@ -558,14 +559,14 @@ test "saved blockers keep their numbers, and are listed with the newly marked" w
         code:    (none)
         message: 'n' undeclared
         first:   a.c:1:5: error: ‘n’ undeclared
-      What now? [s]kip, [b]locker, [r]ule, [q]uit
+      What now? [s]kip, [b]locker, [e]verywhere, [r]ule, [q]uit
 
       Group 3 of 3: 1 warning
         file:    a.c
         code:    -Wunused
         message: unused variable 'y'
         first:   a.c:9:9: warning: unused variable ‘y’ [-Wunused]
-      What now? [s]kip, [b]locker, [r]ule, [q]uit
+      What now? [s]kip, [b]locker, [e]verywhere, [r]ule, [q]uit
 
       Summary: 3 groups = 0 hidden + 3 shown
       Shown: 2 blockers, 1 skipped, 0 not reached
@@ -783,21 +784,21 @@ test "blockers are remembered over four builds, of which the last two are checke
           code:    (none)
           message: 'len' undeclared
           first:   a.c:9:5: error: 'len' undeclared
-        What now? [s]kip, [b]locker, [r]ule, [q]uit
+        What now? [s]kip, [b]locker, [e]verywhere, [r]ule, [q]uit
 
         Group 2 of 5: 1 warning
           file:    a.c
           code:    -Wunused-variable
           message: unused variable 'lock'
           first:   a.c:3:7: warning: unused variable 'lock' [-Wunused-variable]
-        What now? [s]kip, [b]locker, [r]ule, [q]uit
+        What now? [s]kip, [b]locker, [e]verywhere, [r]ule, [q]uit
 
         Group 3 of 5: 1 warning
           file:    vendor/z.c
           code:    -Wunused-variable
           message: unused variable 'p'
           first:   vendor/z.c:1:5: warning: unused variable 'p' [-Wunused-variable]
-        What now? [s]kip, [b]locker, [r]ule, [q]uit
+        What now? [s]kip, [b]locker, [e]verywhere, [r]ule, [q]uit
         Set VISUAL or EDITOR to edit rules. This is the suggested one.
 
         The rule
@@ -814,7 +815,7 @@ test "blockers are remembered over four builds, of which the last two are checke
           code:    -Wframe-larger-than=
           message: frame size of <n> bytes is too large
           first:   b.c:4:1: warning: frame size of 2048 bytes is too large [-Wframe-larger-than=]
-        What now? [s]kip, [b]locker, [r]ule, [q]uit
+        What now? [s]kip, [b]locker, [e]verywhere, [r]ule, [q]uit
 
         Summary: 5 groups = 2 hidden + 3 shown
         Shown: 2 blockers, 1 skipped, 0 not reached
@@ -852,14 +853,14 @@ test "blockers are remembered over four builds, of which the last two are checke
           code:    -Wframe-larger-than=
           message: frame size of <n> bytes is too large
           first:   b.c:4:1: error: frame size of 4096 bytes is too large [-Wframe-larger-than=]
-        What now? [s]kip, [b]locker, [r]ule, [q]uit
+        What now? [s]kip, [b]locker, [e]verywhere, [r]ule, [q]uit
 
         Group 3 of 4: 1 warning
           file:    a.c
           code:    -Wunused-variable
           message: unused variable 'tmp'
           first:   a.c:5:7: warning: unused variable 'tmp' [-Wunused-variable]
-        What now? [s]kip, [b]locker, [r]ule, [q]uit
+        What now? [s]kip, [b]locker, [e]verywhere, [r]ule, [q]uit
         Set VISUAL or EDITOR to edit rules. This is the suggested one.
 
         The rule
@@ -974,6 +975,44 @@ type Move = skip | blocker | write(Pick, Pick, Bool)  // The Bool says whether t
 type Moves = List<Move> where it.size <= 8
 
 fn Pick.covers(self, index: Int) -> Bool { self is :both or Int(self) == index }
+
+test "on a terminal, everywhere is picked as the other answers are" with scenarios {
+  with_tool(() => {
+    write_file("log", grid_log)
+    run = start_command("log", has_terminal: true)
+    press(run, "Group 1 of 4", each("e\r", "\u{1b}[B\u{1b}[B\r"))
+    press(run, "Group 2 of 4", "q\r")
+    expect run.wait_for_exit(1m) == 0
+    expect run.terminal_output().contains("everywhere: mark it as a blocker in every file")
+    expect run.terminal_output().contains("Marked 2 groups (2 messages):")
+    expect read_file(".triage-ignore") == "{grid_blockers[0]}\n{grid_blockers[2]}"
+  })
+}
+
+test "everywhere leaves a group hidden, by a loaded rule or one of this run" with scenarios {
+  rule = "file: a.c\ncode:\nmessage: '*' is wrong\n"
+  (loaded, answers) = each((rule, "e q"), ("", "r a e q"))
+  with_tool(() => {
+    write_file("log", grid_log)
+    write_file(".triage-ignore", loaded)
+    printed = answer(answers)
+    expect printed.contains("\n\nMarked 1 group (1 message):\n{grid_lines[2]}\nGroup 4 of 4")
+    expect printed.contains("2 hidden + 2 shown\nShown: 1 blocker, 0 skipped, 1 not reached")
+    expect read_file(".triage-ignore") == "{rule}\n{grid_blockers[2]}"
+  })
+}
+
+test "what everywhere marked is saved even if its list can't be printed" with scenarios {
+  with_tool(() => {
+    write_file("log", grid_log)
+    run = start_command("log")
+    press(run, "Group 1 of 4", "")
+    run.close_output()
+    run.type_text("e\n")
+    expect run.wait_for_exit(1m) == 141 and run.stderr() == ""
+    expect read_file(".triage-ignore") == "{grid_blockers[0]}\n{grid_blockers[2]}"
+  })
+}
 
 // Returns the groups that each preview lists.
 fn previews_in(printed: Str) -> List<Text> {
@@ -1212,21 +1251,21 @@ test "ESLint's rows are grouped under the file above them" with scenarios {
         code:    no-unused-vars
         message: 'foo' is defined but never used
         first:   /p/src/app.js:1:10  error    'foo' is defined but never used  no-unused-vars
-      What now? [s]kip, [b]locker, [r]ule, [q]uit
+      What now? [s]kip, [b]locker, [e]verywhere, [r]ule, [q]uit
 
       Group 2 of 3: 1 error
         file:    /p/src/my page.js
         code:    (none)
         message: Parsing error: Unexpected token )
         first:   /p/src/my page.js:7:3  error  Parsing error: Unexpected token )
-      What now? [s]kip, [b]locker, [r]ule, [q]uit
+      What now? [s]kip, [b]locker, [e]verywhere, [r]ule, [q]uit
 
       Group 3 of 3: 2 warnings
         file:    /p/src/app.js
         code:    no-console
         message: Unexpected console statement
         first:   /p/src/app.js:3:1   warning  Unexpected console statement     no-console
-      What now? [s]kip, [b]locker, [r]ule, [q]uit
+      What now? [s]kip, [b]locker, [e]verywhere, [r]ule, [q]uit
 
       Summary: 3 groups = 0 hidden + 3 shown
       Shown: 1 blocker, 2 skipped, 0 not reached
@@ -1263,14 +1302,14 @@ test "a rule can hide ESLint's code, in a log that has colors and a compiler too
         code:    indent
         message: Expected indentation of <n> spaces
         first:   /p/a.ts:5:1  error    Expected indentation of 2 spaces          indent
-      What now? [s]kip, [b]locker, [r]ule, [q]uit
+      What now? [s]kip, [b]locker, [e]verywhere, [r]ule, [q]uit
 
       Group 2 of 4: 1 warning
         file:    a.c
         code:    -Wunused-variable
         message: unused variable 'x'
         first:   a.c:3:9: warning: unused variable 'x' [-Wunused-variable]
-      What now? [s]kip, [b]locker, [r]ule, [q]uit
+      What now? [s]kip, [b]locker, [e]verywhere, [r]ule, [q]uit
 
       Summary: 4 groups = 2 hidden + 2 shown
       Shown: 1 blocker, 1 skipped, 0 not reached
@@ -1316,14 +1355,14 @@ test "Ruff's full form has its place on the next line" with scenarios {
         code:    F401
         message: 'os' imported but unused
         first:   app/main.py:1:8: F401 [*] `os` imported but unused
-      What now? [s]kip, [b]locker, [r]ule, [q]uit
+      What now? [s]kip, [b]locker, [e]verywhere, [r]ule, [q]uit
 
       Group 2 of 2: 1 error
         file:    app/bad.py
         code:    invalid-syntax
         message: Expected an expression
         first:   app/bad.py:12:5: invalid-syntax: Expected an expression
-      What now? [s]kip, [b]locker, [r]ule, [q]uit
+      What now? [s]kip, [b]locker, [e]verywhere, [r]ule, [q]uit
 
       Summary: 2 groups = 0 hidden + 2 shown
       Shown: 1 blocker, 1 skipped, 0 not reached
@@ -1359,7 +1398,7 @@ test "a rule can hide Flake8's code, and Pylint's is shown" with scenarios {
         code:    W0611
         message: Unused import os (unused-import)
         first:   app/main.py:3:0: W0611: Unused import os (unused-import)
-      What now? [s]kip, [b]locker, [r]ule, [q]uit
+      What now? [s]kip, [b]locker, [e]verywhere, [r]ule, [q]uit
 
       Summary: 3 groups = 2 hidden + 1 shown
       Shown: 0 blockers, 1 skipped, 0 not reached
@@ -1388,7 +1427,7 @@ test "a finding is one group in Flake8's form and in both of Ruff's" with scenar
         code:    F401
         message: 'os' imported but unused
         first:   ./app/main.py:1:1: F401 'os' imported but unused
-      What now? [s]kip, [b]locker, [r]ule, [q]uit
+      What now? [s]kip, [b]locker, [e]verywhere, [r]ule, [q]uit
 
       Summary: 1 group = 0 hidden + 1 shown
       Shown: 0 blockers, 1 skipped, 0 not reached
@@ -1417,21 +1456,21 @@ test "a word that only looks like a linter's code stays in the message" with sce
         code:    (none)
         message: SHA256 redeclared in this block
         first:   a.go:3:6: SHA256 redeclared in this block
-      What now? [s]kip, [b]locker, [r]ule, [q]uit
+      What now? [s]kip, [b]locker, [e]verywhere, [r]ule, [q]uit
 
       Group 2 of 3: 1 error
         file:    a.py
         code:    (none)
         message: T12 is too short a code
         first:   a.py:2:1: T12 is too short a code
-      What now? [s]kip, [b]locker, [r]ule, [q]uit
+      What now? [s]kip, [b]locker, [e]verywhere, [r]ule, [q]uit
 
       Group 3 of 3: 1 error
         file:    a.py
         code:    attr-defined
         message: X509 has no attribute "pem"
         first:   a.py:7: error: X509 has no attribute "pem"  [attr-defined]
-      What now? [s]kip, [b]locker, [r]ule, [q]uit
+      What now? [s]kip, [b]locker, [e]verywhere, [r]ule, [q]uit
 
       Summary: 3 groups = 0 hidden + 3 shown
       Shown: 0 blockers, 3 skipped, 0 not reached
@@ -1465,14 +1504,14 @@ test "repeats merge whatever time is before them, and a rule hides them" with sc
         code:    (none)
         message: undefined reference to 'g'
         first:   main.c:(.text+0x5): undefined reference to `g'
-      What now? [s]kip, [b]locker, [r]ule, [q]uit
+      What now? [s]kip, [b]locker, [e]verywhere, [r]ule, [q]uit
 
       Group 2 of 3: 4 warnings
         file:    h.h
         code:    -Wunused-variable
         message: unused variable 'z'
         first:   h.h:2:31: warning: unused variable 'z' [-Wunused-variable]
-      What now? [s]kip, [b]locker, [r]ule, [q]uit
+      What now? [s]kip, [b]locker, [e]verywhere, [r]ule, [q]uit
 
       Summary: 3 groups = 1 hidden + 2 shown
       Shown: 1 blocker, 1 skipped, 0 not reached
@@ -1511,21 +1550,21 @@ test "messages of several lines are read behind CI's times and marks" with scena
         code:    E0308
         message: mismatched types
         first:   src/main.rs:2:18: error[E0308]: mismatched types
-      What now? [s]kip, [b]locker, [r]ule, [q]uit
+      What now? [s]kip, [b]locker, [e]verywhere, [r]ule, [q]uit
 
       Group 2 of 3: 1 error
         file:    main.go
         code:    (none)
         message: undefined: run
         first:   ./main.go:3:6: undefined: run
-      What now? [s]kip, [b]locker, [r]ule, [q]uit
+      What now? [s]kip, [b]locker, [e]verywhere, [r]ule, [q]uit
 
       Group 3 of 3: 2 warnings
         file:    /p/src/app.js
         code:    no-console
         message: Unexpected console statement
         first:   /p/src/app.js:3:1  warning  Unexpected console statement  no-console
-      What now? [s]kip, [b]locker, [r]ule, [q]uit
+      What now? [s]kip, [b]locker, [e]verywhere, [r]ule, [q]uit
 
       Summary: 3 groups = 0 hidden + 3 shown
       Shown: 1 blocker, 2 skipped, 0 not reached
@@ -1557,28 +1596,28 @@ test "what only looks like a prefix or a project is kept" with scenarios {
         code:    (none)
         message: expected ';'
         first:   2027-01-07T15:07:00Z.c:1:1: error: expected ';'
-      What now? [s]kip, [b]locker, [r]ule, [q]uit
+      What now? [s]kip, [b]locker, [e]verywhere, [r]ule, [q]uit
 
       Group 2 of 4: 1 error
         file:    15:07:00 a.c
         code:    (none)
         message: expected ';'
         first:   15:07:00 a.c:1:1: error: expected ';'
-      What now? [s]kip, [b]locker, [r]ule, [q]uit
+      What now? [s]kip, [b]locker, [e]verywhere, [r]ule, [q]uit
 
       Group 3 of 4: 1 error
         file:    a.c
         code:    (none)
         message: saw ##[error] and x> in [a.vcxproj] here
         first:   a.c:4:2: error: saw ##[error] and x> in [a.vcxproj] here
-      What now? [s]kip, [b]locker, [r]ule, [q]uit
+      What now? [s]kip, [b]locker, [e]verywhere, [r]ule, [q]uit
 
       Group 4 of 4: 1 error
         file:    2>a.c
         code:    (none)
         message: expected ';'
         first:   2>a.c:1:1: error: expected ';'
-      What now? [s]kip, [b]locker, [r]ule, [q]uit
+      What now? [s]kip, [b]locker, [e]verywhere, [r]ule, [q]uit
 
       Summary: 4 groups = 0 hidden + 4 shown
       Shown: 0 blockers, 4 skipped, 0 not reached
@@ -1608,14 +1647,14 @@ test "a header's warnings merge across MSBuild's projects" with scenarios {
         code:    LNK1181
         message: cannot open input file 'z.lib'
         first:   LINK : fatal error LNK1181: cannot open input file 'z.lib' [C:\\p\\my app.vcxproj]
-      What now? [s]kip, [b]locker, [r]ule, [q]uit
+      What now? [s]kip, [b]locker, [e]verywhere, [r]ule, [q]uit
 
       Group 2 of 2: 3 warnings
         file:    C:\\p\\x.h
         code:    C4244
         message: 'return': conversion from 'double' to 'int', possible loss of data
         first:   C:\\p\\x.h(3,9): warning C4244: 'return': conversion from 'double' to 'int', possible loss of data [C:\\p\\a.vcxproj]
-      What now? [s]kip, [b]locker, [r]ule, [q]uit
+      What now? [s]kip, [b]locker, [e]verywhere, [r]ule, [q]uit
 
       Summary: 2 groups = 0 hidden + 2 shown
       Shown: 1 blocker, 1 skipped, 0 not reached
@@ -1704,21 +1743,21 @@ test "gold's messages merge under their source, whichever object and symbol they
         code:    (none)
         message: undefined reference to 'g'
         first:   /tmp/ccxeVSU2.o:l.c:function h: error: undefined reference to 'g'
-      What now? [s]kip, [b]locker, [r]ule, [q]uit
+      What now? [s]kip, [b]locker, [e]verywhere, [r]ule, [q]uit
 
       Group 2 of 3: 2 errors
         file:    m.cc
         code:    (none)
         message: undefined reference to 'k(int)'
         first:   libm2.a(m.o):m.cc:function ns::A::operator()(std::vector<int, std::allocator<int> >): error: undefined reference to 'k(int)'
-      What now? [s]kip, [b]locker, [r]ule, [q]uit
+      What now? [s]kip, [b]locker, [e]verywhere, [r]ule, [q]uit
 
       Group 3 of 3: 1 error
         file:    collect2
         code:    (none)
         message: ld returned <n> exit status
         first:   collect2: error: ld returned 1 exit status
-      What now? [s]kip, [b]locker, [r]ule, [q]uit
+      What now? [s]kip, [b]locker, [e]verywhere, [r]ule, [q]uit
 
       Summary: 3 groups = 0 hidden + 3 shown
       Shown: 1 blocker, 2 skipped, 0 not reached

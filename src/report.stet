@@ -41,6 +41,11 @@ pub fn current_group(walk: Walkthrough) -> Text {
     """
 }
 
+// Lists the groups that one answer marked as blockers.
+pub fn marking(entries: [Entry]) -> Text {
+  "\nMarked {amount(entries)}:\n{listing(entries).join("\n")}"
+}
+
 // The text that the editor opens with. The rule comes first, where the cursor starts.
 pub fn draft(walk: Walkthrough) -> Text {
   """

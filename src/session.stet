@@ -8,6 +8,7 @@ import ./walkthrough { Walkthrough }
 table Action | meaning: Str {
   skip       | "leave it shown"
   blocker    | "keep rules from hiding it"
+  everywhere | "mark it as a blocker in every file"
   rule       | "write an ignore rule in your editor"
   quit       | "stop here"
 }
@@ -51,6 +52,7 @@ fn decide(edit walk: Walkthrough) {
   match Action.all[ask.choose("What now?", choices)] {
     :skip => walk.skip()
     :blocker => walk.mark_blocker()
+    :everywhere => ask.show(report.marking(walk.mark_everywhere()))
     :rule => write_rule(edit walk)
     :quit => fail ask.Stopped {}
   }

@@ -145,6 +145,27 @@ pub fn Walkthrough.mark_blocker(edit self) {
   @position = next_waiting(@entries, @position)
 }
 
+// Marks the group on screen and the others with its code and message, and returns those that it
+// marked. A hidden group is left alone, since no saved rule may match a group that's marked.
+pub fn Walkthrough.mark_everywhere(edit self) -> List<Entry> {
+  require not @is_finished()
+
+  shown = @current().signature
+  var found = List<Entry>()
+  for edit entry in @entries {
+    if entry.status is :waiting | :skipped
+        and entry.group.signature.code == shown.code
+        and entry.group.signature.message == shown.message {
+      entry.status = :blocker
+      found.push(entry)
+    }
+  }
+
+  @marked += found.map(entry => entry.group.signature)
+  @position = next_waiting(@entries, @position)
+  found
+}
+
 // Tests a rule against the whole build, and returns the groups that it would newly hide.
 pub fn Walkthrough.would_hide(self, rule: Rule) -> List<Entry> {
   claim every entry in result { @entries.has(entry) and entry.status is not :hidden }

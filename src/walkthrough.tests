@@ -59,8 +59,18 @@ test "a saved blocker narrows the suggestion too, in this log or not" {
   expect walk.suggestion() == rule_for("a.c", "x")
 }
 
+test "everywhere marks a skipped group too, after the blockers that were marked before" {
+  var walk = start()
+  walk.skip()
+  walk.mark_blocker()
+  expect walk.mark_everywhere() == [walk.entries[0], walk.entries[2]]
+  expect walk.statuses() == [:blocker, :blocker, :blocker, :waiting]
+  expect walk.marked == [blocker_for("a.c", "y"), blocker_for("a.c", "x"), blocker_for("b.c", "x")]
+  expect walk.position == 3
+}
+
 type Pick = first | second | both
-type Step = skip | blocker | write(Pick, Pick)
+type Step = skip | blocker | everywhere | write(Pick, Pick)
 
 fn Pick.covers(self, index: Int) -> Bool { self is :both or Int(self) == index }
 
@@ -85,6 +95,13 @@ test "any decisions end as a plain model says" (steps: List<Step>, is_saved: [Bo
         walk.mark_blocker()
         model[at] = :blocker
         marked.push(known[at])
+      }
+      :everywhere => {
+        alike = [at % 2, at % 2 + 2].filter(index => model[index] is :waiting | :skipped)
+        signatures = alike.map(index => known[index])
+        expect walk.mark_everywhere().map(entry => entry.group.signature) == signatures
+        for index in alike { model[index] = :blocker }
+        marked += signatures
       }
       :write(file, name) => {
         rule = rule_for(["a.c", "b.c", "*"][Int(file)], ["x", "y", "*"][Int(name)])
