@@ -1296,7 +1296,9 @@ const grid_blockers: List<Text> = [
 ]
 
 type Pick = first | second | both
-type Move = skip | blocker | write(Pick, Pick, Bool)  // The Bool says whether to accept the rule.
+
+// The Bool says whether to accept the rule.
+type Move = skip | blocker | everywhere | write(Pick, Pick, Bool)
 type Moves = List<Move> where it.size <= 8
 
 fn Pick.covers(self, index: Int) -> Bool { self is :both or Int(self) == index }
@@ -1339,9 +1341,9 @@ test "what everywhere marked is saved even if its list can't be printed" with sc
   })
 }
 
-// Returns the groups that each preview lists.
-fn previews_in(printed: Str) -> List<Text> {
-  printed.split_text("\nwould hide ").list()[1..].map(rest => {
+// Returns the groups that are listed under each line that begins with `heading`.
+fn lists_in(printed: Str, heading: Str) -> List<Text> {
+  printed.split_text("\n{heading}").list()[1..].map(rest => {
     lines = rest.lines()[1..]
     end = lines.find_where(line => not line.starts_with("  ")) else lines.size
     lines[..end].map(line => "{line}\n").join("")
@@ -1353,7 +1355,7 @@ test "any answers give the previews, the file and the next run that a plain mode
   moves: Moves,
 ) with scenarios {
   var statuses = List.filled(4, walkthrough.Status.waiting)
-  var answers = "", edits = List<Text>(), previews = List<Text>()
+  var answers = "", edits = List<Text>(), previews = List<Text>(), markings = List<Text>()
   var saved = List<Text>(), marked = List<Text>()
   for move in moves {
     at = statuses.find(:waiting) else break
@@ -1366,6 +1368,13 @@ test "any answers give the previews, the file and the next run that a plain mode
         answers.add("b ")
         statuses[at] = :blocker
         marked.push(grid_blockers[at])
+      }
+      :everywhere => {
+        answers.add("e ")
+        alike = [at % 2, at % 2 + 2].filter(index => statuses[index] is :waiting | :skipped)
+        for index in alike { statuses[index] = :blocker }
+        marked += alike.map(index => grid_blockers[index])
+        markings.push(alike.map(index => grid_lines[index]).join(""))
       }
       :write(place, name, is_wanted) => {
         file = ["a.c", "", "*"][Int(place)]
@@ -1395,7 +1404,8 @@ test "any answers give the previews, the file and the next run that a plain mode
     write_file("log", grid_log)
     plan_edits(edits)
     printed = answer(answers)
-    expect previews_in(printed) == previews and printed.contains(totals)
+    expect lists_in(printed, "would hide ") == previews and printed.contains(totals)
+    expect lists_in(printed, "Marked ") == markings
     expect read_file(".triage-ignore") == if saved.is_empty() { none } else { saved.join("\n") }
 
     // Marking all that the next run shows has its summary list them.
@@ -1458,6 +1468,12 @@ fn Project.walk(edit self, built: [Int], moves: [Move]) -> (Text, List<Text>) {
         answers.add("b\n")
         @blockers.push(at)
         marked.push(grid_blockers[at])
+      }
+      :everywhere => {
+        answers.add("e\n")
+        alike = built.filter(group => grid_message(group) == grid_message(at) and @is_open(group))
+        @blockers += alike
+        marked += alike.map(group => grid_blockers[group])
       }
       :write(place, name, is_wanted) => {
         rule = GridRule { place, name }
