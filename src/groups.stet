@@ -24,6 +24,9 @@ pub fn merge(messages: [Message]) -> List<Group> {
   claim every group in result { group.count > 0 }
   claim result.sum(group => group.count) == messages.size
 
+  // No two groups have the same signature.
+  claim every signature: Signature { result.count(group => group.signature == signature) <= 1 }
+
   var by_signature = Map<Signature, Group>()
   for index, message in messages {
     invariant every key, group in by_signature {

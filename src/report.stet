@@ -43,6 +43,8 @@ pub fn current_group(walk: Walkthrough) -> Text {
 
 // Lists the groups that one answer marked as blockers.
 pub fn marking(entries: [Entry]) -> Text {
+  claim result == "\nMarked " + amount(entries) + ":\n" + listing(entries).join("\n")
+
   "\nMarked {amount(entries)}:\n{listing(entries).join("\n")}"
 }
 

@@ -31,6 +31,11 @@ fn with_additions(contents: [u8], walk: Walkthrough) -> List<u8> {
     }
   }
 
+  // No blocker is added twice, or added though it was loaded.
+  claim every blocker in walk.marked {
+    walk.marked.count(each => each == blocker) == 1 and not walk.earlier.blockers.has(blocker)
+  }
+
   accepted = walk.accepted.map(each => Item.rule(each.rule))
   rules.append(contents, accepted + walk.marked.map(blocker => Item.blocker(blocker)))
 }

@@ -28,6 +28,7 @@ pub fn run(edit walk: Walkthrough) {
   // Each decision is about the latest group that was printed.
   claim before Walkthrough.skip(now) { is_on_screen(now) }
   claim before Walkthrough.mark_blocker(now) { is_on_screen(now) }
+  claim before Walkthrough.mark_everywhere(now) { is_on_screen(now) }
   claim before Walkthrough.accept(now, _) { is_on_screen(now) }
 
   // The rule that's accepted is the latest that was previewed, and nothing has been decided since.
@@ -47,6 +48,15 @@ pub fn run(edit walk: Walkthrough) {
 
 fn decide(edit walk: Walkthrough) {
   require not walk.is_finished()
+
+  // What `everywhere` marked is listed, and nothing else is listed as marked.
+  claim after Walkthrough.mark_everywhere(_) returned marked {
+    any report.marking(listed) returned text { listed == marked and ask.show(text) called }
+  }
+
+  claim before report.marking(listed) {
+    last Walkthrough.mark_everywhere(_) returned marked and listed == marked
+  }
 
   choices = Action.all.map(action => Choice { word: action.name, meaning: action.meaning })
   match Action.all[ask.choose("What now?", choices)] {

@@ -37,11 +37,19 @@ pub type Walkthrough {
     if @earlier.blockers.has(entry.group.signature) { entry.status is :blocker }
   }
 
-  // The other groups that are blockers are just those that were marked in this run.
+  // No two groups have the same signature.
+  claim every signature: Signature {
+    @entries.count(entry => entry.group.signature == signature) <= 1
+  }
+
+  // `marked` has each of the other groups that are blockers once, and nothing else.
   claim every blocker: Signature {
-    @marked.has(blocker)
-      == (not @earlier.blockers.has(blocker)
-        and @entries.any(entry => entry.status is :blocker and entry.group.signature == blocker))
+    @marked.count(each => each == blocker)
+      == if @earlier.blockers.has(blocker) {
+        0
+      } else {
+        @entries.count(entry => entry.status is :blocker and entry.group.signature == blocker)
+      }
   }
 
   // A group is hidden exactly when a rule matches it, unless it's a saved blocker. So no rule
@@ -69,6 +77,10 @@ pub type Walkthrough {
   }
 
 pub fn Walkthrough.new(all: [Group], earlier: Saved) -> Walkthrough {
+  proved require every signature: Signature {
+    all.count(group => group.signature == signature) <= 1
+  }
+
   claim result.entries.map(entry => entry.group) == all
   claim result.earlier == earlier and result.accepted.is_empty()
   claim every entry in result.entries {
@@ -145,10 +157,36 @@ pub fn Walkthrough.mark_blocker(edit self) {
   @position = next_waiting(@entries, @position)
 }
 
+// The group has this code and message, in any file, and is neither hidden nor a blocker.
+pub spec fn Entry.is_unmarked_copy_of(self, signature: Signature) -> Bool {
+  @status is not :hidden | :blocker
+    and @group.signature == Signature { ..signature, file: @group.signature.file }
+}
+
 // Marks the group on screen and the others with its code and message, and returns those that it
 // marked. A hidden group is left alone, since no saved rule may match a group that's marked.
 pub fn Walkthrough.mark_everywhere(edit self) -> List<Entry> {
   require not @is_finished()
+
+  // It marks every group that's shown and is the same error, and leaves all else as it was.
+  spec on_screen = (old self).current().signature
+  claim @accepted == old @accepted
+  claim every index, was in old @entries {
+    @entries[index].status == if was.is_unmarked_copy_of(on_screen) { :blocker } else { was.status }
+  }
+
+  // It never marks a group whose code or message differs from the one on screen.
+  claim every entry in result {
+    entry.group.signature.code == on_screen.code
+      and entry.group.signature.message == on_screen.message
+  }
+
+  // It returns just the groups that it marked, in their order, and they're saved in that order.
+  claim result
+    == (old @entries)
+      .filter(was => was.is_unmarked_copy_of(on_screen))
+      .map(was => Entry { ..was, status: :blocker })
+  claim @marked == old @marked + result.map(entry => entry.group.signature)
 
   shown = @current().signature
   var found = List<Entry>()
@@ -158,10 +196,10 @@ pub fn Walkthrough.mark_everywhere(edit self) -> List<Entry> {
         and entry.group.signature.message == shown.message {
       entry.status = :blocker
       found.push(entry)
+      @marked.push(entry.group.signature)
     }
   }
 
-  @marked += found.map(entry => entry.group.signature)
   @position = next_waiting(@entries, @position)
   found
 }
