@@ -2,9 +2,9 @@
 
 After a large build fails, `triage` merges its repeated compiler, linker and linter messages into
 groups, by file, code and normalized message, and steps through them. At each group you can **skip**
-it, mark it as a **blocker**, or write an ignore **rule** in your editor. You see what a rule would
-hide before you accept it. At the end you get a summary, and the rules and blockers are saved for
-the next build. With `--check`, it tells CI whether a build is clean.
+it, mark it as a **blocker**, mark it **everywhere**, or write an ignore **rule** in your editor.
+You see what a rule would hide before you accept it. At the end you get a summary, and the rules and
+blockers are saved for the next build. With `--check`, it tells CI whether a build is clean.
 
 ## Running it
 `stet build` writes the program to tmp/main. Put that on your PATH as `triage`. Then, in your
@@ -28,6 +28,21 @@ next:
 
 A walkthrough exits with 0 even if there are blockers, with 2 if an option is wrong, an input can't
 be read or the output can't be printed, and with 3 if the rules or blockers can't be saved.
+
+## Marking an error everywhere
+`everywhere` marks as blockers the group on screen and the log's other groups that have exactly its
+code and normalized message, whatever their file or severity. That includes groups that you skipped,
+and one with no file. It doesn't ask you to confirm, and lists what it marked:
+
+    Marked 2 groups (3 messages):
+      2 x src/a.c: error: 'struct point' has no member named 'z'
+      1 x src/b.c: error: 'struct point' has no member named 'z'
+
+- It leaves out a group that's already a blocker.
+- It leaves out a group that a rule hides, since a saved rule mustn't match a blocker. To mark that
+  one, delete its rule and run again.
+- Each marked group is an ordinary [blocker](#saved-blockers), and is saved with its own file. So if
+  a later build has the error in a new file, you're asked about it.
 
 ## Checking a build
     triage build.log --check
@@ -160,13 +175,17 @@ memory, and a panic would lose that run's rules and blockers.
   with the numbers of groups and messages that accepting it hides, and a line for each of those
   groups and for no other. Accepting it changes no other group. What a refused rule's preview says
   is only tested.
-- **Skipping and marking** change the latest group that was printed, and leave every other group and
+- **`skip` and `blocker`** change the latest group that was printed, and leave every other group and
   all the rules as they were. That your answer picks the right action is only tested.
+- **`everywhere`** marks exactly the groups that have the code and message of the latest group that
+  was printed, and are neither hidden nor already blockers. It changes no other group and no rule.
+  It then prints their numbers of groups and messages, and a line for each of them and for no other,
+  unless the output fails. They join the marked blockers at the end, in that order.
 - **The rules file.** Its text is read as just the rules and blockers that it spells, and is refused
   only if it's not in the format. Adding to it keeps every byte that it had. If it could be read
   before, it then reads back as all that it had, exactly the accepted rules in order, and exactly
-  the marked blockers. That takes for granted that a marked group's fields have no line break, and
-  no space at either end, which is only tested.
+  the marked blockers, once each and in the order of marking. That takes for granted that a marked
+  group's fields have no line break, and no space at either end, which is only tested.
 - **Saving.** However a walkthrough returns, its rules and blockers are then passed on to be saved
   in the file that was loaded. If that fails, the exit code is 3, unless a signal ends the program.
   Reading and writing the file itself, and getting that far after a signal, is only tested.
@@ -183,9 +202,9 @@ memory, and a panic would lose that run's rules and blockers.
 - That prefixes and UTF-16 change nothing that you see, and that a project changes only `first:`.
   The lines from CI and MSBuild are hand-written and generated too.
 - The menus, the editor and the rest of what's printed. Whole runs on generated answers are compared
-  with a plain model: their previews, the saved file, and what the next run shows. So are several
-  builds in a row, with merges and deleted blockers: the file, the check, and the warning that a
-  rule matches blockers.
+  with a plain model: their previews, what `everywhere` lists, the saved file, and what the next run
+  shows. So are several builds in a row, with merges and deleted blockers: the file, the check, and
+  the warning that a rule matches blockers.
 - That accepted rules and marked blockers are saved after quitting, a signal or a closed output, and
   rules after a signal while nobody reads the output. That two runs keep each other's rules and
   blockers, and that a crash or a failing disk leaves the file whole.
@@ -193,4 +212,5 @@ memory, and a panic would lose that run's rules and blockers.
   excerpts add to that: a million in Ruff's `full` format take about three seconds and 650 MB. With
   prefixes and projects, in UTF-16, a million take about 550 MB. Each saved rule is tried on every
   group, so with that many groups 1,000 rules add about five seconds. Each is also tried on every
-  saved blocker. A check against 50,000 blockers and 200 rules takes about three seconds.
+  saved blocker. A check against 50,000 blockers and 200 rules takes about three seconds. Each
+  `everywhere` looks at every group, so 50,000 such answers take about twelve seconds in all.
