@@ -213,4 +213,4 @@ memory, and a panic would lose that run's rules and blockers.
   prefixes and projects, in UTF-16, a million take about 550 MB. Each saved rule is tried on every
   group, so with that many groups 1,000 rules add about five seconds. Each is also tried on every
   saved blocker. A check against 50,000 blockers and 200 rules takes about three seconds. Each
-  `everywhere` looks at every group, so 50,000 such answers take about twelve seconds in all.
+  `everywhere` looks at every group, so 50,000 such answers take about fifteen seconds in all.
