@@ -149,48 +149,49 @@ blocker counts once. To release one, delete its lines. The editor's draft takes 
   `a rule matches these blockers` on standard error.
 
 ## What's proved
-Each of these is about the calls that return. Nothing is proved about panics or running out of
-memory, and a panic would lose that run's rules and blockers.
+The proofs cover the rules below, but not these jobs that they rely on, which are only tested:
+
+- Finding the messages in a log, and normalizing them. A message that isn't found is in no count,
+  and can't fail a check. So a check that passes doesn't prove that the build did.
+- Turning your answer into the right action, including whether to accept or discard a rule.
+- Loading the rules file from disk, and writing the new text back to it.
+
+Nothing is proved about a panic or running out of memory. Either would lose that run's new rules and
+blockers.
 
 - **Counts.** Each group's count is the number of messages with its file, code and normalized
-  message, and every message is in exactly one group. The count, file, code and message that are
-  printed for a group are its own. Finding the messages in a log and normalizing them is only
-  tested.
+  message, and every message is in exactly one group. The group on screen is shown with its own
+  count, file, code and message.
 - **Patterns.** A rule matches a group exactly when each pattern fits all of its own field, as
-  [Rules](#rules) defines it. That leaves out one case, which is only tested: a pattern that has a
-  `?` in it, even as `\?`, against a field that isn't ASCII. The points below hold in that case
-  too, but for whatever the matcher answers.
-- **Blockers.** A group that's a saved blocker is a blocker for the whole run, and is never hidden
-  or asked about. An accepted rule matches the latest group that was printed. It matches no blocker
-  that was loaded at the start, in the log or not. No accepted or loaded rule matches a group that's
-  marked in that run. A draft that spells one rule is refused only if it would break one of those.
-  That the menu then offers to accept it is only tested.
-- **Hidden groups.** A group is hidden exactly when an accepted or loaded rule matches it and it
-  isn't a saved blocker. The summary prints the true numbers of all, hidden and shown groups, and
-  they add up.
+  [Rules](#rules) defines it. One case is only tested: a pattern with a `?` in it, even as `\?`,
+  against a field that isn't ASCII. A wrong match there would carry over to the rules below.
+- **Blockers.** A saved blocker stays a blocker for the whole run, and is never hidden or asked
+  about. No rule that was loaded or accepted matches a group that you mark in that run.
+- **New rules.** An accepted rule matches the group on screen. It matches no blocker that was loaded
+  at the start, even one that isn't in the log. A well-formed rule is refused only if it misses the
+  group on screen or matches a blocker.
+- **Previews.** A rule is accepted only if the latest preview was its own. That preview counts and
+  lists exactly the groups that accepting it hides, and accepting it changes no other group. What a
+  refused rule's preview says is only tested.
+- **Hidden groups.** A group is hidden exactly when a loaded or accepted rule matches it and it
+  isn't a saved blocker. The `Summary:` line has the true numbers of all, hidden and shown groups,
+  and they add up. The rest of the summary, and that it gets printed, is only tested.
 - **Checks.** With `--check`, nothing is asked or saved, and the exit code is 0 only if every group
-  is hidden. If the inputs can be read and the output printed, it's 0 in just that case, and
-  otherwise 1. What a check lists is only tested.
-- **Previews.** A rule is accepted only if the latest preview that was printed is its own. That ends
-  with the numbers of groups and messages that accepting it hides, and a line for each of those
-  groups and for no other. Accepting it changes no other group. What a refused rule's preview says
-  is only tested.
-- **`skip` and `blocker`** change the latest group that was printed, and leave every other group and
-  all the rules as they were. That your answer picks the right action is only tested.
-- **`everywhere`** marks exactly the groups that have the code and message of the latest group that
-  was printed, and are neither hidden nor already blockers. It changes no other group and no rule.
-  It then prints their numbers of groups and messages, and a line for each of them and for no other,
-  unless the output fails. They join the marked blockers at the end, in that order.
-- **The rules file.** Its text is read as just the rules and blockers that it spells, and is refused
-  only if it's not in the format. Adding to it keeps every byte that it had. If it could be read
-  before, it then reads back as all that it had, exactly the accepted rules in order, and exactly
-  the marked blockers, once each and in the order of marking. That takes for granted that a marked
-  group's fields have no line break, and no space at either end, which is only tested.
-- **Saving.** However a walkthrough returns, its rules and blockers are then passed on to be saved
-  in the file that was loaded. If that fails, the exit code is 3, unless a signal ends the program.
-  Reading and writing the file itself, and getting that far after a signal, is only tested.
+  is hidden. Unless reading or printing fails, it's 0 if they all are, and 1 if not.
+- **`skip` and `blocker`** change the group on screen, and no other group and no rule.
+- **`everywhere`** marks exactly the groups with the code and message on screen that are neither
+  hidden nor already blockers. It changes no other group and no rule. Unless printing fails, it
+  counts and lists exactly those groups. They follow the blockers that you marked earlier, in the
+  order listed.
+- **The rules file.** Its text is read as exactly the rules and blockers written in it, and is
+  refused only if it's not in the format. The new text to be saved keeps every byte of the old. If
+  the old had no mistake, the new reads back as all that it had, then the accepted rules, and then
+  each marked blocker once, all in order. That needs a blocker's fields to have no line break, and
+  no space at either end, which is only tested.
+- **Saving.** A walkthrough ends by trying to save its rules and blockers to the file that it
+  loaded. If that fails, the exit code is 3. What happens after a signal is only tested.
 - **No messages.** The warning about a log with no messages is given exactly when none were found in
-  it. Its words after "no messages found in", and that no other warning has them, are only tested.
+  it. Its full wording, and that no other warning looks like it, is only tested.
 
 ## What's only tested
 - A `?` against text that isn't ASCII, which is compared with a plain matcher on all short patterns
