@@ -81,3 +81,87 @@ Each was seen, and fits README.md and NOTES.md, but could hurt a user.
   as a blocker, the next build lists it under `Not in this log:`, and shows the error as unmarked.
 - **Should a run first check that it can save?** With `--rules no/dir/r`, every group is asked
   about, and only then does the save fail, with 3.
+
+## 2027-01-07, a second look
+Five more bugs: four in finding a log's messages, and one in normalizing them. None in rules,
+blockers, the editor or saving. The program is the same as above, so those three are still open.
+
+### What was tried
+- Real logs of `make -j`, lld, the assembler, linker scripts, `-flto`, `-fanalyzer`, C++ concepts,
+  cgo, `go test`, and Cargo in its short form and under `script`.
+- Logs joined with `cat`, in each encoding, and a build script's own colors. Names that aren't ASCII.
+- Whole words, capitals and stray letters at both menus. A dumb terminal, and one of 3 by 10 or of no
+  size.
+- An editor that's missing, or that deletes, empties or garbles its draft, and signals while it's
+  open. A missing `TMPDIR`.
+- A rules file that has another owner, or is a dangling link, a folder, a pipe or the log itself.
+- A log of 4.5 GB took 7 seconds, and 1,000 accepted rules over 50,000 groups took 5. Patterns with
+  40,000 stars, and texts of 1,000 lines, took under a second.
+
+### Bugs
+For 1, 2 and 3, the log begins with `util.c:1:17: warning: unused variable 'u' [-Wunused-variable]`.
+Where a check passes, a saved rule hides that, so there's no warning about a log with no messages.
+
+**1. A color that's ended by `tput sgr0` loses the next message, or changes its file.**
+- Input: under `TERM=xterm`, a build script runs `tput bold; echo Building; tput sgr0`, and then
+  rustc. `tput sgr0` prints `ESC ( B ESC [ m`, so the log goes on:
+
+      ESC(BESC[merror[E0425]: cannot find value `x` in this scope
+       --> m.rs:1:12
+
+- Right answer: an E0425 error in `m.rs`, as a terminal shows. README.md says that a line's colors
+  are removed. See also rule 7 of NOTES.md.
+- What it did: the error is in no group. In rustc's real log only `aborting due to 1 previous error`
+  was left, and without that line `--check` exits with 0. Before a line of GCC's or Go's, the same
+  bytes give the file `(Butil.c` or `(Ba.go`, and the rule for `util.c` no longer matches.
+
+**2. Joining logs that have byte order marks loses a message, or splits a group.**
+- Input: `cat a.log b.log > all.log`, where each is UTF-16 with its mark, as Windows PowerShell
+  writes, or each is UTF-8 with one. b.log is the two lines of rustc's above, with no colors.
+- Right answer: the warning and the error, and `--check` exits with 1, as it does for b.log alone.
+  The joined file is valid in its encoding, and rule 7 counts every finding once, under its own file.
+- What it did: `Summary: 1 group = 1 hidden + 0 shown`, exit code 0 and no warning. And
+  `cat a.log a.log` gives two groups of one message where one group of two is right. They look the
+  same on screen, since one's file begins with U+FEFF. If that line has CI's time, the time becomes
+  part of the file too.
+
+**3. A finding about a notebook in Ruff's `concise` format is lost, and a check passes.**
+- Input, hand-written since Ruff isn't at hand:
+
+      nb.ipynb:cell 1:1:8: F401 [*] `os` imported but unused
+
+- Right answer: an error, and `--check` exits with 1. README.md says that `concise` is read, and
+  leaves out notebooks only for `full`. The line has a source position, and its path has no space.
+- What it did: `Summary: 1 group = 1 hidden + 0 shown`, exit code 0 and no warning.
+
+**4. Different names are merged if their digits follow `$` or a letter that isn't ASCII.**
+- Input: GCC's log, in a UTF-8 locale, for `int f(void){ return 变量1 + 变量2 + a$1 + a$2; }`.
+- Right answer: four groups. NOTES.md says that messages that differ only in a name are separate
+  groups, and `x1` and `x2` are.
+- What it did: two groups, `'变量<n>' undeclared` and `'a$<n>' undeclared`. So one name can't be a
+  blocker while the other is ignored. rustc's `é1` and `é2` merge too, and `everywhere` on
+  `'é1' undeclared` in a.c also marked and saved `'é2' undeclared` in b.c.
+
+**5. MSVC's notes count as errors if they're labeled `message`.**
+- Input, hand-written in the form that MSBuild gives a note in Visual Studio 2019:
+
+      1>C:\p\a.cpp(7,3): error C2660: 'f': function does not take 1 arguments
+      1>C:\p\a.h(2,6): message : see declaration of 'f'
+
+- Right answer: 1 group, since NOTES.md says that notes aren't messages.
+- What it did: 2 groups, with `C:\p\a.h: error: message : see declaration of 'f'`.
+
+### For the owner to decide
+Each was seen, and fits README.md and NOTES.md, but could hurt a user.
+
+- **Should README.md tell users of `make -j` to add `-O`?** GNU ld writes a line in pieces, so other
+  jobs' messages land inside it. A real `make -k -j8` with 40 failing links had 4,840 messages, of
+  which 4,414 were found in one run and 4,607 in another, with no warning. Some get a file such as
+  `p4.ow6.c`. With `-O`, all were right.
+- **Should a menu take a letter that begins none of its answers?** On a terminal, `s` and Enter at
+  `And this rule?` accepts the rule and saves it, though the user may have meant to skip. At a group,
+  `d` marks a blocker, and `m` marks it everywhere. No answer can be undone within the run. From a
+  pipe, `s` and `d` there are asked again.
+- **Should a log that mixes UTF-8 and UTF-16 get a warning?** Windows PowerShell's `>>` makes one
+  when it adds to another tool's log. Only the first part is read, whichever it is. If rules hide
+  that part, a check exits with 0 and gives no warning.
