@@ -2109,3 +2109,85 @@ test "gold's messages merge under their source, whichever object and symbol they
       """
   })
 }
+
+// With this rule saved, a log's other messages decide a check, and losing them gives no warning.
+const unused_in_util = "file: util.c\ncode: -Wunused-variable\nmessage: unused variable '*'\n"
+
+test "make's own errors fail a check" with scenarios {
+  with_tool(() => {
+    write_file(".triage-ignore", unused_in_util)
+    write_file(
+      "log",
+      """
+        util.c:1:17: warning: unused variable 'u' [-Wunused-variable]
+        make[1]: Entering directory '/p/x'
+        Makefile:2: *** missing separator.  Stop.
+        make[1]: Leaving directory '/p/x'
+        make: *** [Makefile:3: x] Error 2
+        make[1]: *** No rule to make target 'a.c', needed by 'a.o'.
+        make[1]: Target 'all' not remade because of errors.
+        lib/GNUmakefile:14: *** X is not set.  Stop.
+        make[1]: *** docs: No such file or directory.  Stop.
+        rules.mk:7: *** missing separator.  Stop.
+        Makefile:9: *** missing separator.  Stop.
+
+        """,
+    )
+    expect run_command("log --check") == CommandResult {
+      exit_code: 1,
+      stdout: """
+        Found 6 groups (7 messages). Saved rules hide 1 group (1 message).
+
+        Summary: 6 groups = 1 hidden + 5 shown
+        Shown: 0 blockers, 0 skipped, 5 not reached
+        Not reached:
+          2 x Makefile: error: *** missing separator. Stop.
+            Makefile:2: *** missing separator.  Stop.
+          1 x make[1]: error: *** No rule to make target 'a.c', needed by 'a.o'.
+            make[1]: *** No rule to make target 'a.c', needed by 'a.o'.
+          1 x lib/GNUmakefile: error: *** X is not set. Stop.
+            lib/GNUmakefile:14: *** X is not set.  Stop.
+          1 x make[1]: error: *** docs: No such file or directory. Stop.
+            make[1]: *** docs: No such file or directory.  Stop.
+          1 x rules.mk: error: *** missing separator. Stop.
+            rules.mk:7: *** missing separator.  Stop.
+
+        """,
+    }
+  })
+}
+
+test "a check passes over lines that only look like make's or Go's errors" with scenarios {
+  with_tool(() => {
+    write_file(".triage-ignore", unused_in_util)
+    write_file(
+      "log",
+      """
+        util.c:1:17: warning: unused variable 'u' [-Wunused-variable]
+        12:30:45: started
+        localhost:8080: listening
+        Makefile:5: building for x86
+        make: *** [Makefile:2: all] Error 1
+        make[2]: *** Waiting for unfinished jobs....
+        make: *** Deleting file 'a.o'
+            Makefile:2: *** missing separator.  Stop.
+        the log says: *** all is well.  Stop.
+        go: downloading ex/c v1.2.0
+        package ex/a
+        \timports ex/b from a.go
+            4 | // imports ex/a from b.go: import cycle not allowed
+
+        """,
+    )
+    expect run_command("log --check") == CommandResult {
+      exit_code: 0,
+      stdout: """
+        Found 1 group (1 message). Saved rules hide 1 group (1 message).
+
+        Summary: 1 group = 1 hidden + 0 shown
+        Shown: 0 blockers, 0 skipped, 0 not reached
+
+        """,
+    }
+  })
+}
