@@ -164,6 +164,19 @@ data Coded {
   is_spaced: Bool,
 }
 
+// make names itself, or the makefile that it was reading.
+table Maker | printed: Str         | file: Str {
+  top       | "make"               | "make"
+  nested    | "gmake[12]"          | "gmake[12]"
+  windows   | `C:\bin\make.exe`    | `C:\bin\make.exe`
+  makefile  | "Makefile:2"         | "Makefile"
+  dotted    | "./x/../Makefile:14" | "Makefile"
+  included  | "lib/rules.mk:7"     | "lib/rules.mk"
+}
+
+// Under -k, make doesn't stop at a missing rule.
+type MakeTrouble = stops | has_no_rule | stops_with_no_rule
+
 type Output =
   | gcc(Stem, Finding, Severity)
   | ld(Linker, LinkSite, Finding, Severity)
@@ -174,6 +187,7 @@ type Output =
   | eslint(Stem, List<Row>)
   | ruff(Lint)
   | one_line(Lint)
+  | make(Maker, MakeTrouble, Finding)
 
 // The lines of a log, and the messages that they hold.
 data Sample { lines: List<Text> = [], expected: List<Message> = [] }
@@ -289,6 +303,20 @@ fn Sample.add_one_line(edit self, lint: Lint) {
   @expected.push(lint.message())
 }
 
+fn Sample.add_make(edit self, maker: Maker, trouble: MakeTrouble, finding: Finding) {
+  said = finding.text()
+  text = match trouble {
+    :stops => "*** {said}.  Stop."
+    :has_no_rule => "*** No rule to make target '{said}', needed by 'a.o'."
+    :stops_with_no_rule => "*** No rule to make target '{said}'.  Stop."
+  }
+
+  line = "{maker.printed}: {text}"
+  @lines += ["make[1]: Entering directory '/p'", line, "make: *** [Makefile:3: {said}] Error 2"]
+  @lines += ["make: *** Waiting for unfinished jobs....", "make: Target 'all' not remade."]
+  @expected.push(Message { file: maker.file, code: "", text, severity: :error, line })
+}
+
 table Time  | text: Str {
   seconds   | "2027-01-07T15:07:02Z"
   fraction  | "2027-01-07T15:07:00.0047514Z"
@@ -329,6 +357,7 @@ test "every finding is read once, with its own file and code, whatever tools sha
       :eslint(stem, rows) => sample.add_eslint(stem, rows)
       :ruff(lint) => sample.add_ruff(lint)
       :one_line(lint) => sample.add_one_line(lint)
+      :make(maker, trouble, finding) => sample.add_make(maker, trouble, finding)
     }
   }
 
@@ -386,6 +415,7 @@ test "a project after any tool's message changes only the line that's shown for 
     ("E501 {text}", " --> a.py:3:9"),
     ("error[E0308]: {text}", " --> a.rs:3:9"),
     ("  3:9  error  {text}  semi", ""),
+    ("Makefile:3: *** {text}.  Stop.", ""),
   )
   [plain] = build_log.messages("{line}\n{below}") else panic("the line is one message")
   expect build_log.messages("{line}{project.ending}\n{below}")
