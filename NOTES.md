@@ -30,8 +30,8 @@
 - A message is an error or a warning, with or without a place. Notes, source excerpts and make's
   reports of failed commands aren't messages. A line with a source position but no label, as Go
   prints, is an error.
-- make's own warnings and errors are shown if they have a compiler's form, as `make: warning: …` and
-  `rules.mk:1: *** missing separator` do.
+- make's warnings and its other errors are shown if they have a compiler's form, as
+  `make: warning: …` and `rules.mk:1: *** missing separator` do.
 - A message has to begin what's left of its line after the prefixes. An indented line counts only if
   it has both a position and a label, as ESLint's rows do.
 - A time is known by its shape, so its date needn't exist. A tab isn't a space in a prefix.

@@ -13,9 +13,10 @@ project's folder:
     make -k > build.log 2>&1
     triage build.log
 
-It reads the plain-text messages of GCC, Clang, GNU ld, gold, lld, rustc, Go, MSVC and tsc, and of
-the linters below. One log may mix them all. It can't read `tsc --pretty`. Your editor is the one in
-`VISUAL` or `EDITOR`. Rules and blockers are kept in `.triage-ignore`, or the file after `--rules`.
+It reads the plain-text messages of GCC, Clang, GNU ld, gold, lld, rustc, Go, MSVC, tsc and make,
+and of the linters below. One log may mix them all. It can't read `tsc --pretty`. Your editor is the
+one in `VISUAL` or `EDITOR`. Rules and blockers are kept in `.triage-ignore`, or the file after
+`--rules`.
 
 If a log has no messages, as after a clean build or without `2>&1`, a warning on standard error says
 so. That doesn't change the exit code.
@@ -74,6 +75,14 @@ become part of the file.
 
 MSBuild also ends a message with its project, as in ` [C:\p\app.vcxproj]`. A text that ends in
 `.vcxproj]` is dropped from its last ` [`, though `first:` keeps that part.
+
+## make
+    Makefile:2: *** missing separator.  Stop.
+    make[1]: *** No rule to make target 'a.c', needed by 'a.o'.
+
+An unindented `NAME: *** TEXT` or `NAME:LINE: *** TEXT`, with no space in NAME, is an error if TEXT
+ends with `Stop.` or begins with `No rule to make target`. Its file is NAME, and its message keeps
+the `*** `. A report of a failed command, such as `make: *** [all] Error 2`, isn't a message.
 
 ## gold
 Where a label follows OBJECT:SOURCE:NAME, and OBJECT ends in `.o` or `.o)`, the file is SOURCE:

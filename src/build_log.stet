@@ -30,9 +30,10 @@ pub fn messages(log: Str) -> List<Message> {
     is_in_help = line.starts_with("help: ") or (is_in_help and is_part_of_suggestion(line))
     place_below = if lines.get(index + 1) is some(below) { arrow_place(below) } else { none }
 
-    // A linter's text can look like a compiler's message, so its forms are tried first.
+    // The text of any of these forms can look like a compiler's message, so they're tried first.
     parsed = eslint_message(line, heading)
       else ruff_message(line, place_below)
+      else make_message(line)
       else parse_line(line, heading, place_below)
     if parsed is some(each) and not is_in_help { found.push(each) }
     if not line.is_empty() and not line.starts_with(" ") { heading = line.trim() }
@@ -157,6 +158,19 @@ fn split_python_code(file: Str, body: Str) -> (Label, Str)? {
 fn is_python_code(word: Str) -> Bool {
   number = word.trim_start_chars(capitals)
   word == "invalid-syntax" or (3 <= number.size < word.size and is_number(number))
+}
+
+// Reads "make: *** text" or "Makefile:2: *** text", unless it only reports that a command failed.
+fn make_message(line: Str) -> Message? {
+  (place, rest) = line.cut(' ')
+  body = try rest
+  if not body.starts_with("*** ") { return none }
+
+  name = split_position(try place.strip_suffix(":")).0
+  text = without_project(body.trim())
+  is_error = text.ends_with("Stop.") or text.starts_with("*** No rule to make target")
+  if not is_error or name.is_empty() or name.has('|') { return none }
+  message(line, name, unlabeled, body.trim())
 }
 
 fn parse_line(line: Str, heading: Str, place_below: Str?) -> Message? {

@@ -208,6 +208,25 @@ test "MSVC's messages about its options are found, and it may put a space before
   ]
 }
 
+test "a line that's nearly one of make's errors isn't a message" {
+  line = each(
+    " make: *** indented.  Stop.",
+    "my make: *** a space.  Stop.",
+    ": *** no name.  Stop.",
+    "web|make: *** a prefix.  Stop.",
+    "make *** no colon.  Stop.",
+    "make: no stars.  Stop.",
+    "make: ***joined.  Stop.",
+    "make: *** Stop. is not last",
+    "make: *** [No rule to make target] Error 1",
+  )
+  expect found(line) == []
+}
+
+expect found("make: *** x.  Stop. ") == ["error|make||*** x.  Stop."]
+expect found("rules.mk:1: *** missing separator") == ["error|rules.mk||*** missing separator"]
+expect found("Makefile:3: warning: overriding recipe") == ["warning|Makefile||overriding recipe"]
+
 test "a label is still a label if no text follows it" {
   expect found("e.c:1:21: warning: \ne.c:2:1: note: ") == ["warning|e.c||"]
   expect found("error:") == []  // Old versions of Clang quote a goto's label like this.
