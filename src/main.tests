@@ -2191,3 +2191,37 @@ test "a check passes over lines that only look like make's or Go's errors" with 
     }
   })
 }
+
+test "a linter's findings in a script with no extension fail a check" with scenarios {
+  with_tool(() => {
+    write_file(".triage-ignore", "file: *\ncode: E501\nmessage: *\n")
+    write_file(
+      "log",
+      """
+        bin/deploy:3:1: F821 undefined name 'x'
+        ./bin/deploy:9:5: F821 undefined name 'x'
+        manage:10:80: E501 line too long (88 > 79 characters)
+        v1.2/run:3:0: W0611: Unused import os (unused-import)
+        a.go:3:6: SHA256 redeclared in this block
+
+        """,
+    )
+    expect run_command("log --check") == CommandResult {
+      exit_code: 1,
+      stdout: """
+        Found 4 groups (5 messages). Saved rules hide 1 group (1 message).
+
+        Summary: 4 groups = 1 hidden + 3 shown
+        Shown: 0 blockers, 0 skipped, 3 not reached
+        Not reached:
+          2 x bin/deploy: error: undefined name 'x' [F821]
+            bin/deploy:3:1: F821 undefined name 'x'
+          1 x v1.2/run: error: Unused import os (unused-import) [W0611]
+            v1.2/run:3:0: W0611: Unused import os (unused-import)
+          1 x a.go: error: SHA256 redeclared in this block
+            a.go:3:6: SHA256 redeclared in this block
+
+        """,
+    }
+  })
+}
