@@ -25,6 +25,9 @@ table Stem | printed: Str       | file: Str {
   help     | "help center/a1"   | "help center/a1"
   numbered | "1 - intro/a"      | "1 - intro/a"
   brackets | "app/(shop)/[id]"  | "app/(shop)/[id]"
+  bare     | "manage"           | "manage"
+  version  | `v1.2\run`         | `v1.2\run`
+  foreign  | "bin/部署"         | "bin/部署"
 }
 
 table EslintRule | code: Str {
@@ -51,21 +54,25 @@ fn Finding.text(self) -> Text {
 data Row { finding: Finding, severity: Severity, rule: EslintRule, padding: Padding }
 type Padding = Int where 2 <= it <= 5
 
+// What follows a stem in the path of a Python file.
+table PythonEnding | text: Str {
+  module           | ".py"
+  stub             | ".pyi"
+  script           | ""
+  numbered_script  | "-2"
+}
+
 // A Python linter's finding, and the marks that may follow its code.
 data Lint {
   stem: Stem,
-  is_stub: Bool,
+  ending: PythonEnding,
   finding: Finding,
   code: PythonCode,
   has_colon: Bool,
   is_fixable: Bool,
 }
 
-fn Lint.extension(self) -> Str {
-  if @is_stub { ".pyi" } else { ".py" }
-}
-
-fn Lint.place(self) -> Text { "{@stem.printed}{@extension()}:{@finding.position()}" }
+fn Lint.place(self) -> Text { "{@stem.printed}{@ending.text}:{@finding.position()}" }
 
 fn Lint.headline(self) -> Text {
   colon = if @has_colon { ":" } else { "" }
@@ -75,7 +82,7 @@ fn Lint.headline(self) -> Text {
 
 fn Lint.message(self) -> Message {
   Message {
-    file: "{@stem.file}{@extension()}",
+    file: "{@stem.file}{@ending.text}",
     code: @code.text,
     text: @finding.text(),
     severity: :error,
