@@ -29,7 +29,7 @@
 ## Other rules
 - A message is an error or a warning, with or without a place. Notes, source excerpts and make's
   reports of failed commands aren't messages. A line with a source position but no label, as Go
-  prints, is an error.
+  prints, is an error if its path has a dot.
 - make's warnings and its other errors are shown if they have a compiler's form, as
   `make: warning: …` and `rules.mk:1: *** missing separator` do.
 - A message has to begin what's left of its line after the prefixes. An indented line counts only if
@@ -40,6 +40,7 @@
   other text, only the first line is read.
 - An unlabeled line whose path has a space is a message only if it's GNU ld's, has a Python linter's
   code, or has a line and a column in a `.go` file.
+- The letter in a script's name may be of any alphabet.
 - A message that names no source file is filed under its tool, as in `collect2`, or under no file.
   GNU ld's may be filed under an object, if that's given with a position or before a label.
 - `.`, `..` and doubled separators in a file's path are resolved by spelling. A path with any `\` is

@@ -111,9 +111,11 @@ ones. The same finding in either of Ruff's and in Flake8's is one group.
     app/main.py:10:80: E501 line too long (88 > 79 characters)
     app/main.py:3:0: W0611: Unused import os (unused-import)
 
-- A code is the first word of an unlabeled message about a `.py` or `.pyi` file, and text has to
-  follow it. It's one or more capital letters and then three or more digits, or `invalid-syntax`.
-  A colon or `[*]` after it is dropped.
+- A code is the first word of an unlabeled message about a Python file, and text has to follow it.
+  It's one or more capital letters and then three or more digits, or `invalid-syntax`. A colon or
+  `[*]` after it is dropped.
+- A Python file ends in `.py` or `.pyi`, or its own name has a letter and no dot, as `bin/deploy`'s
+  does.
 - These messages have no label, so they're errors, whatever the code's letter.
 - A log can't always show what is a code, so no other first word is taken for one. Go's
   `a.go:3:6: SHA256 redeclared in this block` has none, and neither do rustc's and Clippy's lints.

@@ -1,5 +1,6 @@
 // Finds the compiler, linker and linter messages in a build's output.
 import printf
+import unicode
 import ./prefixes
 
 pub type Severity = error | warning
@@ -146,13 +147,20 @@ fn ruff_message(line: Str, place_below: Str?) -> Message? {
 // Splits "F401 [*] text" or "W0611: text" into a label with that code, and its text. In a message
 // about any other language, such a word may be a name, as in Go's "SHA256 redeclared".
 fn split_python_code(file: Str, body: Str) -> (Label, Str)? {
-  if not file.ends_with(".py") and not file.ends_with(".pyi") { return none }
+  if not may_be_python(file) { return none }
   (word, rest) = body.cut(' ')
   code = word.trim_suffix(":")
   said = try rest?.trim()
   text = if said.cut(' ') is ("[*]", after_mark) { after_mark else "" } else { said }
   if not is_python_code(code) or text.is_empty() { return none }
   (Label { severity: :error, code }, text)
+}
+
+// A script may have no extension. A name with no letter is likelier to be a time, as in "12:30:45".
+fn may_be_python(file: Str) -> Bool {
+  if file.ends_with(".py") or file.ends_with(".pyi") { return true }
+  name = file.split_in(separators).last() else return false
+  not name.has('.') and name.chars.any(unicode.is_letter)
 }
 
 fn is_python_code(word: Str) -> Bool {

@@ -280,7 +280,7 @@ test "Ruff's full form needs a code, a text, and a Python file on the next line"
   expect found("F401  [*]  unused\n--> a.py:1:1") == ["error|a.py|F401|unused"]
   expect found("F401 [*]x\n --> a.py:1:1") == ["error|a.py|F401|[*]x"]
   for line in without_codes { expect found("{line}\n --> a.py:1:1") == [] }
-  for file in ["a.rs", "a.pyx", "a.py/b", "happy"] {
+  for file in ["a.rs", "a.pyx", "a.py/b.c", "a.py/2", "a.happy"] {
     expect found("F401 unused\n --> {file}:1:1") == []
   }
 
@@ -294,7 +294,7 @@ test "a one-line message has a code only if that begins it, and it's about a Pyt
     expect found("a.py:1:1: {body}") == ["error|a.py||{body.trim()}"]
   }
 
-  for file in ["a.go", "a.pyx", "a.py/b"] {
+  for file in ["a.go", "a.pyx", "a.py/b.c", "a.py/2", `a.py\2`, "bin/.envrc"] {
     expect found("{file}:1:1: E501 long") == ["error|{file}||E501 long"]
   }
 
@@ -305,6 +305,13 @@ test "a one-line message has a code only if that begins it, and it's about a Pyt
 test "a code doesn't make a message of an excerpt, or of a line with no position" {
   start = each("  a.py:1:1", "7 | # a.py:1:1", "print(\"a.py:1:1", "a.py")
   expect found("{start}: E501 long") == []
+}
+
+test "a line about a file with no extension needs a code, and a letter in the file's own name" {
+  for body in without_codes { expect found("bin/deploy:1:1: {body}") == [] }
+  for place in ["12:30:45", "bin/2:1:1", "①:1:1", "  bin/deploy:1:1", "bin/deploy"] {
+    expect found("{place}: E501 long") == []
+  }
 }
 
 expect found("error 404.py:1:1: E501 long") == ["error|error 404.py|E501|long"]
