@@ -2225,3 +2225,45 @@ test "a linter's findings in a script with no extension fail a check" with scena
     }
   })
 }
+
+test "Go's import cycle and missing main fail a check" with scenarios {
+  with_tool(() => {
+    write_file(".triage-ignore", unused_in_util)
+    write_file(
+      "log",
+      """
+        util.c:1:17: warning: unused variable 'u' [-Wunused-variable]
+        package ex/a
+        \timports ex/b from a.go
+        \timports ex/a from b.go: import cycle not allowed
+        # ex/c
+        package ex/c
+        \timports ex/d from c_test.go
+        \timports ex/c from d.go: import cycle not allowed in test
+        FAIL\tex/c [setup failed]
+        # ex/cmd/x
+        runtime.main_main·f: function main is undeclared in the main package
+        # ex/cmd/y
+        runtime.main_main·f: function main is undeclared in the main package
+
+        """,
+    )
+    expect run_command("log --check") == CommandResult {
+      exit_code: 1,
+      stdout: """
+        Found 4 groups (5 messages). Saved rules hide 1 group (1 message).
+
+        Summary: 4 groups = 1 hidden + 3 shown
+        Shown: 0 blockers, 0 skipped, 3 not reached
+        Not reached:
+          1 x error: imports ex/a from b.go: import cycle not allowed
+            imports ex/a from b.go: import cycle not allowed
+          1 x error: imports ex/c from d.go: import cycle not allowed in test
+            imports ex/c from d.go: import cycle not allowed in test
+          2 x error: runtime.main_main·f: function main is undeclared in the main package
+            runtime.main_main·f: function main is undeclared in the main package
+
+        """,
+    }
+  })
+}
