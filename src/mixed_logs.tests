@@ -184,12 +184,22 @@ table Maker | printed: Str         | file: Str {
 // Under -k, make doesn't stop at a missing rule.
 type MakeTrouble = stops | has_no_rule | stops_with_no_rule
 
+// Go indents by a tab, which a log's viewer may have turned into spaces.
+table Indent | text: Str {
+  tab        | "\t"
+  spaces     | "        "
+}
+
+// Go's errors that have no position.
+type GoTrouble = no_main | cycle(Indent, Stem, Finding, Bool)
+
 type Output =
   | gcc(Stem, Finding, Severity)
   | ld(Linker, LinkSite, Finding, Severity)
   | gold(GoldSite, Finding, Severity)
   | msvc(Coded)
   | go(Stem, Finding)
+  | go_unplaced(GoTrouble)
   | rustc(Stem, Finding, Bool, List<Phrase?>)
   | eslint(Stem, List<Row>)
   | ruff(Lint)
@@ -259,6 +269,20 @@ fn Sample.add_go(edit self, stem: Stem, finding: Finding) {
   line = "{stem.printed}.go:{finding.position()}: {text}"
   @lines += ["# example.org/a", line]
   @expected.push(Message { file: "{stem.file}.go", code: "", text, severity: :error, line })
+}
+
+fn Sample.add_go_unplaced(edit self, trouble: GoTrouble) {
+  var text = "runtime.main_main·f: function main is undeclared in the main package"
+  match trouble {
+    :no_main => @lines += ["# ex/a", text]
+    :cycle(indent, stem, finding, is_in_test) => {
+      step = "imports {finding.text()} from {stem.printed}.go"
+      text = "{step}: import cycle not allowed{if is_in_test { " in test" } else { "" }}"
+      @lines += ["package ex/a", "{indent.text}imports ex/b from a.go", indent.text + text]
+    }
+  }
+
+  @expected.push(Message { file: "", code: "", text, severity: :error, line: text })
 }
 
 // A change that rustc or Ruff suggests to the source.
@@ -360,6 +384,7 @@ test "every finding is read once, with its own file and code, whatever tools sha
       :gold(site, finding, severity) => sample.add_gold(site, finding, severity)
       :msvc(coded) => sample.add_msvc(coded)
       :go(stem, finding) => sample.add_go(stem, finding)
+      :go_unplaced(trouble) => sample.add_go_unplaced(trouble)
       :rustc(stem, finding, has_code, above) => sample.add_rustc(stem, finding, has_code, above)
       :eslint(stem, rows) => sample.add_eslint(stem, rows)
       :ruff(lint) => sample.add_ruff(lint)
@@ -417,6 +442,8 @@ test "a project after any tool's message changes only the line that's shown for 
     ("a.cpp(3,9): warning C4244: {text}", ""),
     ("a.c:3:9: warning: {text} [-Wx]", ""),
     ("a.go:3:9: undefined {text}", ""),
+    ("\timports {text}: import cycle not allowed", ""),
+    ("runtime.main_main·f: function main is undeclared in the main package", ""),
     ("ld: a.c:3: cannot use {text}", ""),
     ("a.py:3:9: E501 {text}", ""),
     ("E501 {text}", " --> a.py:3:9"),
