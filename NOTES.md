@@ -33,7 +33,7 @@
 - make's warnings and its other errors are shown if they have a compiler's form, as
   `make: warning: …` and `rules.mk:1: *** missing separator` do.
 - A message has to begin what's left of its line after the prefixes. An indented line counts only if
-  it has both a position and a label, as ESLint's rows do.
+  it has both a position and a label, as ESLint's rows do, or ends Go's import cycle.
 - A time is known by its shape, so its date needn't exist. A tab isn't a space in a prefix.
 - MSBuild's project is dropped from any tool's message, before a code is looked for at its end.
 - If rustc gives a text of several lines and then its place, the lines are joined by spaces. Of any

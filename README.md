@@ -84,6 +84,13 @@ An unindented `NAME: *** TEXT` or `NAME:LINE: *** TEXT`, with no space in NAME, 
 ends with `Stop.` or begins with `No rule to make target`. Its file is NAME, and its message keeps
 the `*** `. A report of a failed command, such as `make: *** [all] Error 2`, isn't a message.
 
+## Go
+Two of Go's errors have no position, and are read with no file or code. The whole line is the text.
+
+- The indented line that begins `imports ` and ends `: import cycle not allowed`, with or without
+  ` in test` after it. The lines above it aren't messages.
+- `runtime.main_main·f: function main is undeclared in the main package`
+
 ## gold
 Where a label follows OBJECT:SOURCE:NAME, and OBJECT ends in `.o` or `.o)`, the file is SOURCE:
 

@@ -20,6 +20,7 @@ const code_starts = ascii_set(" [")
 const color_ends = ascii_set_where(c => c is '@'..='~')
 const digits = ascii_set("0123456789")
 const capitals = ascii_set_where(c => c is 'A'..='Z')
+const no_go_main = "runtime.main_main·f: function main is undeclared in the main package"
 
 pub fn messages(log: Str) -> List<Message> {
   lines = plain_lines(log)
@@ -35,6 +36,7 @@ pub fn messages(log: Str) -> List<Message> {
     parsed = eslint_message(line, heading)
       else ruff_message(line, place_below)
       else make_message(line)
+      else unplaced_go_message(line)
       else parse_line(line, heading, place_below)
     if parsed is some(each) and not is_in_help { found.push(each) }
     if not line.is_empty() and not line.starts_with(" ") { heading = line.trim() }
@@ -179,6 +181,18 @@ fn make_message(line: Str) -> Message? {
   is_error = text.ends_with("Stop.") or text.starts_with("*** No rule to make target")
   if not is_error or name.is_empty() or name.has('|') { return none }
   message(line, name, unlabeled, body.trim())
+}
+
+// Go gives no position for a missing main, or for an import cycle, whose last step is the message.
+fn unplaced_go_message(line: Str) -> Message? {
+  text = without_project(line.trim())
+  is_error = if line.starts_with(" ") { closes_import_cycle(text) } else { text == no_go_main }
+  if is_error { message(line, "", unlabeled, text) } else { none }
+}
+
+fn closes_import_cycle(step: Str) -> Bool {
+  step.starts_with("imports ")
+    and step.trim_suffix(" in test").ends_with(": import cycle not allowed")
 }
 
 fn parse_line(line: Str, heading: Str, place_below: Str?) -> Message? {

@@ -227,6 +227,19 @@ expect found("make: *** x.  Stop. ") == ["error|make||*** x.  Stop."]
 expect found("rules.mk:1: *** missing separator") == ["error|rules.mk||*** missing separator"]
 expect found("Makefile:3: warning: overriding recipe") == ["warning|Makefile||overriding recipe"]
 
+test "a line that's nearly one of Go's errors with no position isn't a message" {
+  line = each(
+    "imports ex/a from b.go: import cycle not allowed",
+    "\tex/a from b.go: import cycle not allowed",
+    "\timports ex/a from b.go import cycle not allowed",
+    "\timports ex/a from b.go: import cycle not allowed here",
+    "\timports ex/a from b.go in test",
+    "\truntime.main_main·f: function main is undeclared in the main package",
+    "runtime.main_main·f: relocation target main.main not defined",
+  )
+  expect found(line) == []
+}
+
 test "a label is still a label if no text follows it" {
   expect found("e.c:1:21: warning: \ne.c:2:1: note: ") == ["warning|e.c||"]
   expect found("error:") == []  // Old versions of Clang quote a goto's label like this.
