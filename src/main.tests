@@ -2267,3 +2267,43 @@ test "Go's import cycle and missing main fail a check" with scenarios {
     }
   })
 }
+
+test "a color that's ended by tput sgr0 loses no message, and changes no file" with scenarios {
+  with_tool(() => {
+    write_file(".triage-ignore", unused_in_util)
+    write_file(
+      "log",
+      """
+        \u{1b}[1mBuilding
+        \u{1b}(B\u{1b}[merror[E0425]: cannot find value `x` in this scope
+         --> m.rs:1:12
+        \u{1b}[1mBuilding
+        \u{1b}[m\u{f}error[E0425]: cannot find value `y` in this scope
+         --> m.rs:2:12
+        \u{1b}[1mCompiling
+        \u{1b}(B\u{1b}[mutil.c:1:17: warning: unused variable 'u' [-Wunused-variable]
+        \u{1b}[1mCompiling
+        \u{1b}[m\u{f}util.c:1:17: warning: unused variable 'u' [-Wunused-variable]
+        a.c:4:2: \u{1b}[31merror\u{1b}(B\u{1b}[m: 'n' \u{1b}[1mundeclared\u{1b}[m\u{f}
+
+        """,
+    )
+    expect run_command("log --check") == CommandResult {
+      exit_code: 1,
+      stdout: """
+        Found 4 groups (5 messages). Saved rules hide 1 group (2 messages).
+
+        Summary: 4 groups = 1 hidden + 3 shown
+        Shown: 0 blockers, 0 skipped, 3 not reached
+        Not reached:
+          1 x m.rs: error: cannot find value 'x' in this scope [E0425]
+            m.rs:1:12: error[E0425]: cannot find value `x` in this scope
+          1 x m.rs: error: cannot find value 'y' in this scope [E0425]
+            m.rs:2:12: error[E0425]: cannot find value `y` in this scope
+          1 x a.c: error: 'n' undeclared
+            a.c:4:2: error: 'n' undeclared
+
+        """,
+    }
+  })
+}
