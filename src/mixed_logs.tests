@@ -417,6 +417,8 @@ table Fragment | line: Str {
   function     | "ld: a.o: in function `main':"
   unlabeled    | "my a.c:7: undefined reference to `f'"
   indented     | " a.go:3:6: undefined: run"
+  stop         | "Makefile:2: *** missing separator.  Stop."
+  cycle        | "\timports ex/a from b.go: import cycle not allowed"
 }
 
 test "prefixes change nothing, whatever lines they're put before" (
@@ -425,6 +427,39 @@ test "prefixes change nothing, whatever lines they're put before" (
   plain = lines.map(((_, fragment)) => fragment.line)
   prefixed = lines.map(((prefix, fragment)) => prefix.before(fragment.line))
   expect build_log.messages(prefixed.join("\n")) == build_log.messages(plain.join("\n"))
+}
+
+// What `tput sgr0` prints, for the terminals where that's more than one color code.
+table Reset | text: Str {
+  xterm     | "\u{1b}(B\u{1b}[m"
+  tmux      | "\u{1b}[m\u{f}"
+  vt220     | "\u{1b}[m\u{1b}(B"
+  rxvt      | "\u{1b}[0m\u{f}"
+}
+
+// Puts the reset before one of the line's characters, or at its end.
+fn Reset.put_in(self, line: Str, position: u8) -> Text {
+  before = line.first_chars(position % (line.char_count() + 1))
+  before + @text + line[before.size..]
+}
+
+test "tput sgr0 changes nothing, wherever it is in whatever lines" (
+  lines: List<(Prefix, Fragment, Reset, u8)>,
+) {
+  plain = lines.map(((prefix, fragment, _, _)) => prefix.before(fragment.line))
+  colored = lines.map(((prefix, fragment, reset, position)) => {
+    reset.put_in(prefix.before(fragment.line), position)
+  })
+
+  expect build_log.messages(colored.join("\n")) == build_log.messages(plain.join("\n"))
+}
+
+test "a line of only tput sgr0 is as an empty one, between any two lines" {
+  (above, below) = (each(Fragment.all).line, each(Fragment.all).line)
+  for reset in Reset.all {
+    expect build_log.messages("{above}\n{reset.text}\n{below}")
+      == build_log.messages("{above}\n\n{below}")
+  }
 }
 
 table Project | ending: Str {
