@@ -64,6 +64,9 @@ own exit code too.
 A log that begins with a UTF-16 byte order mark, in either byte order, is read as UTF-16, which is
 what Windows PowerShell writes. Any other is read as UTF-8. What isn't valid becomes U+FFFD.
 
+Colors are removed from anywhere in a line, including what `tput sgr0` prints: `ESC ( B ESC [ m`
+under xterm, and `ESC [ m` and the byte 0x0F under tmux.
+
 After a line's colors, these prefixes are removed from its start, in this order, each at most once.
 What's left is read as the whole line, and is what `first:` shows. Any other prefix stays, and may
 become part of the file.

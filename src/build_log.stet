@@ -22,6 +22,14 @@ const digits = ascii_set("0123456789")
 const capitals = ascii_set_where(c => c is 'A'..='Z')
 const no_go_main = "runtime.main_main·f: function main is undeclared in the main package"
 
+// What `tput sgr0` prints under xterm, tmux, vt220 and rxvt. Each also resets the character set.
+const resets: List<Text> = [
+  "\u{1b}(B\u{1b}[m",
+  "\u{1b}[m\u{f}",
+  "\u{1b}[m\u{1b}(B",
+  "\u{1b}[0m\u{f}",
+]
+
 pub fn messages(log: Str) -> List<Message> {
   lines = plain_lines(log)
 
@@ -59,13 +67,22 @@ fn plain_lines(log: Str) -> List<Text> {
   var lines = List<Text>()
   for raw in log.split_in(line_breaks) {
     if raw.is_empty() { continue }  // This is for speed, since each CR LF gives one.
-    line = plain_text(raw)
-    if line.is_empty() and not is_only_colors(raw) { continue }
+    written = without_resets(raw)
+    line = plain_text(written)
+    if line.is_empty() and not is_only_colors(written) { continue }
     if arrow_place(line) is not none and not continues_text(line) { join_last_text(edit lines) }
     lines.push(line)
   }
 
   lines
+}
+
+// A script's reset lands on whichever line comes next, so even an empty one has to stay empty.
+fn without_resets(line: Str) -> Text {
+  var rest = "{line}"
+  if not line.has('\u{f}') and not line.contains("\u{1b}(") { return rest }  // This is for speed.
+  for reset in resets { rest = rest.replace(reset, "") }
+  rest
 }
 
 // Unlike an empty line, one of only colors separates its neighbors, with or without a prefix.

@@ -408,6 +408,9 @@ test "colors and links are removed, and other controls can't reach the terminal"
   expect found("{place} warning: a\tb\u{8} [{flag}]") == ["warning|a.c|-Wall|a b\u{fffd}"]
 }
 
+expect found("a.c:1: error: a\u{f}b (B\u{1b}(B\u{1b}[m\u{f}")
+  == ["error|a.c||a\u{fffd}b (B\u{fffd}"]
+
 test "whatever a line holds, its message is safe to print" (file: Text, text: Text) {
   log = each(
     "{file}:1: error: {text}",
