@@ -2307,3 +2307,34 @@ test "a color that's ended by tput sgr0 loses no message, and changes no file" w
     }
   })
 }
+
+test "a byte order mark on a later line loses no message, and splits no group" with scenarios {
+  with_tool(() => {
+    write_file(".triage-ignore", unused_in_util)
+    write_file(
+      "log",
+      """
+        \u{feff}util.c:1:17: warning: unused variable 'u' [-Wunused-variable]
+        \u{feff}error[E0425]: cannot find value `x` in this scope
+         --> m.rs:1:12
+        \u{feff}util.c:1:17: warning: unused variable 'u' [-Wunused-variable]
+        \u{feff}\u{feff}2027-01-07T15:07:00.0047514Z util.c:1:17: warning: unused variable 'u' [-Wunused-variable]
+        \u{feff}\u{1b}[1m2>\u{1b}[0mutil.c:1:17: warning: unused variable 'u' [-Wunused-variable]
+
+        """,
+    )
+    expect run_command("log --check") == CommandResult {
+      exit_code: 1,
+      stdout: """
+        Found 2 groups (5 messages). Saved rules hide 1 group (4 messages).
+
+        Summary: 2 groups = 1 hidden + 1 shown
+        Shown: 0 blockers, 0 skipped, 1 not reached
+        Not reached:
+          1 x m.rs: error: cannot find value 'x' in this scope [E0425]
+            m.rs:1:12: error[E0425]: cannot find value `x` in this scope
+
+        """,
+    }
+  })
+}
