@@ -2061,6 +2061,38 @@ test "any log gives the same run in UTF-16 as in UTF-8" (
   })
 }
 
+// A log of one line, or an empty one, which still has its mark.
+type LogPart = empty | gcc | rustc | timed
+
+test "logs that each have a byte order mark give the run of their texts, once they're joined" (
+  parts: List<LogPart>,
+  order: ByteOrder?,
+) with scenarios {
+  var plain = "", joined = List<u8>()
+  for part in parts {
+    text = match part {
+      :empty => ""
+      :gcc => "a.c:1:5: error: no\r\n"
+      :rustc => "error[E0425]: no\r\n"
+      :timed => "2027-01-07T15:07:00Z a.c:1:5: error: no\r\n"
+    }
+
+    plain.add(text)
+    joined += if order is some(bytes) {
+      utf16_file(text.to_utf16(), bytes)
+    } else {
+      concat(["\u{feff}", text])
+    }
+  }
+
+  with_tool(() => {
+    write_file("log", plain)
+    unmarked = run_command("log --check")
+    write_file("log", joined)
+    expect run_command("log --check") == unmarked
+  })
+}
+
 test "gold's messages merge under their source, whichever object and symbol they name"
     with scenarios {
   with_tool(() => {

@@ -454,12 +454,33 @@ test "tput sgr0 changes nothing, wherever it is in whatever lines" (
   expect build_log.messages(colored.join("\n")) == build_log.messages(plain.join("\n"))
 }
 
-test "a line of only tput sgr0 is as an empty one, between any two lines" {
+test "a line of only tput sgr0 or a byte order mark is as an empty one, between any two lines" {
   (above, below) = (each(Fragment.all).line, each(Fragment.all).line)
-  for reset in Reset.all {
-    expect build_log.messages("{above}\n{reset.text}\n{below}")
+  for blank in Reset.all.map(reset => reset.text) + ["\u{feff}"] {
+    expect build_log.messages("{above}\n{blank}\n{below}")
       == build_log.messages("{above}\n\n{below}")
   }
+}
+
+// What a joined log can have at a line's start, from the end of one part and the start of the next.
+type Seam = mark | reset(Reset)
+
+fn Seam.text(self) -> Str {
+  if self is :reset(reset) { reset.text } else { "\u{feff}" }
+}
+
+test "byte order marks change nothing, whatever lines they begin" (
+  lines: List<(List<Seam>, Bool, Prefix, Fragment)>,
+) {
+  var plain = "", marked = ""
+  for (seams, has_color, prefix, fragment) in lines {
+    line = "{if has_color { "\u{1b}[1m" } else { "" }}{prefix.before(fragment.line)}\r\n"
+    plain.add(line)
+    for seam in seams { marked.add(seam.text()) }
+    marked.add(line)
+  }
+
+  expect build_log.messages(marked) == build_log.messages(plain)
 }
 
 table Project | ending: Str {
