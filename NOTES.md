@@ -25,7 +25,8 @@
 10. A check changes nothing, and passes only if rules hide every group.
 11. `everywhere` never marks a group whose code or message differs from the one on screen.
 12. The groups that `everywhere` lists are exactly those that it marked, and each is saved once.
-13. Adding what `tput sgr0` prints, anywhere in a line, changes nothing that I see.
+13. Adding what `tput sgr0` prints anywhere in a line, or a byte order mark at any line's start,
+    changes nothing that I see.
 
 ## Other rules
 - A message is an error or a warning, with or without a place. Notes, source excerpts and make's
@@ -37,6 +38,8 @@
   it has both a position and a label, as ESLint's rows do, or ends Go's import cycle.
 - `tput sgr0` is removed in vt220's and rxvt's forms too: `ESC [ m ESC ( B`, and `ESC [ 0 m` and
   0x0F. A line of only that is as an empty one, but a line of only other colors parts its neighbors.
+- A byte order mark is still at a line's start after `tput sgr0`, but not after another color or a
+  prefix.
 - A time is known by its shape, so its date needn't exist. A tab isn't a space in a prefix.
 - MSBuild's project is dropped from any tool's message, before a code is looked for at its end.
 - If rustc gives a text of several lines and then its place, the lines are joined by spaces. Of any

@@ -62,7 +62,8 @@ own exit code too.
 
 ## Logs from CI and Windows
 A log that begins with a UTF-16 byte order mark, in either byte order, is read as UTF-16, which is
-what Windows PowerShell writes. Any other is read as UTF-8. What isn't valid becomes U+FFFD.
+what Windows PowerShell writes. Any other is read as UTF-8. What isn't valid becomes U+FFFD. Byte
+order marks are dropped from the start of every line, so `cat` can join logs of one encoding.
 
 Colors are removed from anywhere in a line, including what `tput sgr0` prints: `ESC ( B ESC [ m`
 under xterm, and `ESC [ m` and the byte 0x0F under tmux.

@@ -67,7 +67,10 @@ fn plain_lines(log: Str) -> List<Text> {
   var lines = List<Text>()
   for raw in log.split_in(line_breaks) {
     if raw.is_empty() { continue }  // This is for speed, since each CR LF gives one.
-    written = without_resets(raw)
+
+    // Where logs were joined, a reset may end one, and a byte order mark begin the next.
+    unreset = without_resets(raw)
+    written = without_byte_order_marks(unreset)
     line = plain_text(written)
     if line.is_empty() and not is_only_colors(written) { continue }
     if arrow_place(line) is not none and not continues_text(line) { join_last_text(edit lines) }
@@ -82,6 +85,13 @@ fn without_resets(line: Str) -> Text {
   var rest = "{line}"
   if not line.has('\u{f}') and not line.contains("\u{1b}(") { return rest }  // This is for speed.
   for reset in resets { rest = rest.replace(reset, "") }
+  rest
+}
+
+// An empty log still has its mark, so several can begin one line.
+fn without_byte_order_marks(line: Str) -> Str {
+  var rest = line
+  while rest.strip_prefix("\u{feff}") is some(after) { rest = after }
   rest
 }
 

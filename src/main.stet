@@ -52,8 +52,7 @@ fn report_error(exit_code: u8, message: Str) -> u8 {
 }
 
 fn read_log(path: Path) -> List<build_log.Message> {
-  text = encodings.decode(io.read(path))
-  build_log.messages(text.trim_prefix("\u{feff}"))
+  build_log.messages(encodings.decode(io.read(path)))
 }
 
 // Without this, a log that wasn't understood would look like a clean build's.

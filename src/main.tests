@@ -2370,3 +2370,101 @@ test "a byte order mark on a later line loses no message, and splits no group" w
     }
   })
 }
+
+test "make's and Go's errors are marked and hidden as any others, behind any prefix"
+    with scenarios {
+  scenarios.run(main, autostart: false, () => {
+    write_file(".triage-ignore", unused_in_util)
+    write_file(
+      "log",
+      """
+        \u{feff}2027-01-07T15:07:00Z util.c:1:17: warning: unused variable 'u' [-Wunused-variable]
+        \u{1b}(B\u{1b}[m2027-01-07T15:07:00Z make[1]: *** No rule to make target 'a.c', needed by 'a.o'.
+        2027-01-07T15:07:00Z package ex/a
+        2027-01-07T15:07:00Z \timports ex/b from a.go
+        2027-01-07T15:07:00Z \timports ex/a from b.go: import cycle not allowed
+        \u{feff}##[error]Makefile:2: *** X is not set.  Stop.
+
+        """,
+    )
+    expect run_command("log", input: "b\nb\nr\na\n") == CommandResult {
+      exit_code: 0,
+      stdout: """
+        Found 4 groups (4 messages). Saved rules hide 1 group (1 message).
+
+        Group 1 of 4: 1 error
+          file:    make[1]
+          code:    (none)
+          message: *** No rule to make target 'a.c', needed by 'a.o'.
+          first:   make[1]: *** No rule to make target 'a.c', needed by 'a.o'.
+        What now? [s]kip, [b]locker, [e]verywhere, [r]ule, [q]uit
+
+        Group 2 of 4: 1 error
+          file:    (none)
+          code:    (none)
+          message: imports ex/a from b.go: import cycle not allowed
+          first:   imports ex/a from b.go: import cycle not allowed
+        What now? [s]kip, [b]locker, [e]verywhere, [r]ule, [q]uit
+
+        Group 3 of 4: 1 error
+          file:    Makefile
+          code:    (none)
+          message: *** X is not set. Stop.
+          first:   Makefile:2: *** X is not set.  Stop.
+        What now? [s]kip, [b]locker, [e]verywhere, [r]ule, [q]uit
+        Set VISUAL or EDITOR to edit rules. This is the suggested one.
+
+        The rule
+          file: Makefile
+          code:
+          message: \\*\\*\\* X is not set. Stop.
+        would hide 1 group (1 message):
+          1 x Makefile: error: *** X is not set. Stop.
+        And this rule? [a]ccept, [r]evise, [d]iscard
+
+        Summary: 4 groups = 2 hidden + 2 shown
+        Shown: 2 blockers, 0 skipped, 0 not reached
+        Blockers:
+          1 x make[1]: error: *** No rule to make target 'a.c', needed by 'a.o'.
+          1 x error: imports ex/a from b.go: import cycle not allowed
+        New rule:
+          file: Makefile
+          code:
+          message: \\*\\*\\* X is not set. Stop.
+        Saved 1 rule to .triage-ignore
+        Saved 2 blockers to .triage-ignore
+
+        """,
+    }
+
+    write_file(
+      "log",
+      """
+        util.c:1:17: warning: unused variable 'u' [-Wunused-variable]
+        Makefile:5: *** X is not set.  Stop.
+        Makefile:6: *** Y is not set.  Stop.
+        make[1]: *** No rule to make target 'a.c', needed by 'a.o'.
+
+        """,
+    )
+    expect run_command("log --check") == CommandResult {
+      exit_code: 1,
+      stdout: """
+        Found 4 groups (4 messages). Saved rules hide 2 groups (2 messages).
+        Saved blockers: 1 in this log, 1 not in this log.
+
+        Summary: 4 groups = 2 hidden + 2 shown
+        Shown: 1 blocker, 0 skipped, 1 not reached
+        Blockers:
+          1 x make[1]: error: *** No rule to make target 'a.c', needed by 'a.o'.
+            make[1]: *** No rule to make target 'a.c', needed by 'a.o'.
+        Not reached:
+          1 x Makefile: error: *** Y is not set. Stop.
+            Makefile:6: *** Y is not set.  Stop.
+        Not in this log:
+          imports ex/a from b.go: import cycle not allowed
+
+        """,
+    }
+  })
+}
