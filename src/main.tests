@@ -327,6 +327,28 @@ test "on a terminal, a choice is made by its first letter or by the arrow keys" 
   })
 }
 
+test "on a terminal, a letter that's no answer marks no blocker" with scenarios {
+  with_tool(() => {
+    run = start_command("log", has_terminal: true)
+    press(run, "Group 1 of 3", each("d\r", "m\r"))
+    press(run, "Group 1 of 3", "q\r")
+    expect run.wait_for_exit(1m) == 0
+    expect read_file(".triage-ignore") is none
+    expect run.terminal_output().contains("Shown: 0 blockers, 0 skipped, 3 not reached")
+  })
+}
+
+test "on a terminal, a letter that's no answer accepts no rule" with scenarios {
+  with_tool(() => {
+    run = start_command("log", has_terminal: true)
+    press(run, "Group 1 of 3", "r\r")
+    press(run, "would hide 1 group", "s\r")
+    press(run, "would hide 1 group", "\u{3}")
+    expect run.wait_for_exit(1m) == 0
+    expect read_file(".triage-ignore") is none
+  })
+}
+
 test "if the output is piped, as to tee, the questions go with it and not to a menu"
     with scenarios {
   with_tool(() => {
