@@ -349,6 +349,69 @@ test "on a terminal, a letter that's no answer accepts no rule" with scenarios {
   })
 }
 
+// What might be typed is cut from these: the answers, what the menus say of them, and other text.
+table Wording | text: Str {
+  skip        | "skip: leave it shown"
+  blocker     | "blocker: keep rules from hiding it"
+  everywhere  | "everywhere: mark it as a blocker in every file"
+  rule        | "rule: write an ignore rule in your editor"
+  quit        | "quit: stop here"
+  accept      | "accept: hide these groups, and save the rule at the end"
+  revise      | "revise: open the rule in your editor again"
+  discard     | "discard: go back to the group"
+  gapped      | "blkr"
+  accented    | "áccept"
+  blank       | "  "
+}
+
+data Typed { wording: Wording, start: u8?, size: TypedSize, is_capital: Bool, is_padded: Bool }
+type TypedSize = Int where 1 <= it <= 12
+type TypedLines = List<Typed> where it.size <= 6
+
+// This is never empty, since Enter alone is an answer only on a terminal.
+fn Typed.text(self) -> Text {
+  whole = @wording.text
+  skipped = whole.first_chars((@start else 0) % whole.char_count())
+  part = whole[skipped.size..].first_chars(@size)
+  cased = if @is_capital { part.upper_ascii() } else { "{part}" }
+  if @is_padded { " {cased} " } else { cased }
+}
+
+// What a run's answers did: the groups and the previews that it showed, its summary and its file.
+fn outcome_of(printed: Str) -> (Int, Int, Text, Text) {
+  summary = printed.cut_last_text("Summary: ").1 else panic("the run printed no summary")
+  saved = read_file(".triage-ignore") else ""
+  (printed.count("Group "), printed.count("The rule"), summary.replace("\r", ""), saved)
+}
+
+fn expect_the_same_as_piped(lines: [Text]) {
+  with_tool(() => {
+    piped = outcome_of(run_command("log", input: lines.join("\n")).stdout)
+    empty_rules_file()
+    run = start_command("log", has_terminal: true)
+    for keys in lines.map(line => "{line}\r") + ["\u{4}"] {
+      if run.wait_for_exit(1s) is none { run.type_text(keys) }
+    }
+
+    expect run.wait_for_exit(1m) == 0
+    expect outcome_of(run.terminal_output()) == piped
+  })
+}
+
+test "any typed answers do on a terminal just what they do from a pipe" (
+  starts_at_rule: Bool,
+  lines: TypedLines,
+) with scenarios {
+  opening: List<Text> = if starts_at_rule { ["rule"] } else { [] }
+  expect_the_same_as_piped(opening + lines.map(line => line.text()))
+}
+
+test "at either menu, each letter does on a terminal just what it does from a pipe" with scenarios {
+  letter = "{Char(each(u8('a')..='z'))}"
+  opening: List<Text> = if each(false, true) { ["rule"] } else { [] }
+  expect_the_same_as_piped(opening + [letter])
+}
+
 test "if the output is piped, as to tee, the questions go with it and not to a menu"
     with scenarios {
   with_tool(() => {
