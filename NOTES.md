@@ -27,6 +27,7 @@
 12. The groups that `everywhere` lists are exactly those that it marked, and each is saved once.
 13. Adding what `tput sgr0` prints anywhere in a line, or a byte order mark at any line's start,
     changes nothing that I see.
+14. Typed text that begins no answer never accepts a rule or marks a blocker.
 
 ## Other rules
 - A message is an error or a warning, with or without a place. Notes, source excerpts and make's
@@ -72,6 +73,9 @@
   blockers so far. A closed pipe then ends it quietly, with 141, unless that save fails.
 - After a signal, a reader that has stalled holds up the summary for ten seconds at most. The file
   is saved before that.
+- Case, and spaces around typed text, don't count. Only spaces are no answer, even on a terminal.
+- On a terminal, text that picked nothing stays until a key other than Enter clears it. So a second
+  Enter picks nothing either, and the next answer can be typed at once.
 - Esc quits at a group, and discards at a rule. Groups that weren't reached count as shown.
 - The warning about a log with no messages comes first, so it's given even if the rules can't be
   read.

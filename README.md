@@ -21,9 +21,9 @@ one in `VISUAL` or `EDITOR`. Rules and blockers are kept in `.triage-ignore`, or
 If a log has no messages, as after a clean build or without `2>&1`, a warning on standard error says
 so. That doesn't change the exit code.
 
-On a terminal, choose with the arrow keys or a first letter, and then Enter. If the input or the
-output is a pipe or a file, each line of input is an answer, so this skips one group and marks the
-next:
+On a terminal, choose with the arrow keys or type the start of an answer's word, and then press
+Enter. Any other text picks nothing, and you're still asked. If the input or the output is a pipe or
+a file, each line of input is an answer, so this skips one group and marks the next:
 
     printf 'skip\nblocker\n' | triage build.log
 

@@ -3,13 +3,11 @@ import io
 import screen_io
 import system
 import terminal
-import extra/prompt
+import ./choices { Choice, begun_by, hints }
+import ./menu
 
 // The developer won't be answering any more.
 pub data Stopped {}
-
-// `word` is what to type. The words of one question begin with different letters.
-pub data Choice { word: Text, meaning: Text }
 
 // Prints a line, or fails, so that no answer is taken for something that wasn't shown.
 // Console.print would go on waiting for a stalled reader after a signal, and the rules would never
@@ -41,26 +39,17 @@ fn from_menu(question: Str, choices: [Choice]) -> Size {
     fail terminal.NoTerminal {}
   }
 
-  var menu = prompt.Menu.new(question, choices.map(choice => "{choice.word}: {choice.meaning}"))
-  picked = terminal.prompt(screen => with screen_io.ScreenIo = screen { menu.select() })
+  picked =
+    terminal.prompt(screen => with screen_io.ScreenIo = screen { menu.select(question, choices) })
+
   picked else choices.size - 1
 }
 
 fn from_lines(question: Str, choices: [Choice]) -> Size {
-  hints = choices.map(choice => "[{choice.word.first_chars(1)}]{choice.word[1..]}").join(", ")
   loop {
-    show("{question} {hints}")
-    answer = read_answer()
-    if choices.find_where(choice => not answer.is_empty() and choice.word.starts_with(answer))
-        is some(index) {
-      return index
-    }
-
-    for choice in choices { show("  {choice.word}: {choice.meaning}") }
+    show("{question} {hints(choices)}")
+    line = io.read_stdin_line(system.no_limit) else fail Stopped {}
+    if begun_by(line.utf8_lossy(), choices) is some(index) { return index }
+    for choice in choices { show("  {choice.line()}") }
   }
-}
-
-fn read_answer() -> Text {
-  line = io.read_stdin_line(system.no_limit) else fail Stopped {}
-  line.utf8_lossy().trim().lower_ascii()
 }

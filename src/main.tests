@@ -349,6 +349,49 @@ test "on a terminal, a letter that's no answer accepts no rule" with scenarios {
   })
 }
 
+test "on a terminal, refused text picks nothing until another key clears it" with scenarios {
+  (up, down, backspace) = ("\u{1b}[A", "\u{1b}[B", "\u{7f}")
+  (keys, picked) = each(
+    ("d\r\r\r", ""),
+    ("d{down}\r", ""),
+    ("d\rb\r", "blocker"),
+    ("d\r{backspace}\r", "skip"),
+    ("d\r{down}\r", "blocker"),
+    ("d{backspace}b\r", "blocker"),
+    ("{down}d\r", ""),
+    ("{down}s\r", "skip"),
+    ("s{down}\r", "skip"),
+    ("\u{1b}[200~d\n\u{1b}[201~\r", ""),
+    ("{up}{up}{up}{up}\r", "blocker"),
+    ("{down.repeat(5)}\r", "skip"),
+    ("\u{e}\u{e}\u{10}\r", "blocker"),
+  )
+  with_tool(() => {
+    run = start_command("log", has_terminal: true)
+    press(run, "Group 1 of 3", keys)
+    press(run, "Group 1 of 3", "\u{1b}")
+    expect run.wait_for_exit(1m) == 0
+    blockers = Int(picked == "blocker").with_noun("blocker", "blockers")
+    expect run.terminal_output().contains("Shown: {blockers}, {Int(picked == "skip")} skipped")
+  })
+}
+
+test "on a terminal, answers can be typed ahead, but an early Enter picks nothing" with scenarios {
+  (keys, counts) = each(
+    ("d\rb\rs\r", "1 blocker, 1 skipped"),
+    ("b\ns\n", "1 blocker, 1 skipped"),
+    ("b\r\r", "1 blocker, 0 skipped"),
+  )
+  with_tool(() => {
+    run = start_command("log", has_terminal: true)
+    press(run, "Group 1 of 3", keys)
+    expect run.wait_for_exit(1s) is none
+    run.type_text("q\r")
+    expect run.wait_for_exit(1m) == 0
+    expect run.terminal_output().contains("Shown: {counts}")
+  })
+}
+
 // What might be typed is cut from these: the answers, what the menus say of them, and other text.
 table Wording | text: Str {
   skip        | "skip: leave it shown"

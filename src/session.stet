@@ -1,5 +1,6 @@
 // The conversation with the developer, one group at a time.
-import ./ask { Choice }
+import ./ask
+import ./choices { Choice }
 import ./editor
 import ./report
 import ./rules { Rule }
