@@ -121,6 +121,7 @@ fn plain_text(line: Str) -> Text {
 
 // Removes the colors and links that a compiler writes for a terminal.
 fn without_colors(line: Str) -> Text {
+  if not line.has('\u{1b}') { return line }  // This is for speed.
   var plain = ""
   for index, piece in line.split('\u{1b}').list() {
     plain.add(if index == 0 { piece } else { after_escape(piece) })
