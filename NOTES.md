@@ -1,10 +1,7 @@
 # Notes
 
 ## Open questions
-- **Should `everywhere` mark a group that a rule hides?** The ticket asks for all the log's groups
-  with that code and message, but SPEC.md says that a saved rule matches no group marked as a
-  blocker (rule 3). So a hidden group stays hidden, and isn't counted, listed or saved, whether its
-  rule was loaded or accepted in this run. Marking it would mean dropping or overriding that rule.
+None.
 
 ## Rules that must always hold
 1. A group's count is the number of raw messages merged into it, and every message is in exactly
@@ -18,7 +15,7 @@
 6. The rules that I accepted and the blockers that I marked are saved. Saving loses no rule or
    blocker, even another run's, and changes nothing already in the file.
 7. Every finding in a form that README.md lists is counted exactly once, under its own file and
-   code, whatever other tools wrote to the same log.
+   code, whatever other tools wrote to the same log. So a check fails unless a rule hides it.
 8. Adding the prefixes that README.md lists to any lines of a log that has none, or saving it as
    UTF-16, changes nothing that I see.
 9. A log with no messages always gets a warning that says so, and no other log does.
@@ -57,7 +54,7 @@
   numbers.
 - Messages that differ only in a name are separate groups, so that one undefined symbol can be a
   blocker while another is ignored. One rule can still cover them all.
-- An error and a warning can share a group, which then counts as an error. A rule hides both.
+- An error and a warning can share a group, which then counts as an error.
 - Groups with errors come first, and otherwise they're in the log's order.
 - A hidden group isn't stepped through, and no answer marks it. A rule may hide a skipped group, and
   `everywhere` may mark one.

@@ -70,7 +70,7 @@ under xterm, and `ESC [ m` and the byte 0x0F under tmux.
 
 After a line's colors, these prefixes are removed from its start, in this order, each at most once.
 What's left is read as the whole line, and is what `first:` shows. Any other prefix stays, and may
-become part of the file.
+become part of the file, or [lose the message](#limits).
 
 1. A time such as `2027-01-07T15:07:00Z` or `2027-01-07T15:07:00.0047514Z`, bare or in square
    brackets. It has to end the line or be followed by a space, and that one space goes with it.
@@ -147,7 +147,8 @@ with `#` is a comment. Blank lines, and spaces around a line or a pattern, don't
 group again, delete its rule from the file.
 
 An old rule that spelled a prefix, MSBuild's project or gold's object may stop matching, so its
-groups are shown again. Take that part out of the rule.
+groups are shown again. Take that part out of the rule. The same goes for a rule or a blocker that
+has a piece of `tput sgr0` or a byte order mark in a field, or a script's code in its message.
 
 ## Saved blockers
 The blockers that you mark are added to the rules file, after that run's rules:
@@ -169,6 +170,22 @@ blocker counts once. To release one, delete its lines. The editor's draft takes 
 - A merge, a hand edit or another run may leave a rule in the file that matches a blocker. Then the
   blocker is still shown, and the rule still hides other groups. The run ends with the warning
   `a rule matches these blockers` on standard error.
+
+## Limits
+A message that isn't read can't fail a check. These aren't read:
+
+- Go's errors with no position, other than [the two above](#go).
+- Findings in notebooks.
+- The part of a log that's in a second encoding, as after PowerShell's `>>` adds to a UTF-8 log.
+- Lines that have a prefix with `: ` or `|` in it, such as `web:build: ` or `web-1  | `.
+
+And these can surprise you:
+
+- `make -j` needs `-O`. Without it, jobs write into each other's lines, and messages are lost.
+- make's folders aren't part of a file. Under a recursive make, `x/util.c` and `y/util.c` may both
+  be `util.c`, so that they share groups and rules.
+- A warning's rule also hides it as an error, as under `-Werror`.
+- Digits after `$` or a letter that isn't ASCII count as a number, so `a$1` and `a$2` share a group.
 
 ## What's proved
 The proofs cover the rules below, but not these jobs that they rely on, which are only tested:
@@ -222,8 +239,10 @@ blockers.
 - That each finding is read once, with its own file and code, in a log that mixes tools, and however
   its path is spelled. The linters' formats, and MSVC's, tsc's, Clang's and lld's, are tested on
   hand-written and generated lines only, and not on those tools' own output.
-- That prefixes and UTF-16 change nothing that you see, and that a project changes only `first:`.
-  The lines from CI and MSBuild are hand-written and generated too.
+- That prefixes, `tput sgr0`, byte order marks and UTF-16 change nothing that you see, and that a
+  project changes only `first:`. The lines from CI and MSBuild are hand-written and generated too.
+- That typed text picks the same answer on a terminal as from a pipe, or none. That's tried with
+  every letter at both menus, and with generated texts.
 - The menus, the editor and the rest of what's printed. Whole runs on generated answers are compared
   with a plain model: their previews, what `everywhere` lists, the saved file, and what the next run
   shows. So are several builds in a row, with merges and deleted blockers: the file, the check, and
