@@ -70,7 +70,7 @@ None.
   blockers so far. A closed pipe then ends it quietly, with 141, unless that save fails.
 - After a signal, a reader that has stalled holds up the summary for ten seconds at most. The file
   is saved before that.
-- Case, and spaces around typed text, don't count. Only spaces are no answer, even on a terminal.
+- Case, and spaces around typed text, don't count. Spaces alone are no answer, even on a terminal.
 - On a terminal, text that picked nothing stays until a key other than Enter clears it. So a second
   Enter picks nothing either, and the next answer can be typed at once.
 - Esc quits at a group, and discards at a rule. Groups that weren't reached count as shown.
