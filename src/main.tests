@@ -6,7 +6,7 @@ import server/scenarios {
   run_command, start_command, write_file,
 }
 
-const log = """
+pub const log = """
   gcc -c a.c
   a.c:3:9: warning: unused variable ‘x’ [-Wunused]
   a.c:1:5: error: ‘n’ undeclared
@@ -14,11 +14,11 @@ const log = """
   a.c:9:9: warning: unused variable ‘y’ [-Wunused]
   """
 
-const everything = "file: *\ncode: *\nmessage: *"
-const any_undeclared = "file: a.c\ncode:\nmessage: '*' undeclared\n"
+pub const everything = "file: *\ncode: *\nmessage: *"
+pub const any_undeclared = "file: a.c\ncode:\nmessage: '*' undeclared\n"
 pub const any_unused = "file: a.c\ncode: -Wunused\nmessage: unused variable '*'\n"
 pub const blocker_n = "blocker-file: a.c\nblocker-code:\nblocker-message: 'n' undeclared\n"
-const unused_y = "file: a.c\ncode: -Wunused\nmessage: *'y'"
+pub const unused_y = "file: a.c\ncode: -Wunused\nmessage: *'y'"
 
 // The editor copies each draft to "opened", and then saves the next of the texts in "edits". With
 // none left, it changes nothing. It exits with 1 after saving the text "crash", and stays open
@@ -39,7 +39,7 @@ fn fake_editor(_program: Str) -> u8 {
   }
 }
 
-fn plan_edits(texts: [Str]) { write_file("edits", texts.map(text => "{text};").join("")) }
+pub fn plan_edits(texts: [Str]) { write_file("edits", texts.map(text => "{text};").join("")) }
 
 pub fn with_tool(scene: fn()) {
   scenarios.run(
@@ -62,51 +62,6 @@ pub fn answer(words: Str) -> Text {
 // The next run starts with no saved rules or blockers.
 pub fn empty_rules_file() { write_file(".triage-ignore", "") }
 
-test "steps through the groups, and prints a summary" with scenarios {
-  with_tool(() => {
-    expect answer("b SKIP q") == """
-      Found 3 groups (4 messages).
-
-      Group 1 of 3: 1 error
-        file:    a.c
-        code:    (none)
-        message: 'n' undeclared
-        first:   a.c:1:5: error: ‘n’ undeclared
-      What now? [s]kip, [b]locker, [e]verywhere, [r]ule, [q]uit
-
-      Group 2 of 3: 2 warnings
-        file:    a.c
-        code:    -Wunused
-        message: unused variable 'x'
-        first:   a.c:3:9: warning: unused variable ‘x’ [-Wunused]
-      What now? [s]kip, [b]locker, [e]verywhere, [r]ule, [q]uit
-
-      Group 3 of 3: 1 warning
-        file:    a.c
-        code:    -Wunused
-        message: unused variable 'y'
-        first:   a.c:9:9: warning: unused variable ‘y’ [-Wunused]
-      What now? [s]kip, [b]locker, [e]verywhere, [r]ule, [q]uit
-
-      Summary: 3 groups = 0 hidden + 3 shown
-      Shown: 1 blocker, 1 skipped, 1 not reached
-      Blockers:
-        1 x a.c: error: 'n' undeclared
-      Saved 1 blocker to .triage-ignore
-
-      """
-  })
-}
-
-test "an unknown or blank answer is asked for again, and the end of input quits" with scenarios {
-  with_tool(() => {
-    printed = answer("skipper  s")
-    expect printed.count("  skip: leave it shown\n") == 2
-    expect printed.count("  everywhere: mark it as a blocker in every file\n") == 2
-    expect printed.contains("0 blockers, 1 skipped, 2 not reached")
-  })
-}
-
 test "a log needn't be UTF-8" with scenarios {
   with_tool(() => {
     write_file("log", concat(["\u{feff}a.c:1: error: caf", [0xe9]]))
@@ -114,139 +69,9 @@ test "a log needn't be UTF-8" with scenarios {
   })
 }
 
-fn no_messages_warning(name: Str) -> Text {
+pub fn no_messages_warning(name: Str) -> Text {
   "triage: warning: no messages found in {name}: it may lack standard error, "
     + "or be in a form that isn't read\n"
-}
-
-test "a log with no messages gets a warning, under the name that it was given by" with scenarios {
-  pretty_tsc = """
-    src/a.ts:3:7 - error TS2322: Type 'string' is not assignable to type 'number'.
-
-    Found 1 error in src/a.ts:3
-
-    """
-  name = each("build.log", "./my build.log")
-  with_tool(() => {
-    write_file(name.trim_prefix("./"), each("", pretty_tsc))
-    expect run_command("'{name}'") == CommandResult {
-      exit_code: 0,
-      stdout: """
-        Found 0 groups (0 messages).
-
-        Summary: 0 groups = 0 hidden + 0 shown
-        Shown: 0 blockers, 0 skipped, 0 not reached
-
-        """,
-      stderr: no_messages_warning(name),
-    }
-  })
-}
-
-test "a log with no messages gets its warning even if the rules can't be read" with scenarios {
-  with_tool(() => {
-    write_file("empty", "")
-    expect run_command("empty --rules log") == CommandResult {
-      exit_code: 2,
-      stderr: no_messages_warning("empty") + "triage: log: line 1: expected \"file:\"\n",
-    }
-  })
-}
-
-test "a missing log is reported" with scenarios {
-  with_tool(() => {
-    expect run_command("x")
-      == CommandResult { exit_code: 2, stderr: "triage: \"x\": no such file or folder\n" }
-  })
-}
-
-test "the editor opens with a suggestion, and what it would hide is shown" with scenarios {
-  with_tool(() => {
-    printed = answer("s r a")
-    expect read_file("opened") is some(draft) and draft.starts_with(any_unused)
-    expect printed.ends_with("""
-      The rule
-        file: a.c
-        code: -Wunused
-        message: unused variable '*'
-      would hide 2 groups (3 messages):
-        2 x a.c: warning: unused variable 'x' [-Wunused]
-        1 x a.c: warning: unused variable 'y' [-Wunused]
-      And this rule? [a]ccept, [r]evise, [d]iscard
-
-      Summary: 3 groups = 2 hidden + 1 shown
-      Shown: 0 blockers, 1 skipped, 0 not reached
-      New rule:
-        file: a.c
-        code: -Wunused
-        message: unused variable '*'
-      Saved 1 rule to .triage-ignore
-
-      """)
-  })
-}
-
-test "a bad rule is refused, and can't be accepted" with scenarios {
-  (text, reason) = each(
-    (everything, "it would hide these blockers:\n  1 x a.c: error: 'n' undeclared"),
-    (unused_y, "it doesn't match the group on screen."),
-    ("file: *\nmessage: *", "line 2: expected \"code:\""),
-    (blocker_n, "line 1: expected \"file:\""),
-    (any_unused + blocker_n, "line 4: expected \"file:\""),
-    ("# nothing", "expected one rule, but found 0."),
-    ("{everything}\n{everything}", "expected one rule, but found 2."),
-  )
-  with_tool(() => {
-    plan_edits([text])
-    printed = answer("b r accept d s s")
-    expect printed.contains("Refused: {reason}\nAnd this rule? [r]evise, [d]iscard\n")
-    expect printed.contains("0 hidden + 3 shown\nShown: 1 blocker, 2 skipped, 0 not reached")
-    expect read_file(".triage-ignore") == blocker_n
-  })
-}
-
-test "revising reopens the developer's own text" with scenarios {
-  with_tool(() => {
-    plan_edits([everything, "file: *\ncode: -W*\nmessage: *'x'"])
-    expect answer("b r r a s").contains("1 hidden + 2 shown\nShown: 1 blocker, 1 skipped")
-    expect read_file("opened") == everything
-  })
-}
-
-test "a rule that's discarded, or never answered for, hides nothing" with scenarios {
-  with_tool(() => {
-    expect answer(each("r d q", "r")).contains("0 hidden + 3 shown")
-  })
-}
-
-test "if the editor fails, the draft's place is told and the group is asked again" with scenarios {
-  with_tool(() => {
-    plan_edits(["crash"])
-    printed = answer("r b q")
-    expect printed.contains("The editor exited with code 1. Your draft is in ")
-    expect printed.contains("Blockers:\n  1 x a.c: error: 'n' undeclared")
-  })
-}
-
-test "with no editor, the suggestion can still be accepted" with scenarios {
-  with_tool(() => {
-    printed = run_command("EDITOR= log", input: "r\na\nq\n").stdout
-    expect printed.contains("Set VISUAL or EDITOR") and printed.contains("1 hidden + 2 shown")
-  })
-}
-
-test "saved rules hide their groups in the next run" with scenarios {
-  with_tool(() => {
-    _ = answer("r a r a")
-    expect read_file(".triage-ignore") == "{any_undeclared}\n{any_unused}"
-    expect answer("b") == """
-      Found 3 groups (4 messages). Saved rules hide 3 groups (4 messages).
-
-      Summary: 3 groups = 3 hidden + 0 shown
-      Shown: 0 blockers, 0 skipped, 0 not reached
-
-      """
-  })
 }
 
 test "a rule is added after what the file has, however the run ends" with scenarios {
@@ -256,14 +81,6 @@ test "a rule is added after what the file has, however the run ends" with scenar
     expect run_command("log --rules mine", input: each("r\na\nq\n", "r\na\n")).exit_code == 0
     expect read_file("mine") == "{before}\n\n{any_undeclared}"
     expect read_file(".triage-ignore") is none
-  })
-}
-
-test "a rules file that can't be read stops the run before it starts" with scenarios {
-  with_tool(() => {
-    expect run_command("log --rules log", input: "r\na\n")
-      == CommandResult { exit_code: 2, stderr: "triage: log: line 1: expected \"file:\"\n" }
-    expect read_file("log") == log
   })
 }
 
@@ -552,31 +369,6 @@ test "saved blockers keep their numbers, and are listed with the newly marked" w
       Saved 1 blocker to .triage-ignore
 
       """
-  })
-}
-
-test "a rule that matches saved blockers is refused, and the absent ones are listed last"
-    with scenarios {
-  saved = """
-    blocker-file: b.c
-    blocker-code: -Wunused
-    blocker-message: unused variable 'n'
-    blocker-file: b.c
-    blocker-code:
-    blocker-message: another
-    blocker-file: a.c
-    blocker-code: -Wunused
-    blocker-message: unused variable 'y'
-    """
-  here = "  1 x a.c: warning: unused variable 'y' [-Wunused]\n"
-  absent = "  b.c: unused variable 'n' [-Wunused]\n"
-  (pattern, listed) = each(("*", here + absent), ("*'y'", here), ("*'n'", absent))
-  with_tool(() => {
-    write_file(".triage-ignore", saved)
-    plan_edits(["file: *\ncode: -W*\nmessage: {pattern}"])
-    expect answer("s r accept d q")
-      .contains("Refused: it would hide these blockers:\n{listed}And this rule? [r]evise, [d]")
-    expect read_file(".triage-ignore") == saved
   })
 }
 
