@@ -1,9 +1,7 @@
 // These tests run the real main on a simulated machine.
 import tasks
-import unix
 import server/scenarios {
-  CommandResult, HostProcess, becomes_true, check_all_or_nothing, check_concurrent, read_file,
-  run_command, start_command, write_file,
+  CommandResult, HostProcess, becomes_true, read_file, run_command, start_command, write_file,
 }
 
 pub const log = """
@@ -74,51 +72,6 @@ pub fn no_messages_warning(name: Str) -> Text {
     + "or be in a form that isn't read\n"
 }
 
-test "a rule is added after what the file has, however the run ends" with scenarios {
-  before = "# Ask Ann first.\r\n{unused_y}"
-  with_tool(() => {
-    write_file("mine", before)
-    expect run_command("log --rules mine", input: each("r\na\nq\n", "r\na\n")).exit_code == 0
-    expect read_file("mine") == "{before}\n\n{any_undeclared}"
-    expect read_file(".triage-ignore") is none
-  })
-}
-
-test "rules that can't be saved are still printed" with scenarios {
-  with_tool(() => {
-    result = run_command("log --rules missing/mine", input: "r\na\n")
-    expect result.exit_code == 3 and result.stderr.contains("may not have been saved")
-    expect result.stdout.ends_with("New rule:\n  file: a.c\n  code:\n  message: '*' undeclared\n")
-  })
-}
-
-test "whatever fails, the file keeps its old rules, with or without the whole new one"
-    with scenarios {
-  with_tool(() => {
-    write_file(".triage-ignore", unused_y)
-
-    // A second run may find the rules that an interrupted one hadn't synced. It then has nothing to
-    // ask or save, and doesn't say that it saved anything.
-    check_all_or_nothing("EDITOR= log", input: "r\na\n", second_run_lasts: false)
-  })
-}
-
-test "two walkthroughs at once keep each other's rules" with scenarios {
-  with_tool(() => {
-    first = start_command("log")
-    second = start_command("log")
-    first.type_text("r\na\n")
-    second.type_text("s\nr\n")
-    expect becomes_true(1s, () => [first, second].all(run => run.stdout().contains("would hide")))
-    first.type_text("q\n")
-    second.type_text("a\n")
-    expect first.wait_for_exit(1m) == 0 and second.wait_for_exit(1m) == 0
-    expect read_file(".triage-ignore") is some(saved)
-      and saved.contains(any_undeclared)
-      and saved.contains(any_unused)
-  })
-}
-
 // Waits for the question that follows `shown`, and then types the keys.
 pub fn press(run: HostProcess, shown: Str, keys: Str) {
   expect becomes_true(1s, () => {
@@ -128,78 +81,6 @@ pub fn press(run: HostProcess, shown: Str, keys: Str) {
 
   _ = tasks.sleep(100ms)  // A menu ignores an Enter that comes before it has been drawn.
   run.type_text(keys)
-}
-
-test "quitting, Esc, Ctrl-C and Ctrl-D all keep the accepted rules" with scenarios {
-  with_tool(() => {
-    run = start_command("log", has_terminal: true)
-    press(run, "Group 1 of 3", "r\r")
-    press(run, "would hide 1 group", "a\r")
-    press(run, "Group 2 of 3", "r\r")
-    press(run, "would hide 2 groups", each("d\r", "\u{1b}"))
-    press(run, "discard: go back", each("q\r", "\u{1b}", "\u{3}", "\u{4}"))
-    expect run.wait_for_exit(1m) == 0
-    expect read_file(".triage-ignore") == any_undeclared
-  })
-}
-
-test "a signal keeps the accepted rules" with scenarios {
-  (signal, exit_code) =
-    each((unix.SignalKind.int, 130), (:term, 143), (:hup, 129), (:quit, 131), (:xcpu, 152))
-  has_terminal = each(false, true)
-  enter = if has_terminal { "\r" } else { "\n" }
-  with_tool(() => {
-    run = start_command("log", has_terminal: has_terminal)
-    press(run, "Group 1 of 3", "r{enter}")
-    press(run, "would hide 1 group", "a{enter}")
-    press(run, "Group 2 of 3", "")
-    run.signal(signal)
-    expect run.wait_for_exit(1m) == exit_code
-    expect read_file(".triage-ignore") == any_undeclared
-  })
-}
-
-test "a signal while the editor is open keeps the rules, and tells where the draft is"
-    with scenarios {
-  with_tool(() => {
-    run = start_command("log")
-    press(run, "Group 1 of 3", "r\n")
-    press(run, "would hide 1 group", "a\n")
-    plan_edits(["wait"])
-    press(run, "Group 2 of 3", "r\n")
-    expect becomes_true(1s, () => read_file("edits") == "")
-    run.signal(:term)
-    expect run.wait_for_exit(1m) == 143
-    expect run.stdout().contains("The editor was stopped. Your draft is in ")
-    expect read_file(".triage-ignore") == any_undeclared
-  })
-}
-
-test "closing the output in mid-run keeps the accepted rules" with scenarios {
-  with_tool(() => {
-    run = start_command("log")
-    press(run, "Group 1 of 3", "r\n")
-    press(run, "would hide 1 group", "a\n")
-    press(run, "Group 2 of 3", "")
-    run.close_output()
-
-    // What can't be printed next is a group, a preview, the help for an answer, or the summary.
-    run.type_text(each("s\n", "r\n", "what\n", "q\n"))
-    expect run.wait_for_exit(1m) == 141 and run.stderr() == ""
-    expect read_file(".triage-ignore") == any_undeclared
-  })
-}
-
-test "a failed save gives 3 even if the output was closed" with scenarios {
-  with_tool(() => {
-    run = start_command("log --rules missing/mine")
-    press(run, "Group 1 of 3", "r\n")
-    press(run, "would hide 1 group", "a\n")
-    press(run, "Group 2 of 3", "")
-    run.close_output()
-    run.type_text(each("s\n", "q\n"))
-    expect run.wait_for_exit(1m) == 3 and run.stderr().contains("may not have been saved")
-  })
 }
 
 const conflict_warning = "triage: warning: a rule matches these blockers:\n"
@@ -308,19 +189,6 @@ test "a blocker wins over a rule in the file, and each is warned of once" with s
   })
 }
 
-test "rules are still saved, with a warning, if the file is spoiled during the run" with scenarios {
-  with_tool(() => {
-    run = start_command("log")
-    press(run, "Group 1 of 3", "r\n")
-    press(run, "would hide 1 group", "a\n")
-    write_file(".triage-ignore", "file: half.c")
-    press(run, "Group 2 of 3", "q\n")
-    expect run.wait_for_exit(1m) == 0
-    expect run.stderr() == "triage: warning: .triage-ignore: line 3: expected \"code:\"\n"
-    expect read_file(".triage-ignore") == "file: half.c\n\n{any_undeclared}"
-  })
-}
-
 test "saved blockers keep their numbers, and are listed with the newly marked" with scenarios {
   with_tool(() => {
     write_file(
@@ -372,21 +240,8 @@ test "saved blockers keep their numbers, and are listed with the newly marked" w
   })
 }
 
-const blocker_x =
+pub const blocker_x =
   "blocker-file: a.c\nblocker-code: -Wunused\nblocker-message: unused variable 'x'\n"
-
-test "blockers are saved after the run's rules, in the order marked, and only once" with scenarios {
-  with_tool(() => {
-    write_file(".triage-ignore", "# ours")
-    plan_edits([unused_y])
-    expect answer("b b r a")
-      .ends_with("\nSaved 1 rule to .triage-ignore\nSaved 2 blockers to .triage-ignore\n")
-    saved = "# ours\n\n{unused_y}\n\n{blocker_n}\n{blocker_x}"
-    expect read_file(".triage-ignore") == saved
-    expect answer("b b").ends_with("unused variable 'x' [-Wunused]\n")
-    expect read_file(".triage-ignore") == saved
-  })
-}
 
 test "deleting a blocker's lines releases it, even during a run" with scenarios {
   with_tool(() => {
@@ -398,48 +253,6 @@ test "deleting a blocker's lines releases it, even during a run" with scenarios 
     expect run.wait_for_exit(1m) == 0
     expect read_file(".triage-ignore") == blocker_x
     expect answer("r a q").contains("1 hidden + 2 shown\nShown: 1 blocker")
-  })
-}
-
-test "a signal or a closed output keeps the marked blockers" with scenarios {
-  (signal, exit_code) = each((some(unix.SignalKind.int), 130), (some(:hup), 129), (none, 141))
-  with_tool(() => {
-    run = start_command("log")
-    press(run, "Group 1 of 3", "b\n")
-    press(run, "Group 2 of 3", "")
-    if signal is some(kind) {
-      run.signal(kind)
-    } else {
-      run.close_output()
-      run.type_text("s\n")
-    }
-
-    expect run.wait_for_exit(1m) == exit_code
-    expect read_file(".triage-ignore") == blocker_n
-  })
-}
-
-test "blockers that can't be saved give 3, and aren't said to be saved" with scenarios {
-  with_tool(() => {
-    result = run_command("log --rules missing/mine", input: "b\n")
-    expect result.exit_code == 3 and result.stderr.contains("blockers may not have been saved")
-    expect result.stdout.ends_with("Blockers:\n  1 x a.c: error: 'n' undeclared\n")
-  })
-}
-
-test "whatever fails, the file keeps what it had, with or without the whole new blocker"
-    with scenarios {
-  with_tool(() => {
-    // This leaves one decision, since a run whose input fails between two rightly saves the first.
-    write_file(".triage-ignore", "{blocker_x}{unused_y}")
-    check_all_or_nothing("log", input: "b\n", second_run_lasts: false)
-  })
-}
-
-test "two runs that save at the same moment keep each other's blockers and rules" with scenarios {
-  with_tool(() => {
-    write_file("other", "b.c:1: error: one\nb.c:2: error: two\n")
-    check_concurrent("log", "EDITOR= other", first_input: "b\n", second_input: "b\nr\na\n")
   })
 }
 
