@@ -3,6 +3,7 @@ import tasks
 import server/scenarios {
   CommandResult, HostProcess, becomes_true, read_file, run_command, start_command, write_file,
 }
+import ./runs/grid { GridGroup, GridRule }
 
 pub const log = """
   gcc -c a.c
@@ -414,47 +415,20 @@ test "everywhere takes a group with no file, and only the very same message" wit
   })
 }
 
-// Four groups, about two names in two places. The second place is no file at all.
-const grid_log = """
-  a.c:1: error: 'x' is wrong
-  a.c:2: error: 'y' is wrong
-  error: 'x' is wrong
-  error: 'y' is wrong
-  a.c:3: error: 'y' is wrong
-  """
-
-const grid_lines: List<Text> = [
-  "  1 x a.c: error: 'x' is wrong\n",
-  "  2 x a.c: error: 'y' is wrong\n",
-  "  1 x error: 'x' is wrong\n",
-  "  1 x error: 'y' is wrong\n",
-]
-
-const grid_blockers: List<Text> = [
-  "blocker-file: a.c\nblocker-code:\nblocker-message: 'x' is wrong\n",
-  "blocker-file: a.c\nblocker-code:\nblocker-message: 'y' is wrong\n",
-  "blocker-file:\nblocker-code:\nblocker-message: 'x' is wrong\n",
-  "blocker-file:\nblocker-code:\nblocker-message: 'y' is wrong\n",
-]
-
-type Pick = first | second | both
-
 // The Bool says whether to accept the rule.
-type Move = skip | blocker | everywhere | write(Pick, Pick, Bool)
+type Move = skip | blocker | everywhere | write(GridRule, Bool)
 type Moves = List<Move> where it.size <= 8
-
-fn Pick.covers(self, index: Int) -> Bool { self is :both or Int(self) == index }
 
 test "on a terminal, everywhere is picked as the other answers are" with scenarios {
   with_tool(() => {
-    write_file("log", grid_log)
+    write_file("log", grid.log())
     run = start_command("log", has_terminal: true)
     press(run, "Group 1 of 4", each("e\r", "\u{1b}[B\u{1b}[B\r"))
     press(run, "Group 2 of 4", "q\r")
     expect run.wait_for_exit(1m) == 0
     expect run.terminal_output().contains("everywhere: mark it as a blocker in every file")
     expect run.terminal_output().contains("Marked 2 groups (2 messages):")
-    expect read_file(".triage-ignore") == "{grid_blockers[0]}\n{grid_blockers[2]}"
+    expect read_file(".triage-ignore") == "{grid.blocker(0)}\n{grid.blocker(2)}"
   })
 }
 
@@ -462,24 +436,24 @@ test "everywhere leaves a group hidden, by a loaded rule or one of this run" wit
   rule = "file: a.c\ncode:\nmessage: '*' is wrong\n"
   (loaded, answers) = each((rule, "e q"), ("", "r a e q"))
   with_tool(() => {
-    write_file("log", grid_log)
+    write_file("log", grid.log())
     write_file(".triage-ignore", loaded)
     printed = answer(answers)
-    expect printed.contains("\n\nMarked 1 group (1 message):\n{grid_lines[2]}\nGroup 4 of 4")
+    expect printed.contains("\n\nMarked 1 group (1 message):\n{grid.listing([2])}\nGroup 4 of 4")
     expect printed.contains("2 hidden + 2 shown\nShown: 1 blocker, 0 skipped, 1 not reached")
-    expect read_file(".triage-ignore") == "{rule}\n{grid_blockers[2]}"
+    expect read_file(".triage-ignore") == "{rule}\n{grid.blocker(2)}"
   })
 }
 
 test "what everywhere marked is saved even if its list can't be printed" with scenarios {
   with_tool(() => {
-    write_file("log", grid_log)
+    write_file("log", grid.log())
     run = start_command("log")
     press(run, "Group 1 of 4", "")
     run.close_output()
     run.type_text("e\n")
     expect run.wait_for_exit(1m) == 141 and run.stderr() == ""
-    expect read_file(".triage-ignore") == "{grid_blockers[0]}\n{grid_blockers[2]}"
+    expect read_file(".triage-ignore") == "{grid.blocker(0)}\n{grid.blocker(2)}"
   })
 }
 
@@ -492,7 +466,6 @@ fn lists_in(printed: Str, heading: Str) -> List<Text> {
   })
 }
 
-// The model knows which groups a rule covers from how it was picked, and not by matching.
 test "any answers give the previews, the file and the next run that a plain model says" (
   moves: Moves,
 ) with scenarios {
@@ -509,30 +482,25 @@ test "any answers give the previews, the file and the next run that a plain mode
       :blocker => {
         answers.add("b ")
         statuses[at] = :blocker
-        marked.push(grid_blockers[at])
+        marked.push(grid.blocker(at))
       }
       :everywhere => {
         answers.add("e ")
         alike = [at % 2, at % 2 + 2].filter(index => statuses[index] is :waiting | :skipped)
         for index in alike { statuses[index] = :blocker }
-        marked += alike.map(index => grid_blockers[index])
-        markings.push(alike.map(index => grid_lines[index]).join(""))
+        marked += alike.map(index => grid.blocker(index))
+        markings.push(grid.listing(alike))
       }
-      :write(place, name, is_wanted) => {
-        file = ["a.c", "", "*"][Int(place)]
-        rule = "file: {file}\ncode:\nmessage: '{["x", "y", "?"][Int(name)]}' *\n"
-        covered = [0, 1, 2, 3].filter(index => {
-          place.covers(index / 2) and name.covers(index % 2) and statuses[index] != :hidden
-        })
-
-        edits.push(rule)
-        previews.push(covered.map(index => grid_lines[index]).join(""))
+      :write(rule, is_wanted) => {
+        covered = grid.all.filter(index => rule.covers(index) and statuses[index] != :hidden)
+        edits.push(rule.text())
+        previews.push(grid.listing(covered))
         is_allowed = covered.has(at) and covered.all(index => statuses[index] != :blocker)
 
         // A refused rule doesn't take "accept" for an answer, so that's asked again.
         answers.add(if not is_wanted { "r d " } else if is_allowed { "r a " } else { "r a d " })
         if is_wanted and is_allowed {
-          saved.push(rule)
+          saved.push(rule.text())
           for index in covered { statuses[index] = :hidden }
         }
       }
@@ -543,7 +511,7 @@ test "any answers give the previews, the file and the next run that a plain mode
   hidden = statuses.count(status => status is :hidden)
   totals = "Summary: 4 groups = {hidden} hidden + {4 - hidden} shown\n"
   with_tool(() => {
-    write_file("log", grid_log)
+    write_file("log", grid.log())
     plan_edits(edits)
     printed = answer(answers)
     expect lists_in(printed, "would hide ") == previews and printed.contains(totals)
@@ -551,7 +519,7 @@ test "any answers give the previews, the file and the next run that a plain mode
     expect read_file(".triage-ignore") == if saved.is_empty() { none } else { saved.join("\n") }
 
     // Marking all that the next run shows has its summary list them.
-    shown = [0, 1, 2, 3].filter(index => statuses[index] != :hidden).map(index => grid_lines[index])
+    shown = grid.all.filter(index => statuses[index] != :hidden)
     asked = shown.size - marked.size
     ending = if asked == 0 {
       ""
@@ -559,30 +527,9 @@ test "any answers give the previews, the file and the next run that a plain mode
       "Saved {asked.with_noun("blocker", "blockers")} to .triage-ignore\n"
     }
 
-    expect (answer("b b b b").cut_text("Blockers:\n").1 else "") == shown.join("") + ending
+    expect (answer("b b b b").cut_text("Blockers:\n").1 else "") == grid.listing(shown) + ending
   })
 }
-
-// A rule for some of the grid's groups, which are numbered from 0 to 3.
-data GridRule { place: Pick, name: Pick }
-
-fn GridRule.covers(self, group: Int) -> Bool {
-  @place.covers(group / 2) and @name.covers(group % 2)
-}
-
-fn GridRule.text(self) -> Text {
-  "file: {["a.c", "", "*"][Int(@place)]}\ncode:\nmessage: '{["x", "y", "?"][Int(@name)]}' *\n"
-}
-
-fn grid_place(group: Int) -> Str {
-  if group < 2 { "a.c: " } else { "" }
-}
-
-fn grid_message(group: Int) -> Str {
-  if group % 2 == 0 { "'x' is wrong" } else { "'y' is wrong" }
-}
-
-fn grid_line(group: Int) -> Text { "{grid_place(group)}error: {grid_message(group)}\n" }
 
 // What the rules file should hold.
 type Project { rules: List<GridRule> = [], blockers: List<Int> = [], paragraphs: List<Text> = [] }
@@ -609,16 +556,15 @@ fn Project.walk(edit self, built: [Int], moves: [Move]) -> (Text, List<Text>) {
       :blocker => {
         answers.add("b\n")
         @blockers.push(at)
-        marked.push(grid_blockers[at])
+        marked.push(grid.blocker(at))
       }
       :everywhere => {
         answers.add("e\n")
-        alike = built.filter(group => grid_message(group) == grid_message(at) and @is_open(group))
+        alike = built.filter(group => grid.message(group) == grid.message(at) and @is_open(group))
         @blockers += alike
-        marked += alike.map(group => grid_blockers[group])
+        marked += alike.map(group => grid.blocker(group))
       }
-      :write(place, name, is_wanted) => {
-        rule = GridRule { place, name }
+      :write(rule, is_wanted) => {
         edits.push(rule.text())
         is_allowed = rule.covers(at) and not @blockers.any(group => rule.covers(group))
         answers.add(
@@ -633,16 +579,12 @@ fn Project.walk(edit self, built: [Int], moves: [Move]) -> (Text, List<Text>) {
   (answers, edits)
 }
 
-fn absent_lines(absent: [Int]) -> Text {
-  absent.map(group => "  {grid_place(group)}{grid_message(group)}\n").join("")
-}
-
 fn Project.warning(self, built: [Int]) -> Text {
   matched = @blockers.filter(group => @is_matched(group))
   if matched.is_empty() { return "" }
   conflict_warning
-    + built.filter(group => matched.has(group)).map(group => "  1 x {grid_line(group)}").join("")
-    + absent_lines(matched.filter(group => not built.has(group)))
+    + built.filter(group => matched.has(group)).map(group => grid.listed(group, 1)).join("")
+    + grid.absent_listing(matched.filter(group => not built.has(group)))
 }
 
 // Returns a check's exit code, and what it prints after the word "Shown:".
@@ -653,15 +595,15 @@ fn Project.verdict(self, built: [Int]) -> (Int, Text) {
     " {blockers.size.with_noun("blocker", "blockers")}, 0 skipped, {open.size} not reached\n"
   for (heading, listed) in [("Blockers:\n", blockers), ("Not reached:\n", open)] {
     if not listed.is_empty() { text.add(heading) }
-    for group in listed { text.add("  1 x {grid_line(group)}    {grid_line(group)}") }
+    for group in listed {
+      text.add("{grid.listed(group, 1)}    {grid.log_line(group)}")
+    }
   }
 
   absent = @blockers.filter(group => not built.has(group))
-  if not absent.is_empty() { text.add("Not in this log:\n{absent_lines(absent)}") }
+  if not absent.is_empty() { text.add("Not in this log:\n{grid.absent_listing(absent)}") }
   (if blockers.is_empty() and open.is_empty() { 0 } else { 1 }, text)
 }
-
-type GridGroup = Int where 0 <= it <= 3
 
 // Before a build's walkthrough, a merge may add a rule, and a blocker's lines may be deleted.
 data Build {
@@ -682,11 +624,11 @@ test "any builds, answers and edits give the file and the check that a plain mod
     for build in builds {
       var built: List<Int> = [build.first]
       for group in build.others { built.push_unique(group) }
-      write_file("log", built.map(grid_line).join(""))
+      write_file("log", built.map(group => grid.log_line(group)).join(""))
       if build.merged is some(rule) { project.add_rule(rule) }
       if build.released is some(group) {
         project.blockers.retain(each => each != group)
-        project.paragraphs.retain(each => each != grid_blockers[group])
+        project.paragraphs.retain(each => each != grid.blocker(group))
       }
 
       write_file(".triage-ignore", project.paragraphs.join("\n"))

@@ -1,4 +1,5 @@
 import ./build_log
+import ./runs/grid { GridRule }
 
 const log = """
   a.c:1: error: 'x' is wrong
@@ -69,15 +70,12 @@ test "everywhere marks a skipped group too, after the blockers that were marked 
   expect walk.position == 3
 }
 
-type Pick = first | second | both
-type Step = skip | blocker | everywhere | write(Pick, Pick)
-
-fn Pick.covers(self, index: Int) -> Bool { self is :both or Int(self) == index }
+// The log's groups are numbered as the grid's are, with b.c for its second place.
+type Step = skip | blocker | everywhere | write(GridRule)
 
 // This group is in a.c, but about a name that the log doesn't have.
 const gone = blocker_for("a.c", "gone")
 
-// The model knows which groups a rule covers from how it was picked, and not by matching.
 test "any decisions end as a plain model says" (steps: List<Step>, is_saved: [Bool; 5]) {
   known = start().entries.map(entry => entry.group.signature) + [gone]
   blockers = [0, 1, 2, 3, 4].filter(index => is_saved[index]).map(index => known[index])
@@ -103,11 +101,11 @@ test "any decisions end as a plain model says" (steps: List<Step>, is_saved: [Bo
         for index in alike { model[index] = :blocker }
         marked += signatures
       }
-      :write(file, name) => {
-        rule = rule_for(["a.c", "b.c", "*"][Int(file)], ["x", "y", "*"][Int(name)])
-        covered = [0, 1, 2, 3].filter(index => file.covers(index / 2) and name.covers(index % 2))
+      :write(picked) => {
+        rule = rule_for(["a.c", "b.c", "*"][Int(picked.place)], ["x", "y", "*"][Int(picked.name)])
+        covered = grid.all.filter(index => picked.covers(index))
         hides_blocker = covered.any(index => model[index] == :blocker)
-          or (is_saved[4] and file.covers(0) and name is :both)
+          or (is_saved[4] and picked.place.covers(0) and picked.name is :both)
         is_allowed = covered.has(at) and not hides_blocker
         expect (walk.refusal(rule) is none) == is_allowed
         expect walk.refusal(walk.suggestion()) is none
