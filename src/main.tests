@@ -49,8 +49,8 @@ pub fn with_tool(scene: fn()) {
 }
 
 // Runs a walkthrough that has to succeed, and returns what it printed. Each word is an answer.
-pub fn answer(words: Str) -> Text {
-  result = run_command("log", input: words.replace(" ", "\n"))
+pub fn answer(words: Str, command: Str = "log") -> Text {
+  result = run_command(command, input: words.replace(" ", "\n"))
   expect result.exit_code == 0 and result.stderr == ""
   result.stdout
 }

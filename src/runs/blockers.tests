@@ -4,6 +4,7 @@ import /src/main {
   answer, any_undeclared, blocker_n, blocker_x, conflict_warning, conflict_with_n, empty_rules_file,
   press, with_tool,
 }
+import ./screens { in_short }
 
 test "saved blockers keep their numbers, and are listed with the newly marked" with scenarios {
   with_tool(() => {
@@ -24,23 +25,13 @@ test "saved blockers keep their numbers, and are listed with the newly marked" w
         blocker-message: clear \u{1b}[2J
         """,
     )
-    expect answer("b s") == """
+    expect in_short(answer("b s")) == """
       Found 3 groups (4 messages).
       Saved blockers: 1 in this log, 2 not in this log.
-
-      Group 1 of 3: 1 error
-        file:    a.c
-        code:    (none)
-        message: 'n' undeclared
-        first:   a.c:1:5: error: ‘n’ undeclared
-      What now? [s]kip, [b]locker, [e]verywhere, [r]ule, [q]uit
-
-      Group 3 of 3: 1 warning
-        file:    a.c
-        code:    -Wunused
-        message: unused variable 'y'
-        first:   a.c:9:9: warning: unused variable ‘y’ [-Wunused]
-      What now? [s]kip, [b]locker, [e]verywhere, [r]ule, [q]uit
+      Group 1 of 3: 1 error | a.c | (none) | 'n' undeclared
+        a.c:1:5: error: ‘n’ undeclared
+      Group 3 of 3: 1 warning | a.c | -Wunused | unused variable 'y'
+        a.c:9:9: warning: unused variable ‘y’ [-Wunused]
 
       Summary: 3 groups = 0 hidden + 3 shown
       Shown: 2 blockers, 1 skipped, 0 not reached
@@ -83,63 +74,40 @@ test "blockers are remembered over four builds, of which the last two are checke
 
         """,
     )
-    expect run_command("EDITOR= one.log", input: "b\nb\nr\na\ns\n") == CommandResult {
-      exit_code: 0,
-      stdout: """
-        Found 5 groups (6 messages).
+    expect in_short(answer("b b r a s", "EDITOR= one.log")) == """
+      Found 5 groups (6 messages).
+      Group 1 of 5: 2 errors | a.c | (none) | 'len' undeclared
+        a.c:9:5: error: 'len' undeclared
+      Group 2 of 5: 1 warning | a.c | -Wunused-variable | unused variable 'lock'
+        a.c:3:7: warning: unused variable 'lock' [-Wunused-variable]
+      Group 3 of 5: 1 warning | vendor/z.c | -Wunused-variable | unused variable 'p'
+        vendor/z.c:1:5: warning: unused variable 'p' [-Wunused-variable]
+      Set VISUAL or EDITOR to edit rules. This is the suggested one.
 
-        Group 1 of 5: 2 errors
-          file:    a.c
-          code:    (none)
-          message: 'len' undeclared
-          first:   a.c:9:5: error: 'len' undeclared
-        What now? [s]kip, [b]locker, [e]verywhere, [r]ule, [q]uit
+      The rule
+        file: vendor/z.c
+        code: -Wunused-variable
+        message: unused variable '*'
+      would hide 2 groups (2 messages):
+        1 x vendor/z.c: warning: unused variable 'p' [-Wunused-variable]
+        1 x vendor/z.c: warning: unused variable 'q' [-Wunused-variable]
+      And this rule? [a]ccept, [r]evise, [d]iscard
+      Group 5 of 5: 1 warning | b.c | -Wframe-larger-than= | frame size of <n> bytes is too large
+        b.c:4:1: warning: frame size of 2048 bytes is too large [-Wframe-larger-than=]
 
-        Group 2 of 5: 1 warning
-          file:    a.c
-          code:    -Wunused-variable
-          message: unused variable 'lock'
-          first:   a.c:3:7: warning: unused variable 'lock' [-Wunused-variable]
-        What now? [s]kip, [b]locker, [e]verywhere, [r]ule, [q]uit
+      Summary: 5 groups = 2 hidden + 3 shown
+      Shown: 2 blockers, 1 skipped, 0 not reached
+      Blockers:
+        2 x a.c: error: 'len' undeclared
+        1 x a.c: warning: unused variable 'lock' [-Wunused-variable]
+      New rule:
+        file: vendor/z.c
+        code: -Wunused-variable
+        message: unused variable '*'
+      Saved 1 rule to .triage-ignore
+      Saved 2 blockers to .triage-ignore
 
-        Group 3 of 5: 1 warning
-          file:    vendor/z.c
-          code:    -Wunused-variable
-          message: unused variable 'p'
-          first:   vendor/z.c:1:5: warning: unused variable 'p' [-Wunused-variable]
-        What now? [s]kip, [b]locker, [e]verywhere, [r]ule, [q]uit
-        Set VISUAL or EDITOR to edit rules. This is the suggested one.
-
-        The rule
-          file: vendor/z.c
-          code: -Wunused-variable
-          message: unused variable '*'
-        would hide 2 groups (2 messages):
-          1 x vendor/z.c: warning: unused variable 'p' [-Wunused-variable]
-          1 x vendor/z.c: warning: unused variable 'q' [-Wunused-variable]
-        And this rule? [a]ccept, [r]evise, [d]iscard
-
-        Group 5 of 5: 1 warning
-          file:    b.c
-          code:    -Wframe-larger-than=
-          message: frame size of <n> bytes is too large
-          first:   b.c:4:1: warning: frame size of 2048 bytes is too large [-Wframe-larger-than=]
-        What now? [s]kip, [b]locker, [e]verywhere, [r]ule, [q]uit
-
-        Summary: 5 groups = 2 hidden + 3 shown
-        Shown: 2 blockers, 1 skipped, 0 not reached
-        Blockers:
-          2 x a.c: error: 'len' undeclared
-          1 x a.c: warning: unused variable 'lock' [-Wunused-variable]
-        New rule:
-          file: vendor/z.c
-          code: -Wunused-variable
-          message: unused variable '*'
-        Saved 1 rule to .triage-ignore
-        Saved 2 blockers to .triage-ignore
-
-        """,
-    }
+      """
 
     write_file(
       "two.log",
@@ -151,51 +119,38 @@ test "blockers are remembered over four builds, of which the last two are checke
 
         """,
     )
-    expect run_command("EDITOR= two.log", input: "b\nr\na\n") == CommandResult {
-      exit_code: 0,
-      stdout: """
-        Found 4 groups (4 messages). Saved rules hide 1 group (1 message).
-        Saved blockers: 1 in this log, 1 not in this log.
+    expect in_short(answer("b r a", "EDITOR= two.log")) == """
+      Found 4 groups (4 messages). Saved rules hide 1 group (1 message).
+      Saved blockers: 1 in this log, 1 not in this log.
+      Group 1 of 4: 1 error | b.c | -Wframe-larger-than= | frame size of <n> bytes is too large
+        b.c:4:1: error: frame size of 4096 bytes is too large [-Wframe-larger-than=]
+      Group 3 of 4: 1 warning | a.c | -Wunused-variable | unused variable 'tmp'
+        a.c:5:7: warning: unused variable 'tmp' [-Wunused-variable]
+      Set VISUAL or EDITOR to edit rules. This is the suggested one.
 
-        Group 1 of 4: 1 error
-          file:    b.c
-          code:    -Wframe-larger-than=
-          message: frame size of <n> bytes is too large
-          first:   b.c:4:1: error: frame size of 4096 bytes is too large [-Wframe-larger-than=]
-        What now? [s]kip, [b]locker, [e]verywhere, [r]ule, [q]uit
+      The rule
+        file: a.c
+        code: -Wunused-variable
+        message: unused variable 'tmp'
+      would hide 1 group (1 message):
+        1 x a.c: warning: unused variable 'tmp' [-Wunused-variable]
+      And this rule? [a]ccept, [r]evise, [d]iscard
 
-        Group 3 of 4: 1 warning
-          file:    a.c
-          code:    -Wunused-variable
-          message: unused variable 'tmp'
-          first:   a.c:5:7: warning: unused variable 'tmp' [-Wunused-variable]
-        What now? [s]kip, [b]locker, [e]verywhere, [r]ule, [q]uit
-        Set VISUAL or EDITOR to edit rules. This is the suggested one.
+      Summary: 4 groups = 2 hidden + 2 shown
+      Shown: 2 blockers, 0 skipped, 0 not reached
+      Blockers:
+        1 x b.c: error: frame size of <n> bytes is too large [-Wframe-larger-than=]
+        1 x a.c: error: 'len' undeclared
+      Not in this log:
+        a.c: unused variable 'lock' [-Wunused-variable]
+      New rule:
+        file: a.c
+        code: -Wunused-variable
+        message: unused variable 'tmp'
+      Saved 1 rule to .triage-ignore
+      Saved 1 blocker to .triage-ignore
 
-        The rule
-          file: a.c
-          code: -Wunused-variable
-          message: unused variable 'tmp'
-        would hide 1 group (1 message):
-          1 x a.c: warning: unused variable 'tmp' [-Wunused-variable]
-        And this rule? [a]ccept, [r]evise, [d]iscard
-
-        Summary: 4 groups = 2 hidden + 2 shown
-        Shown: 2 blockers, 0 skipped, 0 not reached
-        Blockers:
-          1 x b.c: error: frame size of <n> bytes is too large [-Wframe-larger-than=]
-          1 x a.c: error: 'len' undeclared
-        Not in this log:
-          a.c: unused variable 'lock' [-Wunused-variable]
-        New rule:
-          file: a.c
-          code: -Wunused-variable
-          message: unused variable 'tmp'
-        Saved 1 rule to .triage-ignore
-        Saved 1 blocker to .triage-ignore
-
-        """,
-    }
+      """
 
     write_file(
       "three.log",

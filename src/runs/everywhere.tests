@@ -2,6 +2,7 @@
 import server/scenarios { CommandResult, read_file, run_command, start_command, write_file }
 import /src/main { answer, press, with_tool }
 import ./grid
+import ./screens { in_short }
 
 test "everywhere takes any severity and a skipped group, but no other code" with scenarios {
   with_tool(() => {
@@ -16,54 +17,31 @@ test "everywhere takes any severity and a skipped group, but no other code" with
 
         """,
     )
-    expect run_command("build.log", input: "skip\nskip\neverywhere\nquit\n") == CommandResult {
-      exit_code: 0,
-      stdout: """
-        Found 5 groups (5 messages).
+    expect in_short(answer("skip skip everywhere quit", "build.log")) == """
+      Found 5 groups (5 messages).
+      Group 1 of 5: 1 error | a.c | -Warray-bounds | array subscript <n> is above array bounds of 'int[<n>]'
+        a.c:3:5: error: array subscript 4 is above array bounds of 'int[4]' [-Werror=array-bounds]
+      Group 2 of 5: 1 error | b.c | (none) | array subscript <n> is above array bounds of 'int[<n>]'
+        b.c:8:5: error: array subscript 4 is above array bounds of 'int[4]'
+      Group 3 of 5: 1 warning | c.c | -Warray-bounds | array subscript <n> is above array bounds of 'int[<n>]'
+        c.c:2:5: warning: array subscript 12 is above array bounds of ‘int[8]’ [-Warray-bounds]
 
-        Group 1 of 5: 1 error
-          file:    a.c
-          code:    -Warray-bounds
-          message: array subscript <n> is above array bounds of 'int[<n>]'
-          first:   a.c:3:5: error: array subscript 4 is above array bounds of 'int[4]' [-Werror=array-bounds]
-        What now? [s]kip, [b]locker, [e]verywhere, [r]ule, [q]uit
+      Marked 3 groups (3 messages):
+        1 x a.c: error: array subscript <n> is above array bounds of 'int[<n>]' [-Warray-bounds]
+        1 x c.c: warning: array subscript <n> is above array bounds of 'int[<n>]' [-Warray-bounds]
+        1 x e.c: warning: array subscript <n> is above array bounds of 'int[<n>]' [-Warray-bounds]
+      Group 4 of 5: 1 warning | d.c | -Wextra | array subscript <n> is above array bounds of 'int[<n>]'
+        d.c:6:5: warning: array subscript 4 is above array bounds of 'int[4]' [-Wextra]
 
-        Group 2 of 5: 1 error
-          file:    b.c
-          code:    (none)
-          message: array subscript <n> is above array bounds of 'int[<n>]'
-          first:   b.c:8:5: error: array subscript 4 is above array bounds of 'int[4]'
-        What now? [s]kip, [b]locker, [e]verywhere, [r]ule, [q]uit
+      Summary: 5 groups = 0 hidden + 5 shown
+      Shown: 3 blockers, 1 skipped, 1 not reached
+      Blockers:
+        1 x a.c: error: array subscript <n> is above array bounds of 'int[<n>]' [-Warray-bounds]
+        1 x c.c: warning: array subscript <n> is above array bounds of 'int[<n>]' [-Warray-bounds]
+        1 x e.c: warning: array subscript <n> is above array bounds of 'int[<n>]' [-Warray-bounds]
+      Saved 3 blockers to .triage-ignore
 
-        Group 3 of 5: 1 warning
-          file:    c.c
-          code:    -Warray-bounds
-          message: array subscript <n> is above array bounds of 'int[<n>]'
-          first:   c.c:2:5: warning: array subscript 12 is above array bounds of ‘int[8]’ [-Warray-bounds]
-        What now? [s]kip, [b]locker, [e]verywhere, [r]ule, [q]uit
-
-        Marked 3 groups (3 messages):
-          1 x a.c: error: array subscript <n> is above array bounds of 'int[<n>]' [-Warray-bounds]
-          1 x c.c: warning: array subscript <n> is above array bounds of 'int[<n>]' [-Warray-bounds]
-          1 x e.c: warning: array subscript <n> is above array bounds of 'int[<n>]' [-Warray-bounds]
-
-        Group 4 of 5: 1 warning
-          file:    d.c
-          code:    -Wextra
-          message: array subscript <n> is above array bounds of 'int[<n>]'
-          first:   d.c:6:5: warning: array subscript 4 is above array bounds of 'int[4]' [-Wextra]
-        What now? [s]kip, [b]locker, [e]verywhere, [r]ule, [q]uit
-
-        Summary: 5 groups = 0 hidden + 5 shown
-        Shown: 3 blockers, 1 skipped, 1 not reached
-        Blockers:
-          1 x a.c: error: array subscript <n> is above array bounds of 'int[<n>]' [-Warray-bounds]
-          1 x c.c: warning: array subscript <n> is above array bounds of 'int[<n>]' [-Warray-bounds]
-          1 x e.c: warning: array subscript <n> is above array bounds of 'int[<n>]' [-Warray-bounds]
-        Saved 3 blockers to .triage-ignore
-
-        """,
-    }
+      """
   })
 }
 
@@ -89,48 +67,30 @@ test "everywhere leaves out the groups that are already blockers" with scenarios
 
         """,
     )
-    expect run_command("build.log", input: "b\ne\n") == CommandResult {
-      exit_code: 0,
-      stdout: """
-        Found 5 groups (5 messages).
-        Saved blockers: 1 in this log, 0 not in this log.
+    expect in_short(answer("b e", "build.log")) == """
+      Found 5 groups (5 messages).
+      Saved blockers: 1 in this log, 0 not in this log.
+      Group 1 of 5: 1 error | a.c | (none) | 'len' undeclared (first use in this function)
+        a.c:1:1: error: 'len' undeclared (first use in this function)
+      Group 3 of 5: 1 error | c.c | (none) | 'len' undeclared (first use in this function)
+        c.c:3:1: error: 'len' undeclared (first use in this function)
 
-        Group 1 of 5: 1 error
-          file:    a.c
-          code:    (none)
-          message: 'len' undeclared (first use in this function)
-          first:   a.c:1:1: error: 'len' undeclared (first use in this function)
-        What now? [s]kip, [b]locker, [e]verywhere, [r]ule, [q]uit
+      Marked 2 groups (2 messages):
+        1 x c.c: error: 'len' undeclared (first use in this function)
+        1 x d.c: error: 'len' undeclared (first use in this function)
+      Group 4 of 5: 1 error | a.c | (none) | 'struct point' has no member named 'z'
+        a.c:4:1: error: 'struct point' has no member named 'z'
 
-        Group 3 of 5: 1 error
-          file:    c.c
-          code:    (none)
-          message: 'len' undeclared (first use in this function)
-          first:   c.c:3:1: error: 'len' undeclared (first use in this function)
-        What now? [s]kip, [b]locker, [e]verywhere, [r]ule, [q]uit
+      Summary: 5 groups = 0 hidden + 5 shown
+      Shown: 4 blockers, 0 skipped, 1 not reached
+      Blockers:
+        1 x a.c: error: 'len' undeclared (first use in this function)
+        1 x b.c: error: 'len' undeclared (first use in this function)
+        1 x c.c: error: 'len' undeclared (first use in this function)
+        1 x d.c: error: 'len' undeclared (first use in this function)
+      Saved 3 blockers to .triage-ignore
 
-        Marked 2 groups (2 messages):
-          1 x c.c: error: 'len' undeclared (first use in this function)
-          1 x d.c: error: 'len' undeclared (first use in this function)
-
-        Group 4 of 5: 1 error
-          file:    a.c
-          code:    (none)
-          message: 'struct point' has no member named 'z'
-          first:   a.c:4:1: error: 'struct point' has no member named 'z'
-        What now? [s]kip, [b]locker, [e]verywhere, [r]ule, [q]uit
-
-        Summary: 5 groups = 0 hidden + 5 shown
-        Shown: 4 blockers, 0 skipped, 1 not reached
-        Blockers:
-          1 x a.c: error: 'len' undeclared (first use in this function)
-          1 x b.c: error: 'len' undeclared (first use in this function)
-          1 x c.c: error: 'len' undeclared (first use in this function)
-          1 x d.c: error: 'len' undeclared (first use in this function)
-        Saved 3 blockers to .triage-ignore
-
-        """,
-    }
+      """
   })
 }
 
@@ -146,49 +106,31 @@ test "everywhere takes a group with no file, and only the very same message" wit
 
         """,
     )
-    expect run_command("build.log", input: "e\ne\ns\n") == CommandResult {
-      exit_code: 0,
-      stdout: """
-        Found 4 groups (4 messages).
+    expect in_short(answer("e e s", "build.log")) == """
+      Found 4 groups (4 messages).
+      Group 1 of 4: 1 error | a.c | (none) | unknown type 'T *'
+        a.c:1:1: error: unknown type 'T *'
 
-        Group 1 of 4: 1 error
-          file:    a.c
-          code:    (none)
-          message: unknown type 'T *'
-          first:   a.c:1:1: error: unknown type 'T *'
-        What now? [s]kip, [b]locker, [e]verywhere, [r]ule, [q]uit
+      Marked 2 groups (2 messages):
+        1 x a.c: error: unknown type 'T *'
+        1 x error: unknown type 'T *'
+      Group 2 of 4: 1 error | b.c | (none) | unknown type 'T x'
+        b.c:2:1: error: unknown type 'T x'
 
-        Marked 2 groups (2 messages):
-          1 x a.c: error: unknown type 'T *'
-          1 x error: unknown type 'T *'
+      Marked 1 group (1 message):
+        1 x b.c: error: unknown type 'T x'
+      Group 4 of 4: 1 error | c.c | (none) | unknown type 'T *' here
+        c.c:3:1: error: unknown type 'T *' here
 
-        Group 2 of 4: 1 error
-          file:    b.c
-          code:    (none)
-          message: unknown type 'T x'
-          first:   b.c:2:1: error: unknown type 'T x'
-        What now? [s]kip, [b]locker, [e]verywhere, [r]ule, [q]uit
+      Summary: 4 groups = 0 hidden + 4 shown
+      Shown: 3 blockers, 1 skipped, 0 not reached
+      Blockers:
+        1 x a.c: error: unknown type 'T *'
+        1 x b.c: error: unknown type 'T x'
+        1 x error: unknown type 'T *'
+      Saved 3 blockers to .triage-ignore
 
-        Marked 1 group (1 message):
-          1 x b.c: error: unknown type 'T x'
-
-        Group 4 of 4: 1 error
-          file:    c.c
-          code:    (none)
-          message: unknown type 'T *' here
-          first:   c.c:3:1: error: unknown type 'T *' here
-        What now? [s]kip, [b]locker, [e]verywhere, [r]ule, [q]uit
-
-        Summary: 4 groups = 0 hidden + 4 shown
-        Shown: 3 blockers, 1 skipped, 0 not reached
-        Blockers:
-          1 x a.c: error: unknown type 'T *'
-          1 x b.c: error: unknown type 'T x'
-          1 x error: unknown type 'T *'
-        Saved 3 blockers to .triage-ignore
-
-        """,
-    }
+      """
   })
 }
 
@@ -220,55 +162,32 @@ test "everywhere saves each file's blocker, so a new file is asked about" with s
 
         """,
     )
-    expect run_command("one.log", input: "e\nb\ns\ns\n") == CommandResult {
-      exit_code: 0,
-      stdout: """
-        Found 6 groups (7 messages).
+    expect in_short(answer("e b s s", "one.log")) == """
+      Found 6 groups (7 messages).
+      Group 1 of 6: 2 errors | src/a.c | (none) | 'struct point' has no member named 'z'
+        src/a.c:4:32: error: 'struct point' has no member named 'z'
 
-        Group 1 of 6: 2 errors
-          file:    src/a.c
-          code:    (none)
-          message: 'struct point' has no member named 'z'
-          first:   src/a.c:4:32: error: 'struct point' has no member named 'z'
-        What now? [s]kip, [b]locker, [e]verywhere, [r]ule, [q]uit
+      Marked 3 groups (4 messages):
+        2 x src/a.c: error: 'struct point' has no member named 'z'
+        1 x src/b.c: error: 'struct point' has no member named 'z'
+        1 x src/c.c: error: 'struct point' has no member named 'z'
+      Group 2 of 6: 1 error | src/a.c | (none) | 'len' undeclared (first use in this function)
+        src/a.c:5:17: error: 'len' undeclared (first use in this function)
+      Group 4 of 6: 1 error | src/b.c | (none) | 'struct point' has no member named 'w'
+        src/b.c:6:3: error: 'struct point' has no member named 'w'
+      Group 6 of 6: 1 warning | src/c.c | -Wunused-variable | unused variable 'n'
+        src/c.c:3:7: warning: unused variable 'n' [-Wunused-variable]
 
-        Marked 3 groups (4 messages):
-          2 x src/a.c: error: 'struct point' has no member named 'z'
-          1 x src/b.c: error: 'struct point' has no member named 'z'
-          1 x src/c.c: error: 'struct point' has no member named 'z'
+      Summary: 6 groups = 0 hidden + 6 shown
+      Shown: 4 blockers, 2 skipped, 0 not reached
+      Blockers:
+        2 x src/a.c: error: 'struct point' has no member named 'z'
+        1 x src/a.c: error: 'len' undeclared (first use in this function)
+        1 x src/b.c: error: 'struct point' has no member named 'z'
+        1 x src/c.c: error: 'struct point' has no member named 'z'
+      Saved 4 blockers to .triage-ignore
 
-        Group 2 of 6: 1 error
-          file:    src/a.c
-          code:    (none)
-          message: 'len' undeclared (first use in this function)
-          first:   src/a.c:5:17: error: 'len' undeclared (first use in this function)
-        What now? [s]kip, [b]locker, [e]verywhere, [r]ule, [q]uit
-
-        Group 4 of 6: 1 error
-          file:    src/b.c
-          code:    (none)
-          message: 'struct point' has no member named 'w'
-          first:   src/b.c:6:3: error: 'struct point' has no member named 'w'
-        What now? [s]kip, [b]locker, [e]verywhere, [r]ule, [q]uit
-
-        Group 6 of 6: 1 warning
-          file:    src/c.c
-          code:    -Wunused-variable
-          message: unused variable 'n'
-          first:   src/c.c:3:7: warning: unused variable 'n' [-Wunused-variable]
-        What now? [s]kip, [b]locker, [e]verywhere, [r]ule, [q]uit
-
-        Summary: 6 groups = 0 hidden + 6 shown
-        Shown: 4 blockers, 2 skipped, 0 not reached
-        Blockers:
-          2 x src/a.c: error: 'struct point' has no member named 'z'
-          1 x src/a.c: error: 'len' undeclared (first use in this function)
-          1 x src/b.c: error: 'struct point' has no member named 'z'
-          1 x src/c.c: error: 'struct point' has no member named 'z'
-        Saved 4 blockers to .triage-ignore
-
-        """,
-    }
+      """
 
     write_file(
       "two.log",
@@ -279,37 +198,29 @@ test "everywhere saves each file's blocker, so a new file is asked about" with s
 
         """,
     )
-    expect run_command("two.log", input: "e\n") == CommandResult {
-      exit_code: 0,
-      stdout: """
-        Found 3 groups (3 messages).
-        Saved blockers: 1 in this log, 3 not in this log.
+    expect in_short(answer("e", "two.log")) == """
+      Found 3 groups (3 messages).
+      Saved blockers: 1 in this log, 3 not in this log.
+      Group 1 of 3: 1 error | src/d.c | (none) | 'struct point' has no member named 'z'
+        src/d.c:2:9: error: 'struct point' has no member named 'z'
 
-        Group 1 of 3: 1 error
-          file:    src/d.c
-          code:    (none)
-          message: 'struct point' has no member named 'z'
-          first:   src/d.c:2:9: error: 'struct point' has no member named 'z'
-        What now? [s]kip, [b]locker, [e]verywhere, [r]ule, [q]uit
+      Marked 2 groups (2 messages):
+        1 x src/d.c: error: 'struct point' has no member named 'z'
+        1 x src/e.c: error: 'struct point' has no member named 'z'
 
-        Marked 2 groups (2 messages):
-          1 x src/d.c: error: 'struct point' has no member named 'z'
-          1 x src/e.c: error: 'struct point' has no member named 'z'
+      Summary: 3 groups = 0 hidden + 3 shown
+      Shown: 3 blockers, 0 skipped, 0 not reached
+      Blockers:
+        1 x src/d.c: error: 'struct point' has no member named 'z'
+        1 x src/c.c: error: 'struct point' has no member named 'z'
+        1 x src/e.c: error: 'struct point' has no member named 'z'
+      Not in this log:
+        src/a.c: 'struct point' has no member named 'z'
+        src/b.c: 'struct point' has no member named 'z'
+        src/a.c: 'len' undeclared (first use in this function)
+      Saved 2 blockers to .triage-ignore
 
-        Summary: 3 groups = 0 hidden + 3 shown
-        Shown: 3 blockers, 0 skipped, 0 not reached
-        Blockers:
-          1 x src/d.c: error: 'struct point' has no member named 'z'
-          1 x src/c.c: error: 'struct point' has no member named 'z'
-          1 x src/e.c: error: 'struct point' has no member named 'z'
-        Not in this log:
-          src/a.c: 'struct point' has no member named 'z'
-          src/b.c: 'struct point' has no member named 'z'
-          src/a.c: 'len' undeclared (first use in this function)
-        Saved 2 blockers to .triage-ignore
-
-        """,
-    }
+      """
 
     write_file(
       "three.log",
