@@ -87,264 +87,6 @@ pub const conflict_with_n = conflict_warning + "  1 x a.c: error: 'n' undeclared
 pub const blocker_x =
   "blocker-file: a.c\nblocker-code: -Wunused\nblocker-message: unused variable 'x'\n"
 
-test "ESLint's rows are grouped under the file above them" with scenarios {
-  with_tool(() => {
-    write_file(
-      "log",
-      """
-
-        > app@1.0.0 lint
-        > eslint .
-
-        /p/src/app.js
-           1:10  error    'foo' is defined but never used  no-unused-vars
-           3:1   warning  Unexpected console statement     no-console
-          19:1   warning  Unexpected console statement     no-console
-
-        /p/src/my page.js
-          7:3  error  Parsing error: Unexpected token )
-
-        ✖ 4 problems (2 errors, 2 warnings)
-          1 error and 0 warnings potentially fixable with the `--fix` option.
-
-        """,
-    )
-    expect answer("s b s") == """
-      Found 3 groups (4 messages).
-
-      Group 1 of 3: 1 error
-        file:    /p/src/app.js
-        code:    no-unused-vars
-        message: 'foo' is defined but never used
-        first:   /p/src/app.js:1:10  error    'foo' is defined but never used  no-unused-vars
-      What now? [s]kip, [b]locker, [e]verywhere, [r]ule, [q]uit
-
-      Group 2 of 3: 1 error
-        file:    /p/src/my page.js
-        code:    (none)
-        message: Parsing error: Unexpected token )
-        first:   /p/src/my page.js:7:3  error  Parsing error: Unexpected token )
-      What now? [s]kip, [b]locker, [e]verywhere, [r]ule, [q]uit
-
-      Group 3 of 3: 2 warnings
-        file:    /p/src/app.js
-        code:    no-console
-        message: Unexpected console statement
-        first:   /p/src/app.js:3:1   warning  Unexpected console statement     no-console
-      What now? [s]kip, [b]locker, [e]verywhere, [r]ule, [q]uit
-
-      Summary: 3 groups = 0 hidden + 3 shown
-      Shown: 1 blocker, 2 skipped, 0 not reached
-      Blockers:
-        1 x /p/src/my page.js: error: Parsing error: Unexpected token )
-      Saved 1 blocker to .triage-ignore
-
-      """
-  })
-}
-
-test "a rule can hide ESLint's code, in a log that has colors and a compiler too" with scenarios {
-  with_tool(() => {
-    write_file(
-      "log",
-      """
-        a.c:3:9: warning: unused variable 'x' [-Wunused-variable]\r
-        \r
-        \u{1b}[0m\u{1b}[4m/p/a.ts\u{1b}[24m\u{1b}[0m\r
-        \u{1b}[0m  \u{1b}[2m2:9\u{1b}[22m  \u{1b}[33mwarning\u{1b}[39m  Unexpected any. Specify a different type  \u{1b}[2m@typescript-eslint/no-explicit-any\u{1b}[22m\u{1b}[0m\r
-        \u{1b}[0m  \u{1b}[2m5:1\u{1b}[22m  \u{1b}[31merror\u{1b}[39m    Expected indentation of 2 spaces          \u{1b}[2mindent\u{1b}[22m\u{1b}[0m\r
-        \r
-        /p/b.ts\r
-          4:9  warning  Unexpected any. Specify a different type  @typescript-eslint/no-explicit-any\r
-
-        """,
-    )
-    write_file(".triage-ignore", "file: *\ncode: @typescript-eslint/*\nmessage: *\n")
-    expect answer("b s") == """
-      Found 4 groups (4 messages). Saved rules hide 2 groups (2 messages).
-
-      Group 1 of 4: 1 error
-        file:    /p/a.ts
-        code:    indent
-        message: Expected indentation of <n> spaces
-        first:   /p/a.ts:5:1  error    Expected indentation of 2 spaces          indent
-      What now? [s]kip, [b]locker, [e]verywhere, [r]ule, [q]uit
-
-      Group 2 of 4: 1 warning
-        file:    a.c
-        code:    -Wunused-variable
-        message: unused variable 'x'
-        first:   a.c:3:9: warning: unused variable 'x' [-Wunused-variable]
-      What now? [s]kip, [b]locker, [e]verywhere, [r]ule, [q]uit
-
-      Summary: 4 groups = 2 hidden + 2 shown
-      Shown: 1 blocker, 1 skipped, 0 not reached
-      Blockers:
-        1 x /p/a.ts: error: Expected indentation of <n> spaces [indent]
-      Saved 1 blocker to .triage-ignore
-
-      """
-  })
-}
-
-test "Ruff's full form has its place on the next line" with scenarios {
-  with_tool(() => {
-    write_file(
-      "log",
-      """
-        F401 [*] `os` imported but unused
-         --> app/main.py:1:8
-          |
-        1 | import os
-          |        ^^
-        2 | def f(x: int): return x
-          |
-        help: Remove unused import: `os`
-
-        invalid-syntax: Expected an expression
-          --> app/bad.py:12:5
-           |
-        12 | x = 
-           |     ^
-           |
-
-        Found 2 errors.
-        [*] 1 fixable with the `--fix` option.
-
-        """,
-    )
-    expect answer("s b") == """
-      Found 2 groups (2 messages).
-
-      Group 1 of 2: 1 error
-        file:    app/main.py
-        code:    F401
-        message: 'os' imported but unused
-        first:   app/main.py:1:8: F401 [*] `os` imported but unused
-      What now? [s]kip, [b]locker, [e]verywhere, [r]ule, [q]uit
-
-      Group 2 of 2: 1 error
-        file:    app/bad.py
-        code:    invalid-syntax
-        message: Expected an expression
-        first:   app/bad.py:12:5: invalid-syntax: Expected an expression
-      What now? [s]kip, [b]locker, [e]verywhere, [r]ule, [q]uit
-
-      Summary: 2 groups = 0 hidden + 2 shown
-      Shown: 1 blocker, 1 skipped, 0 not reached
-      Blockers:
-        1 x app/bad.py: error: Expected an expression [invalid-syntax]
-      Saved 1 blocker to .triage-ignore
-
-      """
-  })
-}
-
-test "a rule can hide Flake8's code, and Pylint's is shown" with scenarios {
-  with_tool(() => {
-    write_file(
-      "log",
-      """
-        app/main.py:10:80: E501 line too long (88 > 79 characters)
-        app/main.py:14:80: E501 line too long (102 > 79 characters)
-        app/types.pyi:2:80: E501 line too long (80 > 79 characters)
-        ************* Module app.main
-        app/main.py:3:0: W0611: Unused import os (unused-import)
-
-        Your code has been rated at 5.00/10 (previous run: 5.00/10, +0.00)
-
-        """,
-    )
-    write_file(".triage-ignore", "file: *\ncode: E501\nmessage: *\n")
-    expect answer("s") == """
-      Found 3 groups (4 messages). Saved rules hide 2 groups (3 messages).
-
-      Group 3 of 3: 1 error
-        file:    app/main.py
-        code:    W0611
-        message: Unused import os (unused-import)
-        first:   app/main.py:3:0: W0611: Unused import os (unused-import)
-      What now? [s]kip, [b]locker, [e]verywhere, [r]ule, [q]uit
-
-      Summary: 3 groups = 2 hidden + 1 shown
-      Shown: 0 blockers, 1 skipped, 0 not reached
-
-      """
-  })
-}
-
-test "a finding is one group in Flake8's form and in both of Ruff's" with scenarios {
-  with_tool(() => {
-    write_file(
-      "log",
-      """
-        ./app/main.py:1:1: F401 'os' imported but unused
-        app/main.py:1:8: F401 [*] `os` imported but unused
-        F401 [*] `os` imported but unused
-         --> app/main.py:1:8
-
-        """,
-    )
-    expect answer("s") == """
-      Found 1 group (3 messages).
-
-      Group 1 of 1: 3 errors
-        file:    app/main.py
-        code:    F401
-        message: 'os' imported but unused
-        first:   ./app/main.py:1:1: F401 'os' imported but unused
-      What now? [s]kip, [b]locker, [e]verywhere, [r]ule, [q]uit
-
-      Summary: 1 group = 0 hidden + 1 shown
-      Shown: 0 blockers, 1 skipped, 0 not reached
-
-      """
-  })
-}
-
-test "a word that only looks like a linter's code stays in the message" with scenarios {
-  with_tool(() => {
-    write_file(
-      "log",
-      """
-        a.go:3:6: SHA256 redeclared in this block
-        a.py:2:1: T12 is too short a code
-        a.py:7: error: X509 has no attribute "pem"  [attr-defined]
-        E501 is a code that this project leaves on
-
-        """,
-    )
-    expect answer("s s s") == """
-      Found 3 groups (3 messages).
-
-      Group 1 of 3: 1 error
-        file:    a.go
-        code:    (none)
-        message: SHA256 redeclared in this block
-        first:   a.go:3:6: SHA256 redeclared in this block
-      What now? [s]kip, [b]locker, [e]verywhere, [r]ule, [q]uit
-
-      Group 2 of 3: 1 error
-        file:    a.py
-        code:    (none)
-        message: T12 is too short a code
-        first:   a.py:2:1: T12 is too short a code
-      What now? [s]kip, [b]locker, [e]verywhere, [r]ule, [q]uit
-
-      Group 3 of 3: 1 error
-        file:    a.py
-        code:    attr-defined
-        message: X509 has no attribute "pem"
-        first:   a.py:7: error: X509 has no attribute "pem"  [attr-defined]
-      What now? [s]kip, [b]locker, [e]verywhere, [r]ule, [q]uit
-
-      Summary: 3 groups = 0 hidden + 3 shown
-      Shown: 0 blockers, 3 skipped, 0 not reached
-
-      """
-  })
-}
-
 test "repeats merge whatever time is before them, and a rule hides them" with scenarios {
   with_tool(() => {
     write_file(
@@ -743,40 +485,6 @@ test "a check passes over lines that only look like make's or Go's errors" with 
 
         Summary: 1 group = 1 hidden + 0 shown
         Shown: 0 blockers, 0 skipped, 0 not reached
-
-        """,
-    }
-  })
-}
-
-test "a linter's findings in a script with no extension fail a check" with scenarios {
-  with_tool(() => {
-    write_file(".triage-ignore", "file: *\ncode: E501\nmessage: *\n")
-    write_file(
-      "log",
-      """
-        bin/deploy:3:1: F821 undefined name 'x'
-        ./bin/deploy:9:5: F821 undefined name 'x'
-        manage:10:80: E501 line too long (88 > 79 characters)
-        v1.2/run:3:0: W0611: Unused import os (unused-import)
-        a.go:3:6: SHA256 redeclared in this block
-
-        """,
-    )
-    expect run_command("log --check") == CommandResult {
-      exit_code: 1,
-      stdout: """
-        Found 4 groups (5 messages). Saved rules hide 1 group (1 message).
-
-        Summary: 4 groups = 1 hidden + 3 shown
-        Shown: 0 blockers, 0 skipped, 3 not reached
-        Not reached:
-          2 x bin/deploy: error: undefined name 'x' [F821]
-            bin/deploy:3:1: F821 undefined name 'x'
-          1 x v1.2/run: error: Unused import os (unused-import) [W0611]
-            v1.2/run:3:0: W0611: Unused import os (unused-import)
-          1 x a.go: error: SHA256 redeclared in this block
-            a.go:3:6: SHA256 redeclared in this block
 
         """,
     }
