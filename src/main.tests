@@ -360,178 +360,8 @@ test "logs that each have a byte order mark give the run of their texts, once th
   })
 }
 
-test "gold's messages merge under their source, whichever object and symbol they name"
-    with scenarios {
-  with_tool(() => {
-    write_file(
-      "log",
-      """
-        /tmp/ccxeVSU2.o:l.c:function h: error: undefined reference to 'g'
-        /tmp/ccxeVSU2.o:l.c:p: error: undefined reference to 'g'
-        x.o:l.c:function main: error: undefined reference to 'g'
-        libm2.a(m.o):m.cc:function ns::A::operator()(std::vector<int, std::allocator<int> >): error: undefined reference to 'k(int)'
-        libm2.a(m.o):m.cc:function ns::f(int): error: undefined reference to 'k(int)'
-        collect2: error: ld returned 1 exit status
-
-        """,
-    )
-    expect answer("b s s") == """
-      Found 3 groups (6 messages).
-
-      Group 1 of 3: 3 errors
-        file:    l.c
-        code:    (none)
-        message: undefined reference to 'g'
-        first:   /tmp/ccxeVSU2.o:l.c:function h: error: undefined reference to 'g'
-      What now? [s]kip, [b]locker, [e]verywhere, [r]ule, [q]uit
-
-      Group 2 of 3: 2 errors
-        file:    m.cc
-        code:    (none)
-        message: undefined reference to 'k(int)'
-        first:   libm2.a(m.o):m.cc:function ns::A::operator()(std::vector<int, std::allocator<int> >): error: undefined reference to 'k(int)'
-      What now? [s]kip, [b]locker, [e]verywhere, [r]ule, [q]uit
-
-      Group 3 of 3: 1 error
-        file:    collect2
-        code:    (none)
-        message: ld returned <n> exit status
-        first:   collect2: error: ld returned 1 exit status
-      What now? [s]kip, [b]locker, [e]verywhere, [r]ule, [q]uit
-
-      Summary: 3 groups = 0 hidden + 3 shown
-      Shown: 1 blocker, 2 skipped, 0 not reached
-      Blockers:
-        3 x l.c: error: undefined reference to 'g'
-      Saved 1 blocker to .triage-ignore
-
-      """
-  })
-}
-
 // With this rule saved, a log's other messages decide a check, and losing them gives no warning.
-const unused_in_util = "file: util.c\ncode: -Wunused-variable\nmessage: unused variable '*'\n"
-
-test "make's own errors fail a check" with scenarios {
-  with_tool(() => {
-    write_file(".triage-ignore", unused_in_util)
-    write_file(
-      "log",
-      """
-        util.c:1:17: warning: unused variable 'u' [-Wunused-variable]
-        make[1]: Entering directory '/p/x'
-        Makefile:2: *** missing separator.  Stop.
-        make[1]: Leaving directory '/p/x'
-        make: *** [Makefile:3: x] Error 2
-        make[1]: *** No rule to make target 'a.c', needed by 'a.o'.
-        make[1]: Target 'all' not remade because of errors.
-        lib/GNUmakefile:14: *** X is not set.  Stop.
-        make[1]: *** docs: No such file or directory.  Stop.
-        rules.mk:7: *** missing separator.  Stop.
-        Makefile:9: *** missing separator.  Stop.
-
-        """,
-    )
-    expect run_command("log --check") == CommandResult {
-      exit_code: 1,
-      stdout: """
-        Found 6 groups (7 messages). Saved rules hide 1 group (1 message).
-
-        Summary: 6 groups = 1 hidden + 5 shown
-        Shown: 0 blockers, 0 skipped, 5 not reached
-        Not reached:
-          2 x Makefile: error: *** missing separator. Stop.
-            Makefile:2: *** missing separator.  Stop.
-          1 x make[1]: error: *** No rule to make target 'a.c', needed by 'a.o'.
-            make[1]: *** No rule to make target 'a.c', needed by 'a.o'.
-          1 x lib/GNUmakefile: error: *** X is not set. Stop.
-            lib/GNUmakefile:14: *** X is not set.  Stop.
-          1 x make[1]: error: *** docs: No such file or directory. Stop.
-            make[1]: *** docs: No such file or directory.  Stop.
-          1 x rules.mk: error: *** missing separator. Stop.
-            rules.mk:7: *** missing separator.  Stop.
-
-        """,
-    }
-  })
-}
-
-test "a check passes over lines that only look like make's or Go's errors" with scenarios {
-  with_tool(() => {
-    write_file(".triage-ignore", unused_in_util)
-    write_file(
-      "log",
-      """
-        util.c:1:17: warning: unused variable 'u' [-Wunused-variable]
-        12:30:45: started
-        localhost:8080: listening
-        Makefile:5: building for x86
-        make: *** [Makefile:2: all] Error 1
-        make[2]: *** Waiting for unfinished jobs....
-        make: *** Deleting file 'a.o'
-            Makefile:2: *** missing separator.  Stop.
-        the log says: *** all is well.  Stop.
-        go: downloading ex/c v1.2.0
-        package ex/a
-        \timports ex/b from a.go
-            4 | // imports ex/a from b.go: import cycle not allowed
-
-        """,
-    )
-    expect run_command("log --check") == CommandResult {
-      exit_code: 0,
-      stdout: """
-        Found 1 group (1 message). Saved rules hide 1 group (1 message).
-
-        Summary: 1 group = 1 hidden + 0 shown
-        Shown: 0 blockers, 0 skipped, 0 not reached
-
-        """,
-    }
-  })
-}
-
-test "Go's import cycle and missing main fail a check" with scenarios {
-  with_tool(() => {
-    write_file(".triage-ignore", unused_in_util)
-    write_file(
-      "log",
-      """
-        util.c:1:17: warning: unused variable 'u' [-Wunused-variable]
-        package ex/a
-        \timports ex/b from a.go
-        \timports ex/a from b.go: import cycle not allowed
-        # ex/c
-        package ex/c
-        \timports ex/d from c_test.go
-        \timports ex/c from d.go: import cycle not allowed in test
-        FAIL\tex/c [setup failed]
-        # ex/cmd/x
-        runtime.main_main·f: function main is undeclared in the main package
-        # ex/cmd/y
-        runtime.main_main·f: function main is undeclared in the main package
-
-        """,
-    )
-    expect run_command("log --check") == CommandResult {
-      exit_code: 1,
-      stdout: """
-        Found 4 groups (5 messages). Saved rules hide 1 group (1 message).
-
-        Summary: 4 groups = 1 hidden + 3 shown
-        Shown: 0 blockers, 0 skipped, 3 not reached
-        Not reached:
-          1 x error: imports ex/a from b.go: import cycle not allowed
-            imports ex/a from b.go: import cycle not allowed
-          1 x error: imports ex/c from d.go: import cycle not allowed in test
-            imports ex/c from d.go: import cycle not allowed in test
-          2 x error: runtime.main_main·f: function main is undeclared in the main package
-            runtime.main_main·f: function main is undeclared in the main package
-
-        """,
-    }
-  })
-}
+pub const unused_in_util = "file: util.c\ncode: -Wunused-variable\nmessage: unused variable '*'\n"
 
 test "a color that's ended by tput sgr0 loses no message, and changes no file" with scenarios {
   with_tool(() => {
@@ -598,104 +428,6 @@ test "a byte order mark on a later line loses no message, and splits no group" w
         Not reached:
           1 x m.rs: error: cannot find value 'x' in this scope [E0425]
             m.rs:1:12: error[E0425]: cannot find value `x` in this scope
-
-        """,
-    }
-  })
-}
-
-test "make's and Go's errors are marked and hidden as any others, behind any prefix"
-    with scenarios {
-  scenarios.run(main, autostart: false, () => {
-    write_file(".triage-ignore", unused_in_util)
-    write_file(
-      "log",
-      """
-        \u{feff}2027-01-07T15:07:00Z util.c:1:17: warning: unused variable 'u' [-Wunused-variable]
-        \u{1b}(B\u{1b}[m2027-01-07T15:07:00Z make[1]: *** No rule to make target 'a.c', needed by 'a.o'.
-        2027-01-07T15:07:00Z package ex/a
-        2027-01-07T15:07:00Z \timports ex/b from a.go
-        2027-01-07T15:07:00Z \timports ex/a from b.go: import cycle not allowed
-        \u{feff}##[error]Makefile:2: *** X is not set.  Stop.
-
-        """,
-    )
-    expect run_command("log", input: "b\nb\nr\na\n") == CommandResult {
-      exit_code: 0,
-      stdout: """
-        Found 4 groups (4 messages). Saved rules hide 1 group (1 message).
-
-        Group 1 of 4: 1 error
-          file:    make[1]
-          code:    (none)
-          message: *** No rule to make target 'a.c', needed by 'a.o'.
-          first:   make[1]: *** No rule to make target 'a.c', needed by 'a.o'.
-        What now? [s]kip, [b]locker, [e]verywhere, [r]ule, [q]uit
-
-        Group 2 of 4: 1 error
-          file:    (none)
-          code:    (none)
-          message: imports ex/a from b.go: import cycle not allowed
-          first:   imports ex/a from b.go: import cycle not allowed
-        What now? [s]kip, [b]locker, [e]verywhere, [r]ule, [q]uit
-
-        Group 3 of 4: 1 error
-          file:    Makefile
-          code:    (none)
-          message: *** X is not set. Stop.
-          first:   Makefile:2: *** X is not set.  Stop.
-        What now? [s]kip, [b]locker, [e]verywhere, [r]ule, [q]uit
-        Set VISUAL or EDITOR to edit rules. This is the suggested one.
-
-        The rule
-          file: Makefile
-          code:
-          message: \\*\\*\\* X is not set. Stop.
-        would hide 1 group (1 message):
-          1 x Makefile: error: *** X is not set. Stop.
-        And this rule? [a]ccept, [r]evise, [d]iscard
-
-        Summary: 4 groups = 2 hidden + 2 shown
-        Shown: 2 blockers, 0 skipped, 0 not reached
-        Blockers:
-          1 x make[1]: error: *** No rule to make target 'a.c', needed by 'a.o'.
-          1 x error: imports ex/a from b.go: import cycle not allowed
-        New rule:
-          file: Makefile
-          code:
-          message: \\*\\*\\* X is not set. Stop.
-        Saved 1 rule to .triage-ignore
-        Saved 2 blockers to .triage-ignore
-
-        """,
-    }
-
-    write_file(
-      "log",
-      """
-        util.c:1:17: warning: unused variable 'u' [-Wunused-variable]
-        Makefile:5: *** X is not set.  Stop.
-        Makefile:6: *** Y is not set.  Stop.
-        make[1]: *** No rule to make target 'a.c', needed by 'a.o'.
-
-        """,
-    )
-    expect run_command("log --check") == CommandResult {
-      exit_code: 1,
-      stdout: """
-        Found 4 groups (4 messages). Saved rules hide 2 groups (2 messages).
-        Saved blockers: 1 in this log, 1 not in this log.
-
-        Summary: 4 groups = 2 hidden + 2 shown
-        Shown: 1 blocker, 0 skipped, 1 not reached
-        Blockers:
-          1 x make[1]: error: *** No rule to make target 'a.c', needed by 'a.o'.
-            make[1]: *** No rule to make target 'a.c', needed by 'a.o'.
-        Not reached:
-          1 x Makefile: error: *** Y is not set. Stop.
-            Makefile:6: *** Y is not set.  Stop.
-        Not in this log:
-          imports ex/a from b.go: import cycle not allowed
 
         """,
     }
