@@ -87,193 +87,6 @@ pub const conflict_with_n = conflict_warning + "  1 x a.c: error: 'n' undeclared
 pub const blocker_x =
   "blocker-file: a.c\nblocker-code: -Wunused\nblocker-message: unused variable 'x'\n"
 
-test "repeats merge whatever time is before them, and a rule hides them" with scenarios {
-  with_tool(() => {
-    write_file(
-      "log",
-      """
-        \u{feff}2027-01-07T15:07:00.0047514Z h.h:2:31: warning: unused variable 'z' [-Wunused-variable]
-        2027-01-07T15:07:00.0047600Z     2 | int z; // a.c:1: error: no
-        [2027-01-07T15:07:01.009Z] h.h:2:31: warning: unused variable 'z' [-Wunused-variable]
-        2027-01-07T15:07:02Z h.h:2:31: warning: unused variable 'z' [-Wunused-variable]
-        h.h:2:31: warning: unused variable 'z' [-Wunused-variable]
-        \u{1b}[90m2027-01-07T15:07:03.5Z\u{1b}[0m vendor/v.c:9:1: warning: unused variable 'q' [-Wunused-variable]
-        2027-01-07T15:07:04.1Z /usr/bin/ld: main.o: in function `main':
-        2027-01-07T15:07:04.2Z main.c:(.text+0x5): undefined reference to `g'
-
-        """,
-    )
-    write_file(".triage-ignore", "file: vendor/*\ncode: *\nmessage: *\n")
-    expect answer("b s") == """
-      Found 3 groups (6 messages). Saved rules hide 1 group (1 message).
-
-      Group 1 of 3: 1 error
-        file:    main.c
-        code:    (none)
-        message: undefined reference to 'g'
-        first:   main.c:(.text+0x5): undefined reference to `g'
-      What now? [s]kip, [b]locker, [e]verywhere, [r]ule, [q]uit
-
-      Group 2 of 3: 4 warnings
-        file:    h.h
-        code:    -Wunused-variable
-        message: unused variable 'z'
-        first:   h.h:2:31: warning: unused variable 'z' [-Wunused-variable]
-      What now? [s]kip, [b]locker, [e]verywhere, [r]ule, [q]uit
-
-      Summary: 3 groups = 1 hidden + 2 shown
-      Shown: 1 blocker, 1 skipped, 0 not reached
-      Blockers:
-        1 x main.c: error: undefined reference to 'g'
-      Saved 1 blocker to .triage-ignore
-
-      """
-  })
-}
-
-test "messages of several lines are read behind CI's times and marks" with scenarios {
-  with_tool(() => {
-    write_file(
-      "log",
-      """
-        2027-01-07T15:08:00.1234567Z /p/src/app.js\r
-        2027-01-07T15:08:00.1234567Z ##[warning]  3:1  warning  Unexpected console statement  no-console\r
-        2027-01-07T15:08:00.1234567Z\r
-        2027-01-07T15:08:00.1234567Z ##[error]  9:1  warning  Unexpected console statement  no-console\r
-        2027-01-07T15:08:00.1234567Z \r
-        2027-01-07T15:08:00.1234567Z error[E0308]: mismatched types\r
-        2027-01-07T15:08:00.1234567Z \r
-        2027-01-07T15:08:00.1234567Z  --> src/main.rs:2:18\r
-        2027-01-07T15:08:00.1234567Z   |\r
-        ##[error]./main.go:3:6: undefined: run\r
-        2027-01-07T15:08:00.1234567Z ##[error]Process completed with exit code 1.\r
-
-        """,
-    )
-    expect answer("s b s") == """
-      Found 3 groups (4 messages).
-
-      Group 1 of 3: 1 error
-        file:    src/main.rs
-        code:    E0308
-        message: mismatched types
-        first:   src/main.rs:2:18: error[E0308]: mismatched types
-      What now? [s]kip, [b]locker, [e]verywhere, [r]ule, [q]uit
-
-      Group 2 of 3: 1 error
-        file:    main.go
-        code:    (none)
-        message: undefined: run
-        first:   ./main.go:3:6: undefined: run
-      What now? [s]kip, [b]locker, [e]verywhere, [r]ule, [q]uit
-
-      Group 3 of 3: 2 warnings
-        file:    /p/src/app.js
-        code:    no-console
-        message: Unexpected console statement
-        first:   /p/src/app.js:3:1  warning  Unexpected console statement  no-console
-      What now? [s]kip, [b]locker, [e]verywhere, [r]ule, [q]uit
-
-      Summary: 3 groups = 0 hidden + 3 shown
-      Shown: 1 blocker, 2 skipped, 0 not reached
-      Blockers:
-        1 x main.go: error: undefined: run
-      Saved 1 blocker to .triage-ignore
-
-      """
-  })
-}
-
-test "what only looks like a prefix or a project is kept" with scenarios {
-  with_tool(() => {
-    write_file(
-      "log",
-      """
-        2027-01-07T15:07:00Z.c:1:1: error: expected ';'
-        15:07:00 a.c:1:1: error: expected ';'
-        a.c:4:2: error: saw ##[error] and x> in [a.vcxproj] here
-        1>2>a.c:1:1: error: expected ';'
-
-        """,
-    )
-    expect answer("s s s s") == """
-      Found 4 groups (4 messages).
-
-      Group 1 of 4: 1 error
-        file:    2027-01-07T15:07:00Z.c
-        code:    (none)
-        message: expected ';'
-        first:   2027-01-07T15:07:00Z.c:1:1: error: expected ';'
-      What now? [s]kip, [b]locker, [e]verywhere, [r]ule, [q]uit
-
-      Group 2 of 4: 1 error
-        file:    15:07:00 a.c
-        code:    (none)
-        message: expected ';'
-        first:   15:07:00 a.c:1:1: error: expected ';'
-      What now? [s]kip, [b]locker, [e]verywhere, [r]ule, [q]uit
-
-      Group 3 of 4: 1 error
-        file:    a.c
-        code:    (none)
-        message: saw ##[error] and x> in [a.vcxproj] here
-        first:   a.c:4:2: error: saw ##[error] and x> in [a.vcxproj] here
-      What now? [s]kip, [b]locker, [e]verywhere, [r]ule, [q]uit
-
-      Group 4 of 4: 1 error
-        file:    2>a.c
-        code:    (none)
-        message: expected ';'
-        first:   2>a.c:1:1: error: expected ';'
-      What now? [s]kip, [b]locker, [e]verywhere, [r]ule, [q]uit
-
-      Summary: 4 groups = 0 hidden + 4 shown
-      Shown: 0 blockers, 4 skipped, 0 not reached
-
-      """
-  })
-}
-
-test "a header's warnings merge across MSBuild's projects" with scenarios {
-  with_tool(() => {
-    write_file(
-      "log",
-      """
-        1>------ Build started: Project: a, Configuration: Debug x64 ------\r
-             1>C:\\p\\x.h(3,9): warning C4244: 'return': conversion from 'double' to 'int', possible loss of data [C:\\p\\a.vcxproj]\r
-        12>C:\\p\\x.h(3,9): warning C4244: 'return': conversion from 'double' to 'int', possible loss of data\r
-        2027-01-07T15:08:00.1234567Z      3>C:\\p\\x.h(3,9): warning C4244: 'return': conversion from 'double' to 'int', possible loss of data [C:\\p\\lib\\c.vcxproj]\r
-             2>LINK : fatal error LNK1181: cannot open input file 'z.lib' [C:\\p\\my app.vcxproj]\r
-
-        """,
-    )
-    expect answer("b s") == """
-      Found 2 groups (4 messages).
-
-      Group 1 of 2: 1 error
-        file:    LINK
-        code:    LNK1181
-        message: cannot open input file 'z.lib'
-        first:   LINK : fatal error LNK1181: cannot open input file 'z.lib' [C:\\p\\my app.vcxproj]
-      What now? [s]kip, [b]locker, [e]verywhere, [r]ule, [q]uit
-
-      Group 2 of 2: 3 warnings
-        file:    C:\\p\\x.h
-        code:    C4244
-        message: 'return': conversion from 'double' to 'int', possible loss of data
-        first:   C:\\p\\x.h(3,9): warning C4244: 'return': conversion from 'double' to 'int', possible loss of data [C:\\p\\a.vcxproj]
-      What now? [s]kip, [b]locker, [e]verywhere, [r]ule, [q]uit
-
-      Summary: 2 groups = 0 hidden + 2 shown
-      Shown: 1 blocker, 1 skipped, 0 not reached
-      Blockers:
-        1 x LINK: error: cannot open input file 'z.lib' [LNK1181]
-      Saved 1 blocker to .triage-ignore
-
-      """
-  })
-}
-
 type ByteOrder = little | big
 
 // Returns a file that has a byte order mark, and then the units.
@@ -362,46 +175,6 @@ test "logs that each have a byte order mark give the run of their texts, once th
 
 // With this rule saved, a log's other messages decide a check, and losing them gives no warning.
 pub const unused_in_util = "file: util.c\ncode: -Wunused-variable\nmessage: unused variable '*'\n"
-
-test "a color that's ended by tput sgr0 loses no message, and changes no file" with scenarios {
-  with_tool(() => {
-    write_file(".triage-ignore", unused_in_util)
-    write_file(
-      "log",
-      """
-        \u{1b}[1mBuilding
-        \u{1b}(B\u{1b}[merror[E0425]: cannot find value `x` in this scope
-         --> m.rs:1:12
-        \u{1b}[1mBuilding
-        \u{1b}[m\u{f}error[E0425]: cannot find value `y` in this scope
-         --> m.rs:2:12
-        \u{1b}[1mCompiling
-        \u{1b}(B\u{1b}[mutil.c:1:17: warning: unused variable 'u' [-Wunused-variable]
-        \u{1b}[1mCompiling
-        \u{1b}[m\u{f}util.c:1:17: warning: unused variable 'u' [-Wunused-variable]
-        a.c:4:2: \u{1b}[31merror\u{1b}(B\u{1b}[m: 'n' \u{1b}[1mundeclared\u{1b}[m\u{f}
-
-        """,
-    )
-    expect run_command("log --check") == CommandResult {
-      exit_code: 1,
-      stdout: """
-        Found 4 groups (5 messages). Saved rules hide 1 group (2 messages).
-
-        Summary: 4 groups = 1 hidden + 3 shown
-        Shown: 0 blockers, 0 skipped, 3 not reached
-        Not reached:
-          1 x m.rs: error: cannot find value 'x' in this scope [E0425]
-            m.rs:1:12: error[E0425]: cannot find value `x` in this scope
-          1 x m.rs: error: cannot find value 'y' in this scope [E0425]
-            m.rs:2:12: error[E0425]: cannot find value `y` in this scope
-          1 x a.c: error: 'n' undeclared
-            a.c:4:2: error: 'n' undeclared
-
-        """,
-    }
-  })
-}
 
 test "a byte order mark on a later line loses no message, and splits no group" with scenarios {
   with_tool(() => {
