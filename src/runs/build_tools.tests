@@ -1,4 +1,4 @@
-// Logs of gold, make and Go.
+// Logs of compilers, linkers and make.
 import server/scenarios { CommandResult, run_command, write_file }
 import /src/main { answer, unused_in_util, with_tool }
 import ./screens { groups_in, in_short }
@@ -222,6 +222,102 @@ test "make's and Go's errors are marked and hidden as any others, behind any pre
             Makefile:6: *** Y is not set.  Stop.
         Not in this log:
           imports ex/a from b.go: import cycle not allowed
+
+        """,
+    }
+  })
+}
+
+test "the linker's and the compilers' messages are told from lines that look like them"
+    with scenarios {
+  with_tool(() => {
+    write_file(
+      "log",
+      """
+        /usr/bin/ld: Scrt1.o: in function `_start':
+        (.text+0x17): undefined reference to `main'
+        /usr/bin/ld: cc2.o: in function `f':
+        /my proj/l.c:2: undefined reference to `h'
+        /usr/bin/ld: cc2.o:/my proj/l.c:1: undefined reference to `h'
+        arm-none-eabi-ld: cannot find -lz
+        a.cpp:9:4:   required from here
+        Error Handling/e.c:1:16: error: 'y' undeclared
+        Error Handling/e.c:1:16: note: each undeclared identifier is reported only once
+        12345 | a.c:1: error: in a comment
+        sub/my file.go:2:11: undefined: y
+        2027/01/07 12:00:00 main.go:12: listening
+        my app/m.py:1:80: E501 line too long
+        cl : Command line warning D9025 : overriding '/W3' with '/W4'
+          a.c:7: warning: nested
+
+        """,
+    )
+    expect run_command("log --check") == CommandResult {
+      exit_code: 1,
+      stdout: """
+        Found 8 groups (9 messages).
+
+        Summary: 8 groups = 0 hidden + 8 shown
+        Shown: 0 blockers, 0 skipped, 8 not reached
+        Not reached:
+          1 x error: undefined reference to 'main'
+            (.text+0x17): undefined reference to `main'
+          2 x /my proj/l.c: error: undefined reference to 'h'
+            /my proj/l.c:2: undefined reference to `h'
+          1 x arm-none-eabi-ld: error: cannot find -lz
+            arm-none-eabi-ld: cannot find -lz
+          1 x Error Handling/e.c: error: 'y' undeclared
+            Error Handling/e.c:1:16: error: 'y' undeclared
+          1 x sub/my file.go: error: undefined: y
+            sub/my file.go:2:11: undefined: y
+          1 x my app/m.py: error: line too long [E501]
+            my app/m.py:1:80: E501 line too long
+          1 x cl: warning: overriding '/W3' with '/W4' [D9025]
+            cl : Command line warning D9025 : overriding '/W3' with '/W4'
+          1 x a.c: warning: nested
+            a.c:7: warning: nested
+
+        """,
+    }
+  })
+}
+
+test "rustc's text is joined, and its suggestion goes on past tput sgr0 but not a color"
+    with scenarios {
+  with_tool(() => {
+    write_file(
+      "log",
+      """
+        warning: use of deprecated function `old`: line one
+                 line two
+         --> src/main.rs:6:21
+          |
+        help: consider removing the borrow
+           |
+        11 -     f(&1); // TODO: warning: slow
+        11 +     f(1); // TODO: warning: slow
+        \u{1b}(B\u{1b}[m
+        12 - b.c:1: error: still the suggestion
+        \u{1b}[0m
+        1 - intro/a.c:1:2: error: no
+        [3/9]\r\u{1b}[01m\u{1b}[Kb.c:2:22:\u{1b}[m\u{1b}[K warning: a\tb\u{8} [\u{1b}]8;;https://example.org\u{7}-Wall\u{1b}]8;;\u{7}]
+
+        """,
+    )
+    expect run_command("log --check") == CommandResult {
+      exit_code: 1,
+      stdout: """
+        Found 3 groups (3 messages).
+
+        Summary: 3 groups = 0 hidden + 3 shown
+        Shown: 0 blockers, 0 skipped, 3 not reached
+        Not reached:
+          1 x 1 - intro/a.c: error: no
+            1 - intro/a.c:1:2: error: no
+          1 x src/main.rs: warning: use of deprecated function 'old': line one line two
+            src/main.rs:6:21: warning: use of deprecated function `old`: line one line two
+          1 x b.c: warning: a b\u{fffd} [-Wall]
+            b.c:2:22: warning: a b\u{fffd} [-Wall]
 
         """,
     }

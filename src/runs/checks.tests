@@ -83,3 +83,52 @@ test "a check gives 2 if an input can't be read" with scenarios {
     expect run_command(command) == CommandResult { exit_code: 2, stderr }
   })
 }
+
+test "a check matches rules against tidied paths and normalized messages" with scenarios {
+  with_tool(() => {
+    write_file(
+      "log",
+      """
+        C:\\p\\src\\..\\x.h(3,9): warning C4101: 'v' is unused
+        C:\\p/./x.h(3,9): warning C4101: 'v' is unused
+        src//../é.c:1:1: error: can't take 'int *'
+        é.c:2:1: error: can't take 'int x'
+        ab.c:1:1: error: can't take 'int *'
+        a.c:1:1: error: u8 at 0x7fFe shadows 3 [-Werror,-Wshadow]
+        a.c:5:1: warning: u8 at 0x10 shadows 12 [-Wshadow]
+
+        """,
+    )
+    write_file(
+      ".triage-ignore",
+      """
+        \u{feff}# Ours\r
+        file: C:\\\\p\\\\*\r
+        code: C41??\r
+        message: *\r
+        \r
+        file: ?.c\r
+        code:\r
+        message: can't take 'int \\*'\r
+
+        """,
+    )
+    expect run_command("log --check") == CommandResult {
+      exit_code: 1,
+      stdout: """
+        Found 5 groups (7 messages). Saved rules hide 2 groups (3 messages).
+
+        Summary: 5 groups = 2 hidden + 3 shown
+        Shown: 0 blockers, 0 skipped, 3 not reached
+        Not reached:
+          1 x é.c: error: can't take 'int x'
+            é.c:2:1: error: can't take 'int x'
+          1 x ab.c: error: can't take 'int *'
+            ab.c:1:1: error: can't take 'int *'
+          2 x a.c: error: u8 at <n> shadows <n> [-Wshadow]
+            a.c:1:1: error: u8 at 0x7fFe shadows 3 [-Werror,-Wshadow]
+
+        """,
+    }
+  })
+}

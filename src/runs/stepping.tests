@@ -1,6 +1,7 @@
 // Stepping through a log's groups, and what happens before the first.
 import server/scenarios { CommandResult, read_file, run_command, write_file }
 import /src/main { answer, log, no_messages_warning, with_tool }
+import ./screens { in_short }
 
 test "steps through the groups, and prints a summary" with scenarios {
   with_tool(() => {
@@ -93,5 +94,77 @@ test "a rules file that can't be read stops the run before it starts" with scena
     expect run_command("log --rules log", input: "r\na\n")
       == CommandResult { exit_code: 2, stderr: "triage: log: line 1: expected \"file:\"\n" }
     expect read_file("log") == log
+  })
+}
+
+test "an answer is the start of its word, in any case, and other text gets the help"
+    with scenarios {
+  with_tool(() => {
+    write_file(
+      "log",
+      """
+        a.c:1:5: error: 'n' undeclared
+        a.c:3:9: warning: unused variable 'x' [-Wunused]
+
+        """,
+    )
+    result = run_command("EDITOR= log", input: "skipper\n\n SKIP \nru\ns\nRev\nd\nr\n")
+    expect result.exit_code == 0 and result.stderr == ""
+    expect in_short(result.stdout) == """
+      Found 2 groups (2 messages).
+      Group 1 of 2: 1 error | a.c | (none) | 'n' undeclared
+        a.c:1:5: error: 'n' undeclared
+        skip: leave it shown
+        blocker: keep rules from hiding it
+        everywhere: mark it as a blocker in every file
+        rule: write an ignore rule in your editor
+        quit: stop here
+      What now? [s]kip, [b]locker, [e]verywhere, [r]ule, [q]uit
+        skip: leave it shown
+        blocker: keep rules from hiding it
+        everywhere: mark it as a blocker in every file
+        rule: write an ignore rule in your editor
+        quit: stop here
+      What now? [s]kip, [b]locker, [e]verywhere, [r]ule, [q]uit
+      Group 2 of 2: 1 warning | a.c | -Wunused | unused variable 'x'
+        a.c:3:9: warning: unused variable 'x' [-Wunused]
+      Set VISUAL or EDITOR to edit rules. This is the suggested one.
+
+      The rule
+        file: a.c
+        code: -Wunused
+        message: unused variable '*'
+      would hide 1 group (1 message):
+        1 x a.c: warning: unused variable 'x' [-Wunused]
+      And this rule? [a]ccept, [r]evise, [d]iscard
+        accept: hide these groups, and save the rule at the end
+        revise: open the rule in your editor again
+        discard: go back to the group
+      And this rule? [a]ccept, [r]evise, [d]iscard
+      Set VISUAL or EDITOR to edit rules. This is the suggested one.
+
+      The rule
+        file: a.c
+        code: -Wunused
+        message: unused variable '*'
+      would hide 1 group (1 message):
+        1 x a.c: warning: unused variable 'x' [-Wunused]
+      And this rule? [a]ccept, [r]evise, [d]iscard
+      Group 2 of 2: 1 warning | a.c | -Wunused | unused variable 'x'
+        a.c:3:9: warning: unused variable 'x' [-Wunused]
+      Set VISUAL or EDITOR to edit rules. This is the suggested one.
+
+      The rule
+        file: a.c
+        code: -Wunused
+        message: unused variable '*'
+      would hide 1 group (1 message):
+        1 x a.c: warning: unused variable 'x' [-Wunused]
+      And this rule? [a]ccept, [r]evise, [d]iscard
+
+      Summary: 2 groups = 0 hidden + 2 shown
+      Shown: 0 blockers, 1 skipped, 1 not reached
+
+      """
   })
 }
