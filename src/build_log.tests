@@ -447,3 +447,31 @@ test "a project is dropped only from the end of a text, and only after a space" 
   text = each("[a.vcxproj]", "x[a.vcxproj]", "x a.vcxproj]", "x [a.vcxproj] y", "x [a.csproj]")
   expect found("a.c:1: error C1: {text}") == ["error|a.c|C1|{text}"]
 }
+
+test "only the last of two projects is dropped, in every form" {
+  two = " [a.vcxproj] [b.vcxproj]"
+  expect found("a.c:1: error C1: x{two}") == ["error|a.c|C1|x [a.vcxproj]"]
+  expect found("  1:1  error  x{two}") == ["error|||x [a.vcxproj]"]
+  expect found("make: *** No rule to make target{two}")
+    == ["error|make|a.vcxproj|*** No rule to make target"]
+  expect found("make: *** x.  Stop.{two}") == []
+  expect found("\timports a: import cycle not allowed{two}") == []
+}
+
+test "a text that's only a project is kept, in every form" {
+  expect found("  1:1  error  [A.vcxproj]") == ["error|||[A.vcxproj]"]
+  expect found("a.py:1: E501 [A.vcxproj]") == ["error|a.py|E501|[A.vcxproj]"]
+  expect found("a [b.c:1: error: A.vcxproj]") == ["error|a [b.c||A.vcxproj]"]
+}
+
+test "one letter and a colon are a drive before a linker, but gold's source may be one letter" {
+  expect found("C:bin/ld: cannot find -lz") == ["error|C:bin/ld||cannot find -lz"]
+  expect found("a.o:x:f: error: no") == ["error|x||no"]
+  expect found("a.o:C:/x.c:f: error: no") == ["error|C:/x.c||no"]
+}
+
+test "a color that's inside a line's prefixes doesn't part a text from its place" {
+  time = "2027-01-07T15:07:00Z"
+  blank = each("{time}\u{1b}[0m", "\u{1b}[0m{time} ", "{time} \u{1b}[0m1>\u{1b}[0m")
+  expect found("F401 unused\n{blank}\n --> a.py:1:1") == ["error|a.py|F401|unused"]
+}
