@@ -1,7 +1,6 @@
 // Finds the compiler, linker and linter messages in a build's output.
-import printf
 import unicode
-import ./prefixes
+import ./log/cleaning
 
 pub type Severity = error | warning
 
@@ -17,18 +16,9 @@ const unlabeled = Label { severity: :error, code: "" }
 const line_breaks = ascii_set("\r\n")
 const separators = ascii_set(`/\`)
 const code_starts = ascii_set(" [")
-const color_ends = ascii_set_where(c => c is '@'..='~')
 const digits = ascii_set("0123456789")
 const capitals = ascii_set_where(c => c is 'A'..='Z')
 const no_go_main = "runtime.main_main·f: function main is undeclared in the main package"
-
-// What `tput sgr0` prints under xterm, tmux, vt220 and rxvt. Each also resets the character set.
-const resets: List<Text> = [
-  "\u{1b}(B\u{1b}[m",
-  "\u{1b}[m\u{f}",
-  "\u{1b}[m\u{1b}(B",
-  "\u{1b}[0m\u{f}",
-]
 
 pub fn messages(log: Str) -> List<Message> {
   lines = plain_lines(log)
@@ -67,38 +57,12 @@ fn plain_lines(log: Str) -> List<Text> {
   var lines = List<Text>()
   for raw in log.split_in(line_breaks) {
     if raw.is_empty() { continue }  // This is for speed, since each CR LF gives one.
-
-    // Where logs were joined, a reset may end one, and a byte order mark begin the next.
-    unreset = without_resets(raw)
-    written = without_byte_order_marks(unreset)
-    line = plain_text(written)
-    if line.is_empty() and not is_only_colors(written) { continue }
+    line = cleaning.clean(raw) else continue
     if arrow_place(line) is not none and not continues_text(line) { join_last_text(edit lines) }
     lines.push(line)
   }
 
   lines
-}
-
-// A script's reset lands on whichever line comes next, so even an empty one has to stay empty.
-fn without_resets(line: Str) -> Text {
-  var rest = "{line}"
-  if not line.has('\u{f}') and not line.contains("\u{1b}(") { return rest }  // This is for speed.
-  for reset in resets { rest = rest.replace(reset, "") }
-  rest
-}
-
-// An empty log still has its mark, so several can begin one line.
-fn without_byte_order_marks(line: Str) -> Str {
-  var rest = line
-  while rest.strip_prefix("\u{feff}") is some(after) { rest = after }
-  rest
-}
-
-// Unlike an empty line, one of only colors separates its neighbors, with or without a prefix.
-fn is_only_colors(raw: Str) -> Bool {
-  own = prefixes.strip(raw)
-  not own.is_empty() and without_colors(own).is_empty()
 }
 
 // rustc indents the rest of a text by the width of its label, of which "error: " is the shortest.
@@ -112,31 +76,6 @@ fn join_last_text(edit lines: List<Text>) {
   if not is_labeled or start == lines.size - 1 { return }
   parts = lines.split_off(start)
   lines.push(parts.map(part => part.trim()).filter(part => not part.is_empty()).join(" "))
-}
-
-// Returns what the tool itself wrote, with no colors, prefixes or controls.
-fn plain_text(line: Str) -> Text {
-  printf.replace_control_chars(prefixes.strip(without_colors(line)).replace("\t", " "))
-}
-
-// Removes the colors and links that a compiler writes for a terminal.
-fn without_colors(line: Str) -> Text {
-  if not line.has('\u{1b}') { return line }  // This is for speed.
-  var plain = ""
-  for index, piece in line.split('\u{1b}').list() {
-    plain.add(if index == 0 { piece } else { after_escape(piece) })
-  }
-
-  plain
-}
-
-// `piece` follows an ESC. Returns what's left of it after the escape sequence.
-fn after_escape(piece: Str) -> Str {
-  if piece.strip_prefix("[") is some(color) { return color.cut_in(color_ends).1 else "" }
-
-  // A link ends with BEL, or else with ESC and a backslash, which then begins the next piece.
-  if piece.starts_with("]") { return piece.cut('\u{7}').1 else "" }
-  piece.trim_prefix("\\")
 }
 
 // Reads a row such as "  3:1  warning  Unexpected console  no-console". `heading` names its file.

@@ -8,7 +8,7 @@ import terminal
 import user
 import ./ask
 import ./build_log
-import ./encodings
+import ./log/encodings
 import ./groups
 import ./report
 import ./rules { Saved }

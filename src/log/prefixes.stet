@@ -5,8 +5,8 @@ const time_shape = "0000-00-00T00:00:00"  // Each 0 stands for a digit.
 
 // Removes a time, a mark and a project's number, in that order, and each at most once.
 pub fn strip(line: Str) -> Str {
-  marked = after_time(line) else line
-  numbered = marked.strip_prefix("##[error]") else marked.trim_prefix("##[warning]")
+  untimed = after_time(line) else line
+  numbered = untimed.strip_prefix("##[error]") else untimed.trim_prefix("##[warning]")
   after_project_number(numbered) else numbered
 }
 
