@@ -1,6 +1,9 @@
 // Finds the compiler, linker and linter messages in a build's output.
 import unicode
 import ./log/cleaning
+import ./log/places {
+  digits, is_digits, is_excerpt, separators, split_path, split_position, tidy_path,
+}
 
 pub type Severity = error | warning
 
@@ -14,9 +17,7 @@ data Label { severity: Severity?, code: Str }
 
 const unlabeled = Label { severity: :error, code: "" }
 const line_breaks = ascii_set("\r\n")
-const separators = ascii_set(`/\`)
 const code_starts = ascii_set(" [")
-const digits = ascii_set("0123456789")
 const capitals = ascii_set_where(c => c is 'A'..='Z')
 const no_go_main = "runtime.main_main·f: function main is undeclared in the main package"
 
@@ -84,7 +85,7 @@ fn eslint_message(line: Str, heading: Str) -> Message? {
   row = line.trim()
   (position, rest) = try split_column(row)
   (line_number, column_number) = position.cut(':')
-  if not is_number(line_number) or not is_number(try column_number) { return none }
+  if not is_digits(line_number) or not is_digits(try column_number) { return none }
 
   (kind, after_kind) = try split_column(rest)
   severity = try Severity.from_name(kind)
@@ -134,7 +135,7 @@ fn may_be_python(file: Str) -> Bool {
 
 fn is_python_code(word: Str) -> Bool {
   number = word.trim_start_chars(capitals)
-  word == "invalid-syntax" or (3 <= number.size < word.size and is_number(number))
+  word == "invalid-syntax" or (3 <= number.size < word.size and is_digits(number))
 }
 
 // Reads "make: *** text" or "Makefile:2: *** text", unless it only reports that a command failed.
@@ -201,8 +202,6 @@ fn parse_line(line: Str, heading: Str, place_below: Str?) -> Message? {
   message(line, file, unlabeled, body)
 }
 
-fn is_excerpt(place: Str) -> Bool { place.has('|') or place.has('"') }
-
 // The line begins with its label. If it's from rustc, the next line has its place.
 fn unplaced_message(line: Str, label: Label, text: Str, place_below: Str?) -> Message? {
   place = place_below else return message(line, "", label, text)
@@ -211,14 +210,12 @@ fn unplaced_message(line: Str, label: Label, text: Str, place_below: Str?) -> Me
 
 // Splits "/usr/bin/ld: text" or "ld:link.ld:3: text" into the linker and what it says.
 fn split_linker(line: Str) -> (Str, Str)? {
-  after_drive = if line.get(1) is some(':') { 2 } else { 0 }
-  end = after_drive + try line[after_drive..].find(':')
-  program = line[..end]
+  (program, said) = try split_path(line, may_be_one_letter: false)
   name = (try program.split_in(separators).last()).trim_suffix(".exe")
 
   // A cross linker has its target first, as in "arm-none-eabi-ld".
   if (try name.split('-').last()) is not "ld" | "ld.bfd" | "ld.gold" | "ld.lld" { return none }
-  (program, line[end + 1..].trim())
+  (program, said.trim())
 }
 
 fn is_function_heading(line: Str) -> Bool {
@@ -254,10 +251,7 @@ fn split_linker_place(body: Str) -> (Str, Str)? {
 // Returns the source of gold's "a.o:a.c:function f", if what's `said` of that place has a label.
 fn gold_source(place: Str, said: Str) -> Str? {
   (object, after_object) = place.cut_text(if place.contains(".o):") { ".o):" } else { ".o:" })
-  rest = try after_object
-  after_drive = if rest.slice(1, 3) is some(":/" | `:\`) { 2 } else { 0 }
-  end = after_drive + try rest[after_drive..].find(':')
-  (source, symbol) = (rest[..end], rest[end + 1..])
+  (source, symbol) = try split_path(try after_object, may_be_one_letter: true)
 
   // With no source, the first colon may be the symbol's own, as in "ns::f" or "f[abi:cxx11]".
   is_in_symbol = symbol.starts_with(":") or source.ends_with("[abi")
@@ -301,41 +295,10 @@ fn parse_label(head: Str) -> Label? {
   }
 }
 
-// Returns the file of "a.c:3:9", "a.c(3,9)" or "a.o:(.text+0x1f)", and whether it had a position.
-fn split_position(place: Str) -> (Str, Bool) {
-  var file = place
-  if place.strip_suffix(")")?.cut_last('(') is some((before, some(inside))) {
-    is_section = before.ends_with(":") or inside.contains("+0x")
-    if is_section or inside.split(',').all(is_number) { file = before.trim_suffix(":") }
-  }
-
-  while file.cut_last(':') is (before, some(number)) and is_number(number) { file = before }
-  (file, file.size < place.size)
-}
-
-fn is_number(text: Str) -> Bool { not text.is_empty() and text.trim_chars(digits).is_empty() }
-
 // Splits "unused x [-Wunused]" into its words and its code. The code is the same under -Werror.
 fn split_flag(text: Str) -> (Str, Text) {
   (words, some(rest)) = text.cut_last_text(" [") else return (text, "")
   flag = rest.strip_suffix("]") else return (text, "")
   if flag.has(' ') or flag.get(0) is not some('-' | 'a'..='z') { return (text, "") }
   (words, flag.trim_prefix("-Werror,").replace_first("-Werror=", "-W"))
-}
-
-// Resolves "." and "..", since a header is spelled differently from each folder that includes it.
-// A path with any backslash is from Windows, where either separator may be used.
-fn tidy_path(path: Str) -> Text {
-  spelled = path.trim()
-  root = spelled[..spelled.skip(0, separators)]
-  var names = List<Str>()
-  for name in spelled.split_in(separators) {
-    if name == ".." and names.last() is some(last) and last != ".." {
-      _ = names.pop()
-    } else if name is not "." | "" {
-      names.push(name)
-    }
-  }
-
-  (root + names.join(if spelled.has('\\') { `\` } else { "/" })).trim()
 }
