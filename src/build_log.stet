@@ -1,23 +1,11 @@
 // Finds the compiler, linker and linter messages in a build's output.
 import unicode
 import ./log/cleaning
-import ./log/places {
-  digits, is_digits, is_excerpt, separators, split_path, split_position, tidy_path,
-}
+import ./log/findings { Finding, Message }
+import ./log/labels { Label, Severity, note, parse_label, split_label, unlabeled }
+import ./log/places { digits, is_digits, is_excerpt, separators, split_path, split_position }
 
-pub type Severity = error | warning
-
-// One raw message. `file` and `code` are empty if it names none. `text` is what it says, and `line`
-// is the whole line that it came from. All are trimmed, and safe to print.
-pub data Message { file: Text, code: Text, text: Text, severity: Severity, line: Text }
-
-// Words such as "error" or "error C2065" that come before a message's text. A note has no severity,
-// since it only explains the message above it.
-data Label { severity: Severity?, code: Str }
-
-const unlabeled = Label { severity: :error, code: "" }
 const line_breaks = ascii_set("\r\n")
-const code_starts = ascii_set(" [")
 const capitals = ascii_set_where(c => c is 'A'..='Z')
 const no_go_main = "runtime.main_main·f: function main is undeclared in the main package"
 
@@ -37,7 +25,7 @@ pub fn messages(log: Str) -> List<Message> {
       else make_message(line)
       else unplaced_go_message(line)
       else parse_line(line, heading, place_below)
-    if parsed is some(each) and not is_in_help { found.push(each) }
+    if parsed?.message(line) is some(each) and not is_in_help { found.push(each) }
     if not line.is_empty() and not line.starts_with(" ") { heading = line.trim() }
   }
 
@@ -80,24 +68,17 @@ fn join_last_text(edit lines: List<Text>) {
 }
 
 // Reads a row such as "  3:1  warning  Unexpected console  no-console". `heading` names its file.
-fn eslint_message(line: Str, heading: Str) -> Message? {
+fn eslint_message(line: Str, heading: Str) -> Finding? {
   if not line.starts_with(" ") { return none }
   row = line.trim()
   (position, rest) = try split_column(row)
   (line_number, column_number) = position.cut(':')
   if not is_digits(line_number) or not is_digits(try column_number) { return none }
 
-  (kind, after_kind) = try split_column(rest)
+  (kind, text) = try split_column(rest)
   severity = try Severity.from_name(kind)
-  said = without_project(after_kind)
-  (text, code) = if said.cut_last_text("  ") is (words, some(last)) and not last.has(' ') {
-    (words.trim(), last)
-  } else {
-    (said, "")
-  }
-
-  placed = if heading.is_empty() { "{row}" } else { "{heading}:{row}" }
-  Message { file: tidy_path(heading), code, text, severity, line: placed }
+  label = Label { severity, code: :last_column }
+  Finding(heading, label, text, if heading.is_empty() { none } else { :file_above(heading) })
 }
 
 // Splits off a row's first column, which ends at two or more spaces.
@@ -107,11 +88,11 @@ fn split_column(row: Str) -> (Str, Str)? {
 }
 
 // In Ruff's full form, the line begins with its code, and the next line has its place.
-fn ruff_message(line: Str, place_below: Str?) -> Message? {
+fn ruff_message(line: Str, place_below: Str?) -> Finding? {
   place = try place_below
   file = split_position(place).0
   (label, text) = try split_python_code(file, line)
-  message("{place}: {line}", file, label, text)
+  Finding(file, label, text, :place_below(place))
 }
 
 // Splits "F401 [*] text" or "W0611: text" into a label with that code, and its text. In a message
@@ -123,7 +104,7 @@ fn split_python_code(file: Str, body: Str) -> (Label, Str)? {
   said = try rest?.trim()
   text = if said.cut(' ') is ("[*]", after_mark) { after_mark else "" } else { said }
   if not is_python_code(code) or text.is_empty() { return none }
-  (Label { severity: :error, code }, text)
+  (Label { severity: :error, code: :given(code) }, text)
 }
 
 // A script may have no extension. A name with no letter is likelier to be a time, as in "12:30:45".
@@ -139,31 +120,40 @@ fn is_python_code(word: Str) -> Bool {
 }
 
 // Reads "make: *** text" or "Makefile:2: *** text", unless it only reports that a command failed.
-fn make_message(line: Str) -> Message? {
+fn make_message(line: Str) -> Finding? {
   (place, rest) = line.cut(' ')
   body = try rest
   if not body.starts_with("*** ") { return none }
 
   name = split_position(try place.strip_suffix(":")).0
-  text = without_project(body.trim())
-  is_error = text.ends_with("Stop.") or text.starts_with("*** No rule to make target")
-  if not is_error or name.is_empty() or name.has('|') { return none }
-  message(line, name, unlabeled, body.trim())
+  if name.is_empty() or name.has('|') { return none }
+
+  finding = Finding(name, unlabeled, body.trim())
+  is_error = finding.text.ends_with("Stop.") or body.starts_with("*** No rule to make target")
+  if is_error { finding } else { none }
 }
 
 // Go gives no position for a missing main, or for an import cycle, whose last step is the message.
-fn unplaced_go_message(line: Str) -> Message? {
-  text = without_project(line.trim())
-  is_error = if line.starts_with(" ") { closes_import_cycle(text) } else { text == no_go_main }
-  if is_error { message(line, "", unlabeled, text) } else { none }
+fn unplaced_go_message(line: Str) -> Finding? {
+  is_indented = line.starts_with(" ")
+  text = line.trim()
+  if not text.starts_with(if is_indented { "imports " } else { no_go_main }) { return none }
+
+  finding = Finding("", unlabeled, text)
+  is_error = if is_indented {
+    closes_import_cycle(finding.text)
+  } else {
+    finding.text == no_go_main
+  }
+
+  if is_error { finding } else { none }
 }
 
 fn closes_import_cycle(step: Str) -> Bool {
-  step.starts_with("imports ")
-    and step.trim_suffix(" in test").ends_with(": import cycle not allowed")
+  step.trim_suffix(" in test").ends_with(": import cycle not allowed")
 }
 
-fn parse_line(line: Str, heading: Str, place_below: Str?) -> Message? {
+fn parse_line(line: Str, heading: Str, place_below: Str?) -> Finding? {
   (head, rest) = line.trim().cut_text(": ")
   body = try rest
 
@@ -175,23 +165,22 @@ fn parse_line(line: Str, heading: Str, place_below: Str?) -> Message? {
 
   // A code shows that the line is a linter's, even if its path has spaces.
   if has_position and not is_indented and split_python_code(file, body) is some((label, text)) {
-    return message(line, file, label, text)
+    return Finding(file, label, text)
   }
 
-  if split_linker(line) is some((linker, said)) { return linker_message(line, linker, said) }
+  if split_linker(line) is some((linker, said)) { return linker_message(linker, said) }
 
   // GNU ld leaves its name off the line under a function's heading. Old versions seldom give it.
   is_from_linker = is_function_heading(heading) or head.contains("+0x")
-  if has_position and not is_indented and is_from_linker {
-    return linker_message(line, "", line.trim())
-  }
+  if has_position and not is_indented and is_from_linker { return linker_message("", line.trim()) }
 
   // A path can begin like a label, as "Error Handling/a.c:3" does.
   if not has_position and parse_label(head) is some(label) {
-    return unplaced_message(line, label, body, place_below)
+    below = place_below else return Finding("", label, body)
+    return Finding(split_position(below).0, label, body, :place_below(below))
   }
 
-  if split_label(body) is some((label, text)) { return message(line, file, label, text) }
+  if split_label(body) is some((label, text)) { return Finding(file, label, text) }
 
   // Go gives no label. GCC's "required from here" has none either, but more spaces come before it.
   // A space before the position usually means prose or a timestamp, so then it needs a Go file and
@@ -199,13 +188,7 @@ fn parse_line(line: Str, heading: Str, place_below: Str?) -> Message? {
   is_go_place = file.ends_with(".go") and head[file.size..].count(":") == 2
   names_source = has_position and file.has('.') and (is_go_place or not file.has(' '))
   if is_indented or not names_source or body.starts_with(" ") { return none }
-  message(line, file, unlabeled, body)
-}
-
-// The line begins with its label. If it's from rustc, the next line has its place.
-fn unplaced_message(line: Str, label: Label, text: Str, place_below: Str?) -> Message? {
-  place = place_below else return message(line, "", label, text)
-  message("{place}: {line}", split_position(place).0, label, text)
+  Finding(file, unlabeled, body)
 }
 
 // Splits "/usr/bin/ld: text" or "ld:link.ld:3: text" into the linker and what it says.
@@ -223,11 +206,11 @@ fn is_function_heading(line: Str) -> Bool {
 }
 
 // GNU ld labels few of its lines. `body` is the line without the linker's own name.
-fn linker_message(line: Str, linker: Str, body: Str) -> Message? {
-  if is_function_heading(body) { return none }
+fn linker_message(linker: Str, body: Str) -> Finding? {
+  if is_function_heading(body) { return Finding(linker, note, body) }
   (file, said) = split_linker_place(body) else (linker, body)
   (label, text) = split_label(said) else (unlabeled, said)
-  message(line, file, label, text)
+  Finding(file, label, text)
 }
 
 // Splits "a.o:a.c:3: text" or "a.o: warning: text" into its file and the rest.
@@ -258,47 +241,4 @@ fn gold_source(place: Str, said: Str) -> Str? {
   if is_in_symbol or source.is_empty() or symbol.is_empty() { return none }
   if is_excerpt(object) or split_label(said) is none { return none }
   source
-}
-
-fn message(line: Str, file: Str, label: Label, text: Str) -> Message? {
-  severity = try label.severity
-  said = without_project(text)
-  (words, code) = if label.code.is_empty() { split_flag(said) } else { (said, "{label.code}") }
-  Message { file: tidy_path(file), code, text: words.trim(), severity, line: line.trim() }
-}
-
-// MSBuild ends a message with its project, as in " [app.vcxproj]". That comes after any code.
-fn without_project(text: Str) -> Str {
-  if text.ends_with(".vcxproj]") { text.cut_last_text(" [").0.trim() } else { text }
-}
-
-// Splits "error: text" into its label and its text, which may be empty.
-fn split_label(body: Str) -> (Label, Str)? {
-  (head, text) = body.cut_text(": ")
-  if text is none { return (try parse_label(try body.strip_suffix(":")), "") }
-  (try parse_label(head), try text)
-}
-
-// Reads "error", "fatal error", rustc's "error[E0308]" or MSVC's and tsc's "error C2065".
-fn parse_label(head: Str) -> Label? {
-  words =
-    head.trim().trim_prefix("fatal ").trim_prefix("internal compiler ").trim_prefix("Command line ")
-  (kind, after) = words.cut_in(code_starts)
-  code = (after else "").trim_suffix("]")
-  if code.has(' ') or code.find_in(separators) is not none { return none }
-  if after is not none and code.find_in(digits) is none { return none }
-  match kind.lower_ascii()[..] {
-    "error" => Label { severity: :error, code }
-    "warning" => Label { severity: :warning, code }
-    "note" | "remark" | "help" => Label { severity: none, code }
-    else => none
-  }
-}
-
-// Splits "unused x [-Wunused]" into its words and its code. The code is the same under -Werror.
-fn split_flag(text: Str) -> (Str, Text) {
-  (words, some(rest)) = text.cut_last_text(" [") else return (text, "")
-  flag = rest.strip_suffix("]") else return (text, "")
-  if flag.has(' ') or flag.get(0) is not some('-' | 'a'..='z') { return (text, "") }
-  (words, flag.trim_prefix("-Werror,").replace_first("-Werror=", "-W"))
 }

@@ -1,5 +1,6 @@
 // Merges a build's repeated messages into groups.
-import ./build_log { Message, Severity }
+import ./log/findings { Message }
+import ./log/labels { Severity }
 
 // What the messages of a group have in common. `message` is normalized.
 pub data Signature { file: Text, code: Text, message: Text }

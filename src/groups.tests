@@ -1,3 +1,5 @@
+import ./build_log
+
 fn merged(log: Str) -> List<Text> {
   merge(build_log.messages(log)).map(group => {
     Signature { file, code, message } = group.signature

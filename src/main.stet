@@ -9,6 +9,7 @@ import user
 import ./ask
 import ./build_log
 import ./log/encodings
+import ./log/findings { Message }
 import ./groups
 import ./report
 import ./rules { Saved }
@@ -51,9 +52,7 @@ fn report_error(exit_code: u8, message: Str) -> u8 {
   io.report(exit_code, "triage: {system.unquoted_line(message)}")
 }
 
-fn read_log(path: Path) -> List<build_log.Message> {
-  build_log.messages(encodings.decode(io.read(path)))
-}
+fn read_log(path: Path) -> List<Message> { build_log.messages(encodings.decode(io.read(path))) }
 
 // Without this, a log that wasn't understood would look like a clean build's.
 fn warn_of_no_messages(log: cli.File) {

@@ -1,5 +1,7 @@
 // Draws findings, prints them as each tool would, and expects to read back exactly those findings.
-import ./build_log { Message, Severity }
+import ./build_log
+import ./log/findings { Message }
+import ./log/labels { Severity }
 
 // Pieces of a finding's text. Most of them mean something elsewhere in a log.
 table Phrase | text: Str {
