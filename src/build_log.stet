@@ -1,156 +1,51 @@
 // Finds the compiler, linker and linter messages in a build's output.
-import unicode
 import ./log/cleaning
 import ./log/findings { Finding, Message }
-import ./log/labels { Label, Severity, note, parse_label, split_label, unlabeled }
-import ./log/places { digits, is_digits, is_excerpt, separators, split_path, split_position }
+import ./log/go
+import ./log/labels { note, parse_label, split_label, unlabeled }
+import ./log/lines { Line }
+import ./log/linters { split_python_code }
+import ./log/makefiles
+import ./log/places { is_excerpt, separators, split_path, split_position }
+import ./log/rustc
 
 const line_breaks = ascii_set("\r\n")
-const capitals = ascii_set_where(c => c is 'A'..='Z')
-const no_go_main = "runtime.main_main·f: function main is undeclared in the main package"
 
 pub fn messages(log: Str) -> List<Message> {
-  lines = plain_lines(log)
-
-  // `heading` is the latest line that's neither blank nor indented.
+  texts = cleaned_lines(log)
   var found = List<Message>(), heading: Str = "", is_in_help = false
-  for index, line in lines {
-    // Only the help above it tells a suggested line from a path such as "1 - intro/a.c".
-    is_in_help = line.starts_with("help: ") or (is_in_help and is_part_of_suggestion(line))
-    place_below = if lines.get(index + 1) is some(below) { arrow_place(below) } else { none }
+  for index, text in texts {
+    place_below = if texts.get(index + 1) is some(below) { rustc.arrow_place(below) } else { none }
+    line = Line { text, heading, place_below }
+    is_in_help = rustc.is_help(text, follows_help: is_in_help)
+    if not is_in_help and first_finding(line)?.message(text) is some(message) {
+      found.push(message)
+    }
 
-    // The text of any of these forms can look like a compiler's message, so they're tried first.
-    parsed = eslint_message(line, heading)
-      else ruff_message(line, place_below)
-      else make_message(line)
-      else unplaced_go_message(line)
-      else parse_line(line, heading, place_below)
-    if parsed?.message(line) is some(each) and not is_in_help { found.push(each) }
-    if not line.is_empty() and not line.starts_with(" ") { heading = line.trim() }
+    if not text.is_empty() and not line.is_indented() { heading = text.trim() }
   }
 
   found
 }
 
-// The change that rustc or Ruff suggests has lines such as "  |", "11 - old", "  - old" and "...".
-fn is_part_of_suggestion(line: Str) -> Bool {
-  marked = line.trim().trim_start_chars(digits).trim()
-  marked.cut(' ').0 is "|" | "-" | "+" | "~" | "..." | "-->"
+fn first_finding(line: Line) -> Finding? {
+  // The text of any of these forms can look like a compiler's message, so they're tried first.
+  linters.eslint_row(line)
+    else linters.ruff_headline(line)
+    else makefiles.starred_error(line)
+    else go.unplaced_error(line)
+    else parse_line(line.text, line.heading, line.place_below)
 }
-
-// rustc and Ruff print a message's place on a line of its own, below the text.
-fn arrow_place(line: Str) -> Str? { line.trim().strip_prefix("--> ") }
 
 // Returns the log's lines, with each of rustc's texts on one line.
-fn plain_lines(log: Str) -> List<Text> {
-  var lines = List<Text>()
+fn cleaned_lines(log: Str) -> List<Text> {
+  var cleaned = List<Text>()
   for raw in log.split_in(line_breaks) {
     if raw.is_empty() { continue }  // This is for speed, since each CR LF gives one.
-    line = cleaning.clean(raw) else continue
-    if arrow_place(line) is not none and not continues_text(line) { join_last_text(edit lines) }
-    lines.push(line)
+    rustc.add_line(edit cleaned, cleaning.clean(raw) else continue)
   }
 
-  lines
-}
-
-// rustc indents the rest of a text by the width of its label, of which "error: " is the shortest.
-fn continues_text(line: Str) -> Bool { line.is_empty() or line.starts_with("       ") }
-
-// If the lines end with a label's text that takes several of them, this joins those into one.
-fn join_last_text(edit lines: List<Text>) {
-  start = lines.find_last_where(line => not continues_text(line)) else return
-  is_labeled =
-    not lines[start].starts_with(" ") and parse_label(lines[start].cut(':').0) is not none
-  if not is_labeled or start == lines.size - 1 { return }
-  parts = lines.split_off(start)
-  lines.push(parts.map(part => part.trim()).filter(part => not part.is_empty()).join(" "))
-}
-
-// Reads a row such as "  3:1  warning  Unexpected console  no-console". `heading` names its file.
-fn eslint_message(line: Str, heading: Str) -> Finding? {
-  if not line.starts_with(" ") { return none }
-  row = line.trim()
-  (position, rest) = try split_column(row)
-  (line_number, column_number) = position.cut(':')
-  if not is_digits(line_number) or not is_digits(try column_number) { return none }
-
-  (kind, text) = try split_column(rest)
-  severity = try Severity.from_name(kind)
-  label = Label { severity, code: :last_column }
-  Finding(heading, label, text, if heading.is_empty() { none } else { :file_above(heading) })
-}
-
-// Splits off a row's first column, which ends at two or more spaces.
-fn split_column(row: Str) -> (Str, Str)? {
-  (column, rest) = row.cut_text("  ")
-  (column, try rest?.trim())
-}
-
-// In Ruff's full form, the line begins with its code, and the next line has its place.
-fn ruff_message(line: Str, place_below: Str?) -> Finding? {
-  place = try place_below
-  file = split_position(place).0
-  (label, text) = try split_python_code(file, line)
-  Finding(file, label, text, :place_below(place))
-}
-
-// Splits "F401 [*] text" or "W0611: text" into a label with that code, and its text. In a message
-// about any other language, such a word may be a name, as in Go's "SHA256 redeclared".
-fn split_python_code(file: Str, body: Str) -> (Label, Str)? {
-  if not may_be_python(file) { return none }
-  (word, rest) = body.cut(' ')
-  code = word.trim_suffix(":")
-  said = try rest?.trim()
-  text = if said.cut(' ') is ("[*]", after_mark) { after_mark else "" } else { said }
-  if not is_python_code(code) or text.is_empty() { return none }
-  (Label { severity: :error, code: :given(code) }, text)
-}
-
-// A script may have no extension. A name with no letter is likelier to be a time, as in "12:30:45".
-fn may_be_python(file: Str) -> Bool {
-  if file.ends_with(".py") or file.ends_with(".pyi") { return true }
-  name = file.split_in(separators).last() else return false
-  not name.has('.') and name.chars.any(unicode.is_letter)
-}
-
-fn is_python_code(word: Str) -> Bool {
-  number = word.trim_start_chars(capitals)
-  word == "invalid-syntax" or (3 <= number.size < word.size and is_digits(number))
-}
-
-// Reads "make: *** text" or "Makefile:2: *** text", unless it only reports that a command failed.
-fn make_message(line: Str) -> Finding? {
-  (place, rest) = line.cut(' ')
-  body = try rest
-  if not body.starts_with("*** ") { return none }
-
-  name = split_position(try place.strip_suffix(":")).0
-  if name.is_empty() or name.has('|') { return none }
-
-  finding = Finding(name, unlabeled, body.trim())
-  is_error = finding.text.ends_with("Stop.") or body.starts_with("*** No rule to make target")
-  if is_error { finding } else { none }
-}
-
-// Go gives no position for a missing main, or for an import cycle, whose last step is the message.
-fn unplaced_go_message(line: Str) -> Finding? {
-  is_indented = line.starts_with(" ")
-  text = line.trim()
-  if not text.starts_with(if is_indented { "imports " } else { no_go_main }) { return none }
-
-  finding = Finding("", unlabeled, text)
-  is_error = if is_indented {
-    closes_import_cycle(finding.text)
-  } else {
-    finding.text == no_go_main
-  }
-
-  if is_error { finding } else { none }
-}
-
-fn closes_import_cycle(step: Str) -> Bool {
-  step.trim_suffix(" in test").ends_with(": import cycle not allowed")
+  cleaned
 }
 
 fn parse_line(line: Str, heading: Str, place_below: Str?) -> Finding? {
