@@ -5,3 +5,6 @@
 pub data Line { text: Str, heading: Str, place_below: Str? }
 
 pub fn Line.is_indented(self) -> Bool { @text.starts_with(" ") }
+
+// A line in the form "HEAD: BODY". `file` is what the head names, without its position.
+pub data Parts { head: Str, body: Str, file: Str, has_position: Bool }

@@ -2,7 +2,7 @@
 import unicode
 import ./findings { Finding }
 import ./labels { Label, Severity }
-import ./lines { Line }
+import ./lines { Line, Parts }
 import ./places { is_digits, separators, split_position }
 
 const capitals = ascii_set_where(c => c is 'A'..='Z')
@@ -35,9 +35,16 @@ pub fn ruff_headline(line: Line) -> Finding? {
   Finding(file, label, text, :place_below(place))
 }
 
+// Reads "a.py:1:8: F401 text", as Flake8, Pylint and Ruff's concise form have it.
+pub fn python_line(line: Line, parts: Parts) -> Finding? {
+  if not parts.has_position or line.is_indented() { return none }
+  (label, text) = try split_python_code(parts.file, parts.body)
+  Finding(parts.file, label, text)
+}
+
 // Splits "F401 [*] text" or "W0611: text" into a label with that code, and its text. In a message
 // about any other language, such a word may be a name, as in Go's "SHA256 redeclared".
-pub fn split_python_code(file: Str, body: Str) -> (Label, Str)? {
+fn split_python_code(file: Str, body: Str) -> (Label, Str)? {
   if not may_be_python(file) { return none }
   (word, rest) = body.cut(' ')
   code = word.trim_suffix(":")
