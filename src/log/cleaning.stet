@@ -20,8 +20,8 @@ pub fn clean(raw: Str) -> Text? {
   after_sgr0 = without_sgr0(raw)
   written = without_byte_order_marks(after_sgr0)
 
-  // Colors go before prefixes, since CI may color its time.
-  uncolored = without_colors(written)
+  // Colors go before prefixes, since CI may color its time. The test spares most lines a copy.
+  uncolored: Str = if written.has('\u{1b}') { without_colors(written) } else { written }
   own = prefixes.strip(uncolored)
   if own.is_empty() and not has_own_colors(written, uncolored) { return none }
   printf.replace_control_chars(own.replace("\t", " "))
@@ -50,7 +50,6 @@ fn without_byte_order_marks(line: Str) -> Str {
 
 // Removes the colors and links that a compiler writes for a terminal.
 fn without_colors(line: Str) -> Text {
-  if not line.has('\u{1b}') { return line }  // This is for speed.
   var plain = ""
   for index, piece in line.split('\u{1b}').list() {
     plain.add(if index == 0 { piece } else { after_escape(piece) })
