@@ -1,4 +1,5 @@
 import ./build_log
+import ./suggestions { Piece, exact, for_any_name, signature_from }
 
 const unused = Signature { file: "src/a.c", code: "-Wunused", message: "unused 'x'" }
 
@@ -8,11 +9,6 @@ test "each of a rule's patterns has to match all of its field" {
   expect not Rule { file: "*", code: "", message: "*" }.matches(unused)
   expect not Rule { file: "*", code: "*", message: "unused" }.matches(unused)
 }
-
-expect star_quoted("can't turn 'a b' into 'c', or 'd") == "can't turn '*' into '*', or 'd"
-
-expect exact(Signature { file: `a\b.c`, code: "", message: "int *p[]?" }).lines()
-  == [`file: a\\b.c`, "code:", `message: int \*p[]\?`]
 
 test "comments, blank lines and spacing are skipped" {
   text = "\u{feff}# old\r\nfile: a #1.c \r\n\n  code:\nmessage:x: y\nfile: *\ncode: *\nmessage: *"
@@ -55,41 +51,6 @@ test "a blocker is written as its exact fields, with nothing after an empty one'
   odd = Signature { file: "", code: "", message: `*?\` }
   expect append("", [:blocker(unused), :blocker(odd)]).utf8()
     == "{blocker_text}\nblocker-file:\nblocker-code:\nblocker-message: *?\\\n"
-}
-
-// The characters that mean something in a pattern, in a log or in the rules file.
-table Piece | text: Str {
-  star      | "*"
-  question  | "?"
-  backslash | `\`
-  quote     | "'"
-  hash      | "#"
-  space     | " "
-  letter    | "a"
-  accent    | "é"
-  digit     | "7"
-  folder    | "./"
-}
-
-fn signature_from(file: [Piece], message: [Piece]) -> Signature {
-  line = "{file.map(piece => piece.text).join("")}:1: error: x{message.map(piece => piece.text).join("")}"
-  groups.merge(build_log.messages(line))[0].signature
-}
-
-test "a suggested rule matches its group, and reads back the same" (
-  file: List<Piece>,
-  message: List<Piece>,
-) {
-  signature = signature_from(file, message)
-  for rule in [exact(signature), for_any_name(signature)] {
-    expect rule.matches(signature)
-    expect parse(rule.lines().join("\n")) == [:rule(rule)]
-  }
-}
-
-test "an exact rule matches no other group" (a: List<Piece>, b: List<Piece>) {
-  (first, second) = (signature_from([], a), signature_from([], b))
-  expect exact(first).matches(second) == (first == second)
 }
 
 test "any rule that can be typed reads back the same" (file: Text, code: Text, message: Text) {

@@ -1,6 +1,7 @@
 // The state of a walkthrough, and the decisions that change it. This module uses no ports.
 import ./groups { Group, Signature }
 import ./rules { Rule, Saved }
+import ./suggestions
 
 pub type Status = waiting | skipped | blocker | hidden
 pub data Entry { group: Group, status: Status }
@@ -237,8 +238,8 @@ pub fn Walkthrough.refusal(self, rule: Rule) -> Refusal? {
 pub fn Walkthrough.suggestion(self) -> Rule {
   require not @is_finished()
 
-  wide = rules.for_any_name(@current().signature)
-  if @refusal(wide) is none { wide } else { rules.exact(@current().signature) }
+  wide = suggestions.for_any_name(@current().signature)
+  if @refusal(wide) is none { wide } else { suggestions.exact(@current().signature) }
 }
 
 pub fn Walkthrough.accept(edit self, rule: Rule) {
