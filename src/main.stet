@@ -63,7 +63,7 @@ fn warn_of_no_messages(log: cli.File) {
 fn read_rules(path: Path) -> Saved {
   rules_file.load(path) catch e {
     message = match e {
-      rules.SyntaxError(mistake) => "{path.display()}: {mistake.explanation()}"
+      rules_file.SyntaxError(mistake) => "{path.display()}: {mistake.explanation()}"
       io.Error(failure) => "{failure}"
     }
 

@@ -4,6 +4,7 @@ import ./choices { Choice }
 import ./editor
 import ./report
 import ./rules { Rule }
+import ./rules_file
 import ./walkthrough { Walkthrough }
 
 table Action | meaning: Str {
@@ -94,10 +95,10 @@ fn try_draft(walk: Walkthrough, draft: Str) -> Rule? {
 
   // It isn't turned down for any other reason.
   claim every rule: Rule {
-    if succeeds and rules.spells(draft, [:rule(rule)]) and walk.allows(rule) { result == rule }
+    if succeeds and rules_file.spells(draft, [:rule(rule)]) and walk.allows(rule) { result == rule }
   }
 
-  written = rules.parse(draft, takes_blockers: false) catch e {
+  written = rules_file.parse(draft, takes_blockers: false) catch e {
     ask.show("Refused: {e.explanation()}")
     return none
   }

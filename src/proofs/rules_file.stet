@@ -1,5 +1,5 @@
-// Lemmas for the claims in rules.stet.
-part of rules
+// Lemmas for the claims in rules_file.stet.
+part of rules_file
 
 // ## Reading
 
