@@ -2,7 +2,7 @@
 import printf
 import ./groups { Group, Signature }
 import ./rules { Rule, Saved }
-import ./rules_file { rule_lines }
+import ./rules_file { Item }
 import ./walkthrough { Entry, Walkthrough }
 
 pub fn introduction(walk: Walkthrough) -> Text {
@@ -52,7 +52,7 @@ pub fn marking(entries: [Entry]) -> Text {
 // The text that the editor opens with. The rule comes first, where the cursor starts.
 pub fn draft(walk: Walkthrough) -> Text {
   """
-    {rule_lines(walk.suggestion()).join("\n")}
+    {Item.rule(walk.suggestion()).lines().join("\n")}
 
     # This rule has to match the group on screen:
     #   {one_line(walk.current())}
@@ -150,7 +150,7 @@ pub fn conflicts(walk: Walkthrough, saved: Saved) -> Text? {
 }
 
 fn rule_listing(rule: Rule) -> List<Text> {
-  rule_lines(rule).map(line => "  {printf.replace_control_chars(line)}")
+  Item.rule(rule).lines().map(line => "  {printf.replace_control_chars(line)}")
 }
 
 fn listing(entries: [Entry]) -> List<Text> {

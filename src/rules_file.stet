@@ -18,6 +18,11 @@ pub fn SyntaxError.explanation(self) -> Text { "line {@line_number}: expected \"
 const rule_fields = ["file", "code", "message"]
 const blocker_fields = ["blocker-file", "blocker-code", "blocker-message"]
 
+// The field that an item's line begins with, for both reading and writing.
+fn field_at(is_blocker: Bool, place: Size) -> Str {
+  if is_blocker { blocker_fields[place] } else { rule_fields[place] }
+}
+
 // ## The format, as claims define it
 
 // The text has just these items, in this order, as README.md defines the format.
@@ -131,10 +136,6 @@ pub fn parse(text: Str, takes_blockers: Bool = true) -> List<Item> {
   found
 }
 
-fn field_at(is_blocker: Bool, place: Size) -> Str {
-  if is_blocker { blocker_fields[place] } else { rule_fields[place] }
-}
-
 // ## Writing
 
 // Returns the contents of a rules file, with more items at its end.
@@ -160,28 +161,33 @@ pub fn append(contents: [u8], added: [Item]) -> List<u8> {
   contents + concat([gap, addition])
 }
 
-pub fn rule_lines(rule: Rule) -> List<Text> {
-  ["file: {rule.file}", "code: {rule.code}".trim_end(), "message: {rule.message}"]
-}
-
 fn Item.paragraph(self) -> Text {
   claim if @can_be_written() { is_paragraph_of(result, self) }
 
-  lines = match self {
-    :rule(rule) => rule_lines(rule)
-    :blocker(blocker) => [
-      labeled("blocker-file:", blocker.file),
-      labeled("blocker-code:", blocker.code),
-      labeled("blocker-message:", blocker.message),
-    ]
-  }
-
+  lines = @lines()
   proof if @can_be_written() { item_reads_back(self, lines[0], lines[1], lines[2]) }
   "{lines.join("\n")}\n"
 }
 
-fn labeled(label: Str, value: Str) -> Text {
-  if value.is_empty() { label } else { "{label} {value}" }
+pub fn Item.lines(self) -> List<Text> {
+  match self {
+    :rule(Rule { file, code, message }) => labeled_lines(false, file, code, message)
+    :blocker(Signature { file, code, message }) => labeled_lines(true, file, code, message)
+  }
+}
+
+// An empty field reads back the same with or without a space after its label. Only a rule's file
+// and message get one, which is kept so that screens and saved files stay the same to the byte.
+fn labeled_lines(is_blocker: Bool, file: Str, code: Str, message: Str) -> List<Text> {
+  [
+    labeled(field_at(is_blocker, 0), file, always_spaced: not is_blocker),
+    labeled(field_at(is_blocker, 1), code, always_spaced: false),
+    labeled(field_at(is_blocker, 2), message, always_spaced: not is_blocker),
+  ]
+}
+
+fn labeled(field: Str, value: Str, always_spaced: Bool) -> Text {
+  if value.is_empty() and not always_spaced { "{field}:" } else { "{field}: {value}" }
 }
 
 // The next run loads the items that the file had, and then exactly the ones that were added.

@@ -1,9 +1,9 @@
 import ./build_log
-import ./rules_file { parse, rule_lines }
+import ./rules_file { Item, parse }
 
 expect star_quoted("can't turn 'a b' into 'c', or 'd") == "can't turn '*' into '*', or 'd"
 
-expect rule_lines(exact(Signature { file: `a\b.c`, code: "", message: "int *p[]?" }))
+expect Item.rule(exact(Signature { file: `a\b.c`, code: "", message: "int *p[]?" })).lines()
   == [`file: a\\b.c`, "code:", `message: int \*p[]\?`]
 
 // The characters that mean something in a pattern, in a log or in the rules file.
@@ -32,7 +32,7 @@ test "a suggested rule matches its group, and reads back the same" (
   signature = signature_from(file, message)
   for rule in [exact(signature), for_any_name(signature)] {
     expect rule.matches(signature)
-    expect parse(rule_lines(rule).join("\n")) == [:rule(rule)]
+    expect parse(Item.rule(rule).lines().join("\n")) == [:rule(rule)]
   }
 }
 
