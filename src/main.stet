@@ -12,7 +12,7 @@ import ./log/encodings
 import ./log/findings { Message }
 import ./groups
 import ./report
-import ./rules { Saved }
+import ./rules { Loaded }
 import ./rules_file
 import ./session
 import ./walkthrough { Walkthrough }
@@ -60,7 +60,7 @@ fn warn_of_no_messages(log: cli.File) {
   io.print_error("triage: warning: no messages found in {log.text()}: {advice}")
 }
 
-fn read_rules(path: Path) -> Saved {
+fn read_rules(path: Path) -> Loaded {
   rules_file.load(path) catch e {
     message = match e {
       rules_file.SyntaxError(mistake) => "{path.display()}: {mistake.explanation()}"
@@ -109,30 +109,30 @@ fn finish(walk: Walkthrough, rules_path: Path, session_failure: io.Error?) -> u8
   print_failure = failure_of(() => print_summary(walk, rules_path, save_failure is none))
   exit_code = if (session_failure else print_failure) is some(e) { report_stream(e) } else { 0 }
   if save_failure is some(e) {
-    warn_of_conflicts(walk, walk.earlier)
+    warn_of_conflicts(walk, walk.loaded)
     lost = if walk.marked.is_empty() { "rules" } else { "rules and blockers" }
     return report_error(not_saved, "the new {lost} may not have been saved: {e}")
   }
 
   // Another run, or a person, may have changed the file since it was loaded.
-  saved = read_rules(rules_path) catch e {
+  reloaded = read_rules(rules_path) catch e {
     io.print_error("triage: warning: {e.message}")
-    walk.earlier
+    walk.loaded
   }
 
-  warn_of_conflicts(walk, saved)
+  warn_of_conflicts(walk, reloaded)
   exit_code
 }
 
-fn warn_of_conflicts(walk: Walkthrough, saved: Saved) {
-  if report.conflicts(walk, saved) is some(text) { io.print_error("triage: warning: {text}") }
+fn warn_of_conflicts(walk: Walkthrough, loaded: Loaded) {
+  if report.conflicts(walk, loaded) is some(text) { io.print_error("triage: warning: {text}") }
 }
 
 fn walk_and_save(edit walk: Walkthrough, rules_path: Path) -> u8 {
   // However the session ends, what it ended with is saved, or the exit code says so.
   claim (result == not_saved
-      and any rules_file.save(path, saved) failed _ { path == rules_path and saved == walk })
-    or any rules_file.save(path, saved) returned _ { path == rules_path and saved == walk }
+      and any rules_file.save(path, ended) failed _ { path == rules_path and ended == walk })
+    or any rules_file.save(path, ended) returned _ { path == rules_path and ended == walk }
 
   session_failure = failure_of(() => session.run(edit walk))
   as_cleanup(() => finish(walk, rules_path, session_failure))
@@ -155,7 +155,7 @@ fn check(walk: Walkthrough) -> u8 {
     ask.show(report.summary(walk, is_check: true))
   })
 
-  warn_of_conflicts(walk, walk.earlier)
+  warn_of_conflicts(walk, walk.loaded)
   exit_code = if print_failure is some(e) { report_stream(e) } else { 0 }
   if exit_code == 0 and walk.totals().shown > 0 { groups_shown } else { exit_code }
 }
@@ -169,7 +169,7 @@ fn main() -> u8 {
 
   // A session starts with the groups of the log, and the rules and blockers that were loaded.
   claim before session.run(walk) {
-    any rules_file.load(_) returned loaded { walk.earlier == loaded }
+    any rules_file.load(_) returned loaded { walk.loaded == loaded }
       and any read_log(_) returned messages {
         walk.entries.map(entry => entry.group) == groups.merge(messages)
       }
@@ -178,7 +178,7 @@ fn main() -> u8 {
   // So does a check, with no decisions made.
   claim before check(walk) {
     walk.accepted.is_empty()
-      and any rules_file.load(_) returned loaded { walk.earlier == loaded }
+      and any rules_file.load(_) returned loaded { walk.loaded == loaded }
       and any read_log(_) returned messages {
         walk.entries.map(entry => entry.group) == groups.merge(messages)
       }
@@ -213,9 +213,9 @@ fn main() -> u8 {
   rules_path: Path = if options.rules is some(file) { file.path() } else { ".triage-ignore" }
   messages = read_log(options.log.path()) catch e { return report_error(bad_input, "{e}") }
   if messages.is_empty() { warn_of_no_messages(options.log) }
-  earlier = read_rules(rules_path) catch e { return report_error(bad_input, e.message) }
+  loaded = read_rules(rules_path) catch e { return report_error(bad_input, e.message) }
 
-  var walk = Walkthrough(groups.merge(messages), earlier)
+  var walk = Walkthrough(groups.merge(messages), loaded)
   if options.check { return check(walk) }
 
   // A signal, such as from a closed window, ends the walkthrough as quitting does.

@@ -1,19 +1,19 @@
 // What the developer reads. This module uses no ports.
 import printf
 import ./groups { Group, Signature }
-import ./rules { Rule, Saved }
+import ./rules { Rule, Loaded }
 import ./rules_file { Item }
 import ./walkthrough { Entry, Walkthrough }
 
 pub fn introduction(walk: Walkthrough) -> Text {
   var text = "Found {amount(walk.entries)}."
-  if not walk.earlier.rules.is_empty() {
+  if not walk.loaded.rules.is_empty() {
     text += " Saved rules hide {amount(walk.entries.filter(entry => entry.status is :hidden))}."
   }
 
-  if not walk.earlier.blockers.is_empty() {
-    absent = walk.absent(walk.earlier.blockers).size
-    here = (walk.earlier.blockers.size - absent).with_commas()
+  if not walk.loaded.blockers.is_empty() {
+    absent = walk.absent(walk.loaded.blockers).size
+    here = (walk.loaded.blockers.size - absent).with_commas()
     text += "\nSaved blockers: {here} in this log, {absent.with_commas()} not in this log."
   }
 
@@ -24,11 +24,11 @@ pub fn current_group(walk: Walkthrough) -> Text {
   require not walk.is_finished()
 
   // The count and the fields on screen are those that a rule is tested against.
-  spec shown = walk.entries[walk.position].group
-  claim result.contains(": " + counted(shown.count, shown.severity.name) + "\n")
-  claim result.contains("file:    " + or_none(shown.signature.file) + "\n")
-  claim result.contains("code:    " + or_none(shown.signature.code) + "\n")
-  claim result.contains("message: " + shown.signature.message + "\n")
+  spec on_screen = walk.entries[walk.position].group
+  claim result.contains(": " + counted(on_screen.count, on_screen.severity.name) + "\n")
+  claim result.contains("file:    " + or_none(on_screen.signature.file) + "\n")
+  claim result.contains("code:    " + or_none(on_screen.signature.code) + "\n")
+  claim result.contains("message: " + on_screen.signature.message + "\n")
 
   group = walk.current()
   heading = "Group {(walk.position + 1).with_commas()} of {walk.entries.size.with_commas()}"
@@ -72,16 +72,16 @@ pub fn trial(walk: Walkthrough, rule: Rule) -> Text {
     result.ends_with("\nwould hide " + amount(to_hide) + ":\n" + listing(to_hide).join("\n"))
   }
 
-  hidden = walk.would_hide(rule)
+  matched = walk.would_hide(rule)
   var lines = ["", "The rule"] + rule_listing(rule)
-  lines.push("would hide {amount(hidden)}{if hidden.is_empty() { "." } else { ":" }}")
-  lines += listing(hidden)
+  lines.push("would hide {amount(matched)}{if matched.is_empty() { "." } else { ":" }}")
+  lines += listing(matched)
   match walk.refusal(rule) {
     some(:misses_current) => lines.push("Refused: it doesn't match the group on screen.")
     some(:hides_blocker) => {
       lines.push("Refused: it would hide these blockers:")
-      lines += listing(hidden.filter(entry => entry.status is :blocker))
-      lines += absent_listing(walk.absent(walk.earlier.blockers.filter(each => rule.matches(each))))
+      lines += listing(matched.filter(entry => entry.status is :blocker))
+      lines += absent_listing(walk.absent(walk.loaded.blockers.filter(each => rule.matches(each))))
     }
     none => {}
   }
@@ -107,11 +107,11 @@ pub fn summary(walk: Walkthrough, is_check: Bool = false) -> Text {
   totals = walk.totals()
   (hidden, shown) = (totals.hidden.with_commas(), totals.shown.with_commas())
   (skipped, waiting) = (totals.skipped.with_commas(), totals.waiting.with_commas())
-  marked = totals.blockers.with_noun("blocker", "blockers")
+  blocker_count = totals.blockers.with_noun("blocker", "blockers")
   var lines: List<Text> = [
     "",
     "Summary: {groups_text(totals.all)} = {hidden} hidden + {shown} shown",
-    "Shown: {marked}, {skipped} skipped, {waiting} not reached",
+    "Shown: {blocker_count}, {skipped} skipped, {waiting} not reached",
   ]
   blockers = walk.entries.filter(entry => entry.status is :blocker)
   if is_check {
@@ -121,7 +121,7 @@ pub fn summary(walk: Walkthrough, is_check: Bool = false) -> Text {
     lines += ["Blockers:"] + listing(blockers)
   }
 
-  absent = walk.absent(walk.earlier.blockers)
+  absent = walk.absent(walk.loaded.blockers)
   if not absent.is_empty() { lines += ["Not in this log:"] + absent_listing(absent) }
   for each in walk.accepted {
     invariant lines.size > 2 and lines[0] == "" and lines[1] == equation
@@ -135,12 +135,12 @@ pub fn summary(walk: Walkthrough, is_check: Bool = false) -> Text {
 }
 
 // Returns a warning if any of the saved rules matches a saved blocker, in this log or not.
-pub fn conflicts(walk: Walkthrough, saved: Saved) -> Text? {
-  claim (result is none) == every blocker in saved.blockers {
-    every rule in saved.rules { not rule.matches(blocker) }
+pub fn conflicts(walk: Walkthrough, loaded: Loaded) -> Text? {
+  claim (result is none) == every blocker in loaded.blockers {
+    every rule in loaded.rules { not rule.matches(blocker) }
   }
 
-  matched = saved.blockers.filter(blocker => saved.rules.any(rule => rule.matches(blocker)))
+  matched = loaded.blockers.filter(blocker => loaded.rules.any(rule => rule.matches(blocker)))
   if matched.is_empty() { return none }
 
   signatures = Set.of(matched)

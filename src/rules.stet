@@ -6,7 +6,7 @@ import ./patterns { fits, is_covered }
 pub data Rule { file: Text, code: Text, message: Text }
 
 // What the rules file holds, in its order.
-pub data Saved { rules: List<Rule> = [], blockers: List<Signature> = [] }
+pub data Loaded { rules: List<Rule> = [], blockers: List<Signature> = [] }
 
 // Each pattern has to fit all of its own field.
 pub spec fn Rule.describes(self, signature: Signature) -> Bool {

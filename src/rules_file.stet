@@ -2,7 +2,7 @@
 // edit the file, so it's only ever added to.
 import io
 import ./groups { Signature }
-import ./rules { Rule, Saved, is_one_line }
+import ./rules { Rule, Loaded, is_one_line }
 import ./walkthrough { Walkthrough }
 
 part proofs/rules_file
@@ -200,12 +200,12 @@ pub proof fn added_items_read_back(text: Str, added: [Item]) {
 
 // ## Loading and saving
 
-pub fn load(path: Path) -> Saved {
+pub fn load(path: Path) -> Loaded {
   sort_out(parse(io.read_text(path) catch io.Error { reason: :missing, .. } { "" }))
 }
 
 // Sorts the items into rules and blockers. A repeated blocker counts once.
-fn sort_out(items: [Item]) -> Saved {
+fn sort_out(items: [Item]) -> Loaded {
   claim every rule: Rule { result.rules.has(rule) == items.has(:rule(rule)) }
   claim every blocker: Signature {
     result.blockers.count(each => each == blocker) == Int(items.has(:blocker(blocker)))
@@ -223,7 +223,7 @@ fn sort_out(items: [Item]) -> Saved {
     }
   }
 
-  Saved { rules: kept, blockers: blockers.into_list() }
+  Loaded { rules: kept, blockers: blockers.into_list() }
 }
 
 // Takes the walkthrough and not a list of rules, since its type vouches for those that it accepted.
@@ -252,7 +252,7 @@ fn with_additions(contents: [u8], walk: Walkthrough) -> List<u8> {
 
   // No blocker is added twice, or added though it was loaded.
   claim every blocker in walk.marked {
-    walk.marked.count(each => each == blocker) == 1 and not walk.earlier.blockers.has(blocker)
+    walk.marked.count(each => each == blocker) == 1 and not walk.loaded.blockers.has(blocker)
   }
 
   accepted = walk.accepted.map(each => Item.rule(each.rule))

@@ -1,6 +1,6 @@
 // The state of a walkthrough, and the decisions that change it. This module uses no ports.
 import ./groups { Group, Signature }
-import ./rules { Rule, Saved }
+import ./rules { Rule, Loaded }
 import ./suggestions
 
 pub type Status = waiting | skipped | blocker | hidden
@@ -11,11 +11,11 @@ pub data Accepted { rule: Rule, written_for: Signature }
 
 pub type Refusal = misses_current | hides_blocker
 
-// `earlier` has the rules and blockers of earlier runs. `marked` has this run's blockers, in the
+// `loaded` has the rules and blockers of earlier runs. `marked` has this run's blockers, in the
 // order of marking. `position` is the entry that's on screen.
 pub type Walkthrough {
   pub readonly entries: List<Entry>,
-  pub readonly earlier: Saved,
+  pub readonly loaded: Loaded,
   pub readonly accepted: List<Accepted>,
   pub readonly marked: List<Signature>,
   pub readonly position: Size,
@@ -30,12 +30,12 @@ pub type Walkthrough {
 
   // No accepted rule matches a saved blocker, in this log or not.
   claim every each in @accepted {
-    every blocker in @earlier.blockers { not each.rule.matches(blocker) }
+    every blocker in @loaded.blockers { not each.rule.matches(blocker) }
   }
 
   // A group that's a saved blocker is a blocker in this run too.
   claim every entry in @entries {
-    if @earlier.blockers.has(entry.group.signature) { entry.status is :blocker }
+    if @loaded.blockers.has(entry.group.signature) { entry.status is :blocker }
   }
 
   // No two groups have the same signature.
@@ -46,7 +46,7 @@ pub type Walkthrough {
   // `marked` has each of the other groups that are blockers once, and nothing else.
   claim every blocker: Signature {
     @marked.count(each => each == blocker)
-      == if @earlier.blockers.has(blocker) {
+      == if @loaded.blockers.has(blocker) {
         0
       } else {
         @entries.count(entry => entry.status is :blocker and entry.group.signature == blocker)
@@ -57,8 +57,8 @@ pub type Walkthrough {
   // matches a group that's marked in this run.
   claim every entry in @entries {
     (entry.status is :hidden)
-      == (not @earlier.blockers.has(entry.group.signature)
-        and (@earlier.rules.any(rule => rule.matches(entry.group.signature))
+      == (not @loaded.blockers.has(entry.group.signature)
+        and (@loaded.rules.any(rule => rule.matches(entry.group.signature))
           or @accepted.any(each => each.rule.matches(entry.group.signature))))
   }
 
@@ -72,27 +72,27 @@ pub type Walkthrough {
 
   // No decision drops or changes a rule or a blocker.
   claim every method {
-    @earlier == old @earlier
+    @loaded == old @loaded
       and (old @accepted).is_prefix_of(@accepted)
       and (old @marked).is_prefix_of(@marked)
   }
 
-pub fn Walkthrough.new(all: [Group], earlier: Saved) -> Walkthrough {
+pub fn Walkthrough.new(all: [Group], loaded: Loaded) -> Walkthrough {
   proved require every signature: Signature {
     all.count(group => group.signature == signature) <= 1
   }
 
   claim result.entries.map(entry => entry.group) == all
-  claim result.earlier == earlier and result.accepted.is_empty()
+  claim result.loaded == loaded and result.accepted.is_empty()
   claim every entry in result.entries {
-    earlier.blockers.has(entry.group.signature) or entry.status is :waiting | :hidden
+    loaded.blockers.has(entry.group.signature) or entry.status is :waiting | :hidden
   }
 
-  blockers = Set.of(earlier.blockers)
+  blockers = Set.of(loaded.blockers)
   entries = all.map(group => {
     status: Status = if blockers.has(group.signature) {
       :blocker
-    } else if earlier.rules.any(rule => rule.matches(group.signature)) {
+    } else if loaded.rules.any(rule => rule.matches(group.signature)) {
       :hidden
     } else {
       :waiting
@@ -101,7 +101,7 @@ pub fn Walkthrough.new(all: [Group], earlier: Saved) -> Walkthrough {
     Entry { group, status }
   })
 
-  Walkthrough { position: next_waiting(entries, 0), entries, earlier, accepted: [], marked: [] }
+  Walkthrough { position: next_waiting(entries, 0), entries, loaded, accepted: [], marked: [] }
 }
 
 fn next_waiting(entries: [Entry], from: Size) -> Size {
@@ -132,7 +132,7 @@ pub fn Walkthrough.absent(self, blockers: [Signature]) -> List<Signature> {
 
 // The group that was on screen has this status, and the other groups and the rules are unchanged.
 pub spec fn Walkthrough.only_marked(self, before: Walkthrough, status: Status) -> Bool {
-  @earlier == before.earlier
+  @loaded == before.loaded
     and @accepted == before.accepted
     and @entries.size == before.entries.size
     and every index, was in before.entries {
@@ -189,12 +189,12 @@ pub fn Walkthrough.mark_everywhere(edit self) -> List<Entry> {
       .map(was => Entry { ..was, status: :blocker })
   claim @marked == old @marked + result.map(entry => entry.group.signature)
 
-  shown = @current().signature
+  current = @current().signature
   var found = List<Entry>()
   for edit entry in @entries {
     if entry.status is :waiting | :skipped
-        and entry.group.signature.code == shown.code
-        and entry.group.signature.message == shown.message {
+        and entry.group.signature.code == current.code
+        and entry.group.signature.message == current.message {
       entry.status = :blocker
       found.push(entry)
       @marked.push(entry.group.signature)
@@ -205,7 +205,8 @@ pub fn Walkthrough.mark_everywhere(edit self) -> List<Entry> {
   found
 }
 
-// Tests a rule against the whole build, and returns the groups that it would newly hide.
+// Tests a rule against the whole build, and returns the groups that it matches among those shown.
+// Accepting it hides them. If any of them is a blocker, it can't be accepted.
 pub fn Walkthrough.would_hide(self, rule: Rule) -> List<Entry> {
   claim every entry in result { @entries.has(entry) and entry.status is not :hidden }
 
@@ -219,7 +220,7 @@ pub spec fn Walkthrough.allows(self, rule: Rule) -> Bool {
     and every entry in @entries {
       if entry.status is :blocker { not rule.matches(entry.group.signature) }
     }
-    and every blocker in @earlier.blockers { not rule.matches(blocker) }
+    and every blocker in @loaded.blockers { not rule.matches(blocker) }
 }
 
 pub fn Walkthrough.refusal(self, rule: Rule) -> Refusal? {
@@ -227,7 +228,7 @@ pub fn Walkthrough.refusal(self, rule: Rule) -> Refusal? {
   claim (result is none) == @allows(rule)
 
   if @entries.any(entry => entry.status is :blocker and rule.matches(entry.group.signature))
-      or @earlier.blockers.any(blocker => rule.matches(blocker)) {
+      or @loaded.blockers.any(blocker => rule.matches(blocker)) {
     return :hides_blocker
   }
 

@@ -8,8 +8,8 @@ const log = """
   b.c:2: error: 'y' is wrong
   """
 
-fn start(earlier: Saved = Saved {}) -> Walkthrough {
-  Walkthrough(groups.merge(build_log.messages(log)), earlier)
+fn start(loaded: Loaded = Loaded {}) -> Walkthrough {
+  Walkthrough(groups.merge(build_log.messages(log)), loaded)
 }
 
 fn Walkthrough.statuses(self) -> List<Status> { @entries.map(entry => entry.status) }
@@ -20,17 +20,17 @@ fn blocker_for(file: Str, name: Str) -> Signature {
   Signature { file, code: "", message: "'{name}' is wrong" }
 }
 
-expect Walkthrough([], Saved {}).is_finished()
+expect Walkthrough([], Loaded {}).is_finished()
 
 test "an earlier run's rule hides groups before they can be marked" {
-  walk = start(Saved { rules: [rule_for("a.c", "*")] })
+  walk = start(Loaded { rules: [rule_for("a.c", "*")] })
   expect walk.statuses() == [:hidden, :hidden, :waiting, :waiting]
   expect walk.current().signature.file == "b.c"
 }
 
 test "a saved blocker isn't asked about, and wins over a rule, which still hides other groups" {
   blockers = [blocker_for("c.c", "x"), blocker_for("a.c", "x"), blocker_for("b.c", "?")]
-  walk = start(Saved { rules: [rule_for("a.c", "*")], blockers })
+  walk = start(Loaded { rules: [rule_for("a.c", "*")], blockers })
   expect walk.statuses() == [:blocker, :hidden, :waiting, :waiting]
   expect walk.position == 2
   expect walk.absent(blockers) == [blockers[0], blockers[2]]
@@ -55,7 +55,7 @@ test "the suggestion is narrowed if it would hide a blocker" {
 }
 
 test "a saved blocker narrows the suggestion too, in this log or not" {
-  walk = start(Saved { blockers: [blocker_for("a.c", each("y", "gone"))] })
+  walk = start(Loaded { blockers: [blocker_for("a.c", each("y", "gone"))] })
   expect walk.refusal(rule_for("a.c", "*")) == :hides_blocker
   expect walk.suggestion() == rule_for("a.c", "x")
 }
@@ -76,11 +76,11 @@ type Step = skip | blocker | everywhere | write(GridRule)
 // This group is in a.c, but about a name that the log doesn't have.
 const gone = blocker_for("a.c", "gone")
 
-test "any decisions end as a plain model says" (steps: List<Step>, is_saved: [Bool; 5]) {
+test "any decisions end as a plain model says" (steps: List<Step>, is_loaded: [Bool; 5]) {
   known = start().entries.map(entry => entry.group.signature) + [gone]
-  blockers = [0, 1, 2, 3, 4].filter(index => is_saved[index]).map(index => known[index])
-  var walk = start(Saved { blockers })
-  var model = List.filled_by(4, index => if is_saved[index] { Status.blocker } else { :waiting })
+  blockers = [0, 1, 2, 3, 4].filter(index => is_loaded[index]).map(index => known[index])
+  var walk = start(Loaded { blockers })
+  var model = List.filled_by(4, index => if is_loaded[index] { Status.blocker } else { :waiting })
   var marked = List<Signature>()
   for step in steps {
     at = model.find(:waiting) else break
@@ -105,7 +105,7 @@ test "any decisions end as a plain model says" (steps: List<Step>, is_saved: [Bo
         rule = rule_for(["a.c", "b.c", "*"][Int(picked.place)], ["x", "y", "*"][Int(picked.name)])
         covered = grid.all.filter(index => picked.covers(index))
         hides_blocker = covered.any(index => model[index] == :blocker)
-          or (is_saved[4] and picked.place.covers(0) and picked.name is :both)
+          or (is_loaded[4] and picked.place.covers(0) and picked.name is :both)
         is_allowed = covered.has(at) and not hides_blocker
         expect (walk.refusal(rule) is none) == is_allowed
         expect walk.refusal(walk.suggestion()) is none
