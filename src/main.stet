@@ -152,7 +152,7 @@ fn check(walk: Walkthrough) -> u8 {
 
   print_failure = failure_of(() => {
     ask.show(report.introduction(walk))
-    ask.show(report.summary(walk, is_check: true))
+    ask.show(report.check_summary(walk))
   })
 
   warn_of_conflicts(walk, walk.loaded)

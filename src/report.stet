@@ -1,7 +1,7 @@
 // What the developer reads. This module uses no ports.
 import printf
 import ./groups { Group, Signature }
-import ./rules { Rule, Loaded }
+import ./rules { Loaded, Rule }
 import ./rules_file { Item }
 import ./walkthrough { Entry, Walkthrough }
 
@@ -89,49 +89,61 @@ pub fn trial(walk: Walkthrough, rule: Rule) -> Text {
   lines.join("\n")
 }
 
+// What a walkthrough ends with.
+pub fn summary(walk: Walkthrough) -> Text {
+  claim result.starts_with(equation(walk))
+
+  blockers = walk.entries.filter(entry => entry.status is :blocker)
+  new_rules = walk.accepted.map(each => section("New rule:", rule_listing(each.rule)))
+  totals(walk) + section("Blockers:", listing(blockers)) + absent_section(walk) + new_rules.join("")
+}
+
 // A check has printed no groups before this, so it lists all that are shown, with their first
 // lines.
-pub fn summary(walk: Walkthrough, is_check: Bool = false) -> Text {
-  // The numbers that are printed add up.
-  spec hidden_count = walk.entries.count(entry => entry.status is :hidden)
-  spec shown_count = walk.entries.size - hidden_count
-  spec equation = "Summary: "
+pub fn check_summary(walk: Walkthrough) -> Text {
+  claim result.starts_with(equation(walk))
+
+  blockers = walk.entries.filter(entry => entry.status is :blocker)
+  waiting = walk.entries.filter(entry => entry.status is :waiting)
+  totals(walk)
+    + section("Blockers:", listing_with_examples(blockers))
+    + section("Not reached:", listing_with_examples(waiting))
+    + absent_section(walk)
+}
+
+// A summary's first line has the true numbers of groups, and they add up.
+pub spec fn equation(walk: Walkthrough) -> [u8] {
+  hidden_count = walk.entries.count(entry => entry.status is :hidden)
+  "\nSummary: "
     + counted(walk.entries.size, "group")
     + " = "
     + decimal_with_commas(hidden_count)
     + " hidden + "
-    + decimal_with_commas(shown_count)
-    + " shown"
-  claim result.starts_with("\n" + equation + "\n")
+    + decimal_with_commas(walk.entries.size - hidden_count)
+    + " shown\n"
+}
 
-  totals = walk.totals()
-  (hidden, shown) = (totals.hidden.with_commas(), totals.shown.with_commas())
-  (skipped, waiting) = (totals.skipped.with_commas(), totals.waiting.with_commas())
-  blocker_count = totals.blockers.with_noun("blocker", "blockers")
-  var lines: List<Text> = [
-    "",
-    "Summary: {groups_text(totals.all)} = {hidden} hidden + {shown} shown",
-    "Shown: {blocker_count}, {skipped} skipped, {waiting} not reached",
-  ]
-  blockers = walk.entries.filter(entry => entry.status is :blocker)
-  if is_check {
-    lines += with_examples("Blockers:", blockers)
-    lines += with_examples("Not reached:", walk.entries.filter(entry => entry.status is :waiting))
-  } else if not blockers.is_empty() {
-    lines += ["Blockers:"] + listing(blockers)
-  }
+fn totals(walk: Walkthrough) -> Text {
+  claim result.starts_with(equation(walk))
 
-  absent = walk.absent(walk.loaded.blockers)
-  if not absent.is_empty() { lines += ["Not in this log:"] + absent_listing(absent) }
-  for each in walk.accepted {
-    invariant lines.size > 2 and lines[0] == "" and lines[1] == equation
+  counts = walk.totals()
+  (hidden, shown) = (counts.hidden.with_commas(), counts.shown.with_commas())
+  blockers = counts.blockers.with_noun("blocker", "blockers")
+  (skipped, waiting) = (counts.skipped.with_commas(), counts.waiting.with_commas())
+  """
 
-    lines += ["New rule:"] + rule_listing(each.rule)
-  }
+    Summary: {groups_text(counts.all)} = {hidden} hidden + {shown} shown
+    Shown: {blockers}, {skipped} skipped, {waiting} not reached
+    """
+}
 
-  proof join_both(lines[..2], lines[2..])
-  prove lines[..2] + lines[2..] == lines and lines[..2].join("\n") == "\n" + equation
-  lines.join("\n")
+fn absent_section(walk: Walkthrough) -> Text {
+  section("Not in this log:", absent_listing(walk.absent(walk.loaded.blockers)))
+}
+
+// A section begins on a new line, and is left out if it has no lines.
+fn section(heading: Str, lines: [Text]) -> Text {
+  if lines.is_empty() { "" } else { "\n{heading}\n{lines.join("\n")}" }
 }
 
 // Returns a warning if any of the saved rules matches a saved blocker, in this log or not.
@@ -160,10 +172,8 @@ fn listing(entries: [Entry]) -> List<Text> {
   entries.map(entry => "  {one_line(entry.group)}")
 }
 
-// Returns no lines if there are no entries.
-fn with_examples(heading: Text, entries: [Entry]) -> List<Text> {
-  if entries.is_empty() { return [] }
-  [heading] + entries.map(entry => "  {one_line(entry.group)}\n    {entry.group.example}")
+fn listing_with_examples(entries: [Entry]) -> List<Text> {
+  entries.map(entry => "  {one_line(entry.group)}\n    {entry.group.example}")
 }
 
 // Unlike a log's messages, what's read from the rules file may still have control characters.
@@ -205,10 +215,4 @@ fn or_none(field: Str) -> Str {
   claim field.is_empty() or result == field
 
   if field.is_empty() { "(none)" } else { field }
-}
-
-proof fn join_both(first: [[u8]], second: [[u8]]) {
-  claim if first.size > 0 and second.size > 0 {
-    (first + second).join("\n") == first.join("\n") + "\n" + second.join("\n")
-  }
 }

@@ -2,7 +2,7 @@
 // edit the file, so it's only ever added to.
 import io
 import ./groups { Signature }
-import ./rules { Rule, Loaded, is_one_line }
+import ./rules { Loaded, Rule, is_one_line }
 import ./walkthrough { Walkthrough }
 
 part proofs/rules_file
@@ -194,7 +194,7 @@ fn labeled(field: Str, value: Str, always_spaced: Bool) -> Text {
 pub proof fn added_items_read_back(text: Str, added: [Item]) {
   require every item in added { item.can_be_written() }
   claim if parse(text) returns had {
-    append(text, added).utf8() is some(saved) and parse(saved) == had + added
+    append(text, added).utf8() is some(written) and parse(written) == had + added
   }
 }
 

@@ -1,6 +1,6 @@
 // The state of a walkthrough, and the decisions that change it. This module uses no ports.
 import ./groups { Group, Signature }
-import ./rules { Rule, Loaded }
+import ./rules { Loaded, Rule }
 import ./suggestions
 
 pub type Status = waiting | skipped | blocker | hidden
