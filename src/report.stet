@@ -5,6 +5,11 @@ import ./rules { Loaded, Rule }
 import ./rules_file { Item }
 import ./walkthrough { Entry, Walkthrough }
 
+// Without this warning, a log that wasn't understood would look like a clean build's.
+pub fn no_messages(log_name: Str) -> Text {
+  "no messages found in {log_name}: it may lack standard error, or be in a form that isn't read"
+}
+
 pub fn introduction(walk: Walkthrough) -> Text {
   var text = "Found {amount(walk.entries)}."
   if not walk.loaded.rules.is_empty() {
@@ -144,6 +149,21 @@ fn absent_section(walk: Walkthrough) -> Text {
 // A section begins on a new line, and is left out if it has no lines.
 fn section(heading: Str, lines: [Text]) -> Text {
   if lines.is_empty() { "" } else { "\n{heading}\n{lines.join("\n")}" }
+}
+
+// What follows the summary once the file is saved.
+pub fn saved_counts(walk: Walkthrough, file_name: Str) -> Text {
+  saved_line(walk.accepted.size, "rule", file_name)
+    + saved_line(walk.marked.size, "blocker", file_name)
+}
+
+fn saved_line(count: Int, noun: Str, file_name: Str) -> Text {
+  if count == 0 { "" } else { "\nSaved {count.with_noun(noun, "{noun}s")} to {file_name}" }
+}
+
+pub fn unsaved(walk: Walkthrough, reason: Str) -> Text {
+  lost = if walk.marked.is_empty() { "rules" } else { "rules and blockers" }
+  "the new {lost} may not have been saved: {reason}"
 }
 
 // Returns a warning if any of the saved rules matches a saved blocker, in this log or not.

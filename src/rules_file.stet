@@ -200,8 +200,20 @@ pub proof fn added_items_read_back(text: Str, added: [Item]) {
 
 // ## Loading and saving
 
+pub data Unreadable { message: Text }
+
+// A missing file is as an empty one.
 pub fn load(path: Path) -> Loaded {
-  sort_out(parse(io.read_text(path) catch io.Error { reason: :missing, .. } { "" }))
+  items = parse(io.read_text(path) catch io.Error { reason: :missing, .. } { "" }) catch e {
+    message = match e {
+      SyntaxError(mistake) => "{path.display()}: {mistake.explanation()}"
+      io.Error(failure) => "{failure}"
+    }
+
+    fail Unreadable { message }
+  }
+
+  sort_out(items)
 }
 
 // Sorts the items into rules and blockers. A repeated blocker counts once.
