@@ -44,8 +44,6 @@ Options is cli.Cli { log as "LOG", rules as "--rules FILE" }
 
 fn read_log(path: Path) -> List<Message> { build_log.messages(encodings.decode(io.read(path))) }
 
-fn warn_of_no_messages(log: cli.File) { trouble.warn(report.no_messages(log.text())) }
-
 fn main() -> u8 {
   // Rules are saved to the file that they were loaded from.
   claim before rules_file.save(path, _) { rules_file.load(path) returned _ }
@@ -91,14 +89,14 @@ fn main() -> u8 {
   }
 
   // No other log gets that warning, even if rules hide all of its groups.
-  claim before warn_of_no_messages(_) {
+  claim before report.no_messages(_) {
     any read_log(_) returned messages { messages.is_empty() }
   }
 
   options = cli.read<Options>("triage") catch e { return cli.report(e) }
   rules_path: Path = if options.rules is some(file) { file.path() } else { ".triage-ignore" }
   messages = read_log(options.log.path()) catch e { return report_error(bad_input, "{e}") }
-  if messages.is_empty() { warn_of_no_messages(options.log) }
+  if messages.is_empty() { trouble.warn(report.no_messages(options.log.text())) }
   loaded = rules_file.load(rules_path) catch e { return report_error(bad_input, e.message) }
 
   var walk = Walkthrough(groups.merge(messages), loaded)
