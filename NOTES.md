@@ -28,7 +28,7 @@ None.
 
 ### Reading a log
 - A message is an error or a warning, with or without a place. Notes and source excerpts aren't
-  messages.
+  messages, except as README.md's limits say.
 - A message has to begin what's left of its line after the prefixes. An indented line counts only if
   it has both a position and a label, as ESLint's rows do, or ends Go's import cycle.
 - A line with a source position but no label, as Go prints, is an error if its path has a dot. If
@@ -50,14 +50,11 @@ None.
 - `.`, `..` and doubled separators in a file's path are resolved by spelling. A path with any `\` is
   taken for Windows's, and has `\` between all its names.
 - `-Werror=x` is the code `-Wx`. A warning that has no code gets the code `-Werror` under that flag.
-- Normalizing evens out spacing and quotation marks, and replaces decimal and `0x` numbers. It keeps
-  names, so messages that differ only in a name are separate groups.
 - An error and a warning can share a group, which then counts as an error. Groups with errors come
   first, and otherwise they're in the log's order.
 
 ### Answering
-- A hidden group isn't stepped through. A rule may hide a skipped group. Groups that weren't reached
-  count as shown.
+- A rule may hide a group that was skipped.
 - The suggested rule has `*` for each quoted name, unless that would hide a blocker.
 - With no editor set, the suggested rule is offered as it is. If the editor fails, the group is
   asked about again.
